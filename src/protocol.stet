@@ -1,0 +1,44 @@
+// Parses requests and words the replies. README.md describes both.
+import error
+import ./broker { Stats }
+import ./commands { Answer }
+import ./queue_policy { Policy, QueueName, Timeout }
+import ./refusal { Refusal }
+
+pub const max_line_size = 512
+
+pub type Request = configure(queue: QueueName, policy: Policy) | stats(queue: QueueName)
+
+// Returns none if the line isn't a request, or if one of its values is out of range.
+pub fn parse(line: [u8]) -> Request? {
+  match (try line.utf8()).words().list() {
+    ["QUEUE", queue, timeout] =>
+      :configure(try QueueName.of(queue), Policy { timeout: try parse_timeout(timeout) })
+    ["STATS", queue] => :stats(try QueueName.of(queue))
+    else => none
+  }
+}
+
+fn parse_duration(word: Str) -> Duration? { Duration.from_ms(try word.parse_digits(10)) }
+
+fn parse_timeout(word: Str) -> Timeout? { Timeout.of(try parse_duration(word)) }
+
+// ## Replies
+
+pub fn answer_reply(answer: Answer) -> List<u8> {
+  match answer {
+    :done => reply_line("OK")
+  }
+}
+
+pub fn stats_reply(stats: Stats) -> List<u8> { reply_line("OK {stats.policy.timeout.ms()}") }
+
+pub fn refusal_reply(refusal: Refusal) -> List<u8> { reply_line("ERR {refusal.name}") }
+
+// The reply for when the disk or memory kept the server from answering.
+pub fn failure_reply(failure: error.Error) -> List<u8> {
+  if not failure.had_no_effect() { return reply_line("ERR outcome_unknown") }
+  reply_line(if failure.status == 507 { "ERR full" } else { "ERR unavailable" })
+}
+
+fn reply_line(text: Str) -> List<u8> { concat([text, "\n"]) }

@@ -1,0 +1,15 @@
+// A queue's name, and what an operator can set for it. Each limit is part of a type, so it's
+// checked where the value is read from a client or from the disk.
+
+const max_name_size = 128
+const max_timeout = 24h * 365
+
+pub type QueueName = Text where is_queue_name(it)
+pub type Timeout = Duration where 1ms <= it <= max_timeout
+
+pub data Policy { timeout: Timeout }
+
+fn is_queue_name(text: Str) -> Bool {
+  1 <= text.size <= max_name_size
+    and text.bytes.all(byte => byte is 'a'..='z' | 'A'..='Z' | '0'..='9' | '-' | '_' | '.')
+}

@@ -1,0 +1,4 @@
+// Why a well-formed request was refused. The client gets "ERR" and the case's name.
+pub type Refusal =
+  | no_queue         // There's no queue with that name.
+  | too_many_queues  // The server has as many queues as it allows.
