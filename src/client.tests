@@ -11,3 +11,5 @@ pub fn with_server(scenario: fn()) {
 pub fn ask(connection: Str, request: Str) -> Text {
   write_bytes(connection, "{request}\n", 5s).bytes().utf8_lossy().trim_suffix("\n")
 }
+
+pub fn send(queue: Str, body: Str) -> Text { ask("producer", "SEND {queue} {body.size}\n{body}") }

@@ -1,13 +1,16 @@
 // The commands that are logged, the queries that aren't, and what each does to the broker.
 import bytes { Bytes }
 import ./broker { Broker, Stats }
+import ./messages { MessageId }
 import ./queue_policy { Policy, QueueName }
 
-pub type Command = configure(queue: QueueName, policy: Policy)
+pub type Command =
+  | configure(queue: QueueName, policy: Policy)
+  | send(queue: QueueName, body: List<u8>)
 
 pub Command is Bytes
 
-pub type Answer = done
+pub type Answer = done | sent(MessageId)
 
 pub type Query = stats(queue: QueueName)
 pub type QueryResult = stats(Stats?)
@@ -18,6 +21,7 @@ pub fn execute(edit state: Broker, command: Command) -> Answer {
       state.configure(queue, policy)
       :done
     }
+    :send(queue, body) => :sent(state.send(queue, body))
   }
 }
 

@@ -20,7 +20,7 @@ pub fn run(folder: Path, serve: concurrent fn() fails error.Error) {
   )
 }
 
-pub fn execute(command: Command) -> Answer { state_machine.execute(Engine, command) }
+pub fn execute(take command: Command) -> Answer { state_machine.execute(Engine, command) }
 
 pub fn stats(queue: QueueName) -> Stats {
   :stats(found) = state_machine.look_up(Engine, :stats(queue))

@@ -1,6 +1,8 @@
 // What a client sees of each request.
-import server/scenarios { checkpoint, power_loss, send_sigterm, set_disk_fault, start, write_bytes }
-import ./client { ask, with_server }
+import server/scenarios {
+  checkpoint, close, power_loss, send_sigterm, set_disk_fault, start, write_bytes,
+}
+import ./client { ask, send, with_server }
 
 with scenarios
 
@@ -8,9 +10,9 @@ test "an operator creates a queue and changes its timeout" {
   with_server(() => {
     expect ask("operator", "STATS jobs") == "ERR no_queue"
     expect ask("operator", "QUEUE jobs 30000") == "OK"
-    expect ask("other", "STATS jobs") == "OK 30000"
+    expect ask("other", "STATS jobs") == "OK 0 30000"
     expect ask("operator", "QUEUE jobs 500") == "OK"
-    expect ask("other", "STATS jobs") == "OK 500"
+    expect ask("other", "STATS jobs") == "OK 0 500"
   })
 }
 
@@ -21,8 +23,33 @@ test "queues survive a shutdown and a power failure" {
     expect ask("second", "QUEUE mail 500") == "OK"
     power_loss()
     start([])
-    expect ask("third", "STATS jobs") == "OK 30000"
-    expect ask("third", "STATS mail") == "OK 500"
+    expect ask("third", "STATS jobs") == "OK 0 30000"
+    expect ask("third", "STATS mail") == "OK 0 500"
+  })
+}
+
+test "messages are counted in their own queue, and their ids go on after a restart" {
+  with_server(() => {
+    for queue in ["jobs", "mail"] { expect ask("operator", "QUEUE {queue} 500") == "OK" }
+    expect send("jobs", "one") == "OK 1"
+    expect send("mail", "") == "OK 2"
+    expect send("nowhere", "STATS jobs") == "ERR no_queue"
+
+    start([])
+    expect ask("later", "SEND jobs 3\r\ntwo\r") == "OK 3"
+    expect ask("later", "STATS jobs") == "OK 2 500"
+    expect ask("later", "STATS mail") == "OK 1 500"
+  })
+}
+
+test "a body that's cut off, too large, or longer than its stated size isn't stored" {
+  with_server(() => {
+    expect ask("operator", "QUEUE jobs 500") == "OK"
+    expect ask("longer", "SEND jobs 3\nfour") == "ERR bad_request"
+    expect ask("too large", "SEND jobs 1048577") == "ERR bad_request"
+    expect ask("cut off", "SEND jobs 9\nfour") == ""
+    close("cut off")
+    expect ask("operator", "STATS jobs") == "OK 0 500"
   })
 }
 
@@ -43,7 +70,7 @@ test "a change that doesn't fit on the disk is refused, and has no effect" {
     expect ask("operator", "QUEUE jobs 500") == "OK"
     set_disk_fault(:full)
     expect ask("operator", "QUEUE jobs 900") == "ERR full"
-    expect ask("operator", "STATS jobs") == "OK 500"
+    expect ask("operator", "STATS jobs") == "OK 0 500"
   })
 }
 

@@ -6,8 +6,14 @@ import ./queue_policy { Policy, QueueName, Timeout }
 import ./refusal { Refusal }
 
 pub const max_line_size = 512
+pub const max_body_size = 1 << 20
 
-pub type Request = configure(queue: QueueName, policy: Policy) | stats(queue: QueueName)
+pub type BodySize = Int where 0 <= it <= max_body_size
+
+pub type Request =
+  | configure(queue: QueueName, policy: Policy)
+  | stats(queue: QueueName)
+  | send(queue: QueueName, size: BodySize)
 
 // Returns none if the line isn't a request, or if one of its values is out of range.
 pub fn parse(line: [u8]) -> Request? {
@@ -15,6 +21,8 @@ pub fn parse(line: [u8]) -> Request? {
     ["QUEUE", queue, timeout] =>
       :configure(try QueueName.of(queue), Policy { timeout: try parse_timeout(timeout) })
     ["STATS", queue] => :stats(try QueueName.of(queue))
+    ["SEND", queue, size] =>
+      :send(try QueueName.of(queue), try BodySize.of(try size.parse_digits(10)))
     else => none
   }
 }
@@ -25,20 +33,26 @@ fn parse_timeout(word: Str) -> Timeout? { Timeout.of(try parse_duration(word)) }
 
 // ## Replies
 
+pub const bad_request_reply = "ERR bad_request\n"
+pub const unavailable_reply = "ERR unavailable\n"
+
 pub fn answer_reply(answer: Answer) -> List<u8> {
   match answer {
     :done => reply_line("OK")
+    :sent(id) => reply_line("OK {Int(id)}")
   }
 }
 
-pub fn stats_reply(stats: Stats) -> List<u8> { reply_line("OK {stats.policy.timeout.ms()}") }
+pub fn stats_reply(stats: Stats) -> List<u8> {
+  reply_line("OK {stats.visible} {stats.policy.timeout.ms()}")
+}
 
 pub fn refusal_reply(refusal: Refusal) -> List<u8> { reply_line("ERR {refusal.name}") }
 
 // The reply for when the disk or memory kept the server from answering.
 pub fn failure_reply(failure: error.Error) -> List<u8> {
   if not failure.had_no_effect() { return reply_line("ERR outcome_unknown") }
-  reply_line(if failure.status == 507 { "ERR full" } else { "ERR unavailable" })
+  if failure.status == 507 { reply_line("ERR full") } else { copy unavailable_reply.bytes }
 }
 
 fn reply_line(text: Str) -> List<u8> { concat([text, "\n"]) }

@@ -2,8 +2,9 @@
 import error
 import net
 import server/listener
+import ./commands { Command }
 import ./engine
-import ./protocol { Request }
+import ./protocol
 import ./refusal { Refusal }
 
 pub const options: listener.Options = listener.Options {
@@ -16,14 +17,13 @@ pub const options: listener.Options = listener.Options {
 pub fn handle_connection(edit connection: listener.Connection) {
   loop {
     connection.mark_idle()  // A shutdown doesn't wait for a connection that is between requests.
-    line = connection.read_line(protocol.max_line_size)
-
-    // A bad line closes the connection, since what follows it may not be meant as requests.
-    request = protocol.parse(line) else return connection.send("ERR bad_request\n")
-    reply = respond(request) catch e {
+    reply = answer_next_request(edit connection) catch e {
       match e {
+        // What follows a bad request may be a message's body, so it mustn't be run.
+        BadRequest(_) => return connection.send(protocol.bad_request_reply)
         Refusal(refusal) => protocol.refusal_reply(refusal)
         error.Error(failure) => protocol.failure_reply(failure)
+        listener.EndReason(reason) => fail reason
       }
     }
 
@@ -32,18 +32,30 @@ pub fn handle_connection(edit connection: listener.Connection) {
   }
 }
 
-fn respond(request: Request) -> List<u8> {
+type BadRequest {}
+
+fn answer_next_request(edit connection: listener.Connection) -> List<u8> {
+  request = protocol.parse(connection.read_line(protocol.max_line_size)) else fail BadRequest {}
   match request {
-    :configure(queue, policy) => protocol.answer_reply(engine.execute(:configure(queue, policy)))
+    :configure(queue, policy) => execute(:configure(queue, policy))
     :stats(queue) => protocol.stats_reply(engine.stats(queue))
+    :send(queue, size) => execute(:send(queue, read_body(edit connection, size)))
   }
 }
+
+fn read_body(edit connection: listener.Connection, size: protocol.BodySize) -> List<u8> {
+  body = connection.read_exact(size)
+  if not connection.read_line(protocol.max_line_size).is_empty() { fail BadRequest {} }
+  body
+}
+
+fn execute(take command: Command) -> List<u8> { protocol.answer_reply(engine.execute(command)) }
 
 // The listener calls this whenever a connection ends, unless handle_connection returned normally.
 pub fn send_goodbye(socket: net.Conn, reason: listener.EndReason) {
   match reason {
-    :full => _ = Net.write(socket, "ERR unavailable\n")
-    :too_long => _ = Net.write(socket, "ERR bad_request\n")
+    :full => _ = Net.write(socket, protocol.unavailable_reply)
+    :too_long => _ = Net.write(socket, protocol.bad_request_reply)
     :draining | :idle | :stopped(_) | :closed | :aborted => {}
   }
 }
