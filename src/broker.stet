@@ -1,61 +1,97 @@
 // The queues, and the rules for changing them. Nothing here waits or reads a clock, so a restart
 // can run the logged commands again and get the same state.
 import bytes { Bytes }
-import sorted { SortedSet }
+import uuid { Uuid }
 import server/state_machine
-import ./messages { Message, MessageId }
-import ./queue_policy { Policy, QueueName }
+import ./index { Index }
+import ./messages { Handle, Message, MessageId }
+import ./queue_policy { Policy, QueueName, Timeout }
 import ./refusal { Refusal }
 
 const max_queues = 10_000
 
-type Queue {
-  policy: Policy,
-  visible: SortedSet<MessageId> = SortedSet.new(),  // The messages that a worker could receive now.
-}
-
-// Each message names its queue. What a Queue holds is an index, which a restart builds again.
 pub type Broker {
-  queues: Map<QueueName, Queue> = Map(),
+  policies: Map<QueueName, Policy> = Map(),
   messages: Map<MessageId, Message> = Map(),
   last_id: MessageId = MessageId(0),
+  now: Moment = Moment.epoch(),  // The time of the latest command. It never goes back.
+  index: Index = Index.new(),
 }
 
 pub fn Broker.new() -> Broker { Broker {} }
 
+// ## Time
+
+// Ends the timeouts that have passed. Call it before each command.
+pub fn Broker.advance_to(edit self, now: Moment) {
+  @now = max(@now, now)
+  while @index.first_timed_out(@now) is some(id) {
+    @index.remove(@messages[id])
+    @index.add(@messages[id], @now)
+  }
+}
+
+pub fn Broker.has_timeout_due(self, now: Moment) -> Bool { @index.first_timed_out(now) is not none }
+
+// What the server has to watch for between commands.
+pub data Outlook { now: Moment, next_timeout: Moment? }
+
+pub fn Broker.outlook(self) -> Outlook {
+  Outlook { now: @now, next_timeout: @index.next_timeout() }
+}
+
 // ## Producers
 
 pub fn Broker.send(edit self, queue: QueueName, body: [u8]) -> MessageId {
-  if not @queues.has(queue) { fail Refusal.no_queue }
+  if not @policies.has(queue) { fail Refusal.no_queue }
   @last_id = MessageId(Int(@last_id) + 1)
-  @add(Message(@last_id, body, queue))
+  @add(Message(@last_id, body, queue, @now))
   @last_id
 }
 
 fn Broker.add(edit self, take message: Message) {
-  _ = @queues[message.queue].visible.add(message.id)
+  @index.add(message, @now)
   @messages.put(message.id, message)
+}
+
+// ## Workers
+
+pub data Delivery { handle: Handle, timeout: Timeout, receives: Size, body: List<u8> }
+
+pub fn Broker.oldest_visible(self, queue: QueueName) -> MessageId {
+  if not @policies.has(queue) { fail Refusal.no_queue }
+  @index.oldest_visible(queue) else fail Refusal.empty
+}
+
+pub fn Broker.receive(edit self, queue: QueueName, secret: Uuid) -> Delivery {
+  id = @oldest_visible(queue)
+  policy = @policies[queue]
+  edit message = @messages[id]
+  @index.remove(message)
+  handle = message.receive(policy, @now, secret)
+  @index.add(message, @now)
+  Delivery { handle, timeout: policy.timeout, receives: message.receives, body: message.body }
 }
 
 // ## Operators
 
 // Creates a queue, or replaces its policy.
-pub fn Broker.configure(edit self, name: QueueName, policy: Policy) {
-  if @queues.size >= max_queues and not @queues.has(name) { fail Refusal.too_many_queues }
-  @queues.get_or_insert(name, Queue { policy }).policy = policy
+pub fn Broker.configure(edit self, queue: QueueName, policy: Policy) {
+  if @policies.size >= max_queues and not @policies.has(queue) { fail Refusal.too_many_queues }
+  @policies[queue] = policy
 }
 
-pub data Stats { visible: Size, policy: Policy }
+pub data Stats { visible: Size, hidden: Size, policy: Policy }
 
-pub fn Broker.stats(self, name: QueueName) -> Stats? {
-  queue = try @queues.get(name)
-  Stats { visible: queue.visible.size(), policy: queue.policy }
+pub fn Broker.stats(self, queue: QueueName) -> Stats? {
+  policy = try @policies.get(queue)
+  Stats { visible: @index.visible_count(queue), hidden: @index.hidden_count(queue), policy }
 }
 
 // ## Snapshots
 
 pub type Row =
-  | header(last_id: MessageId)
+  | header(last_id: MessageId, now: Moment)
   | queue(name: QueueName, policy: Policy)
   | message(Message)
 
@@ -65,15 +101,18 @@ pub Broker is state_machine.InRows {
   Row = Row
 
   fn each_row(self, save: fn(take Row)) {
-    save(:header(@last_id))
-    for name, queue in @queues { save(:queue(name, queue.policy)) }
+    save(:header(@last_id, @now))
+    for name, policy in @policies { save(:queue(name, policy)) }
     for _, message in @messages { save(:message(message)) }
   }
 
   fn restore(edit self, row: Row) {
     match row {
-      :header(last_id) => @last_id = last_id
-      :queue(name, policy) => @queues[name] = Queue { policy }
+      :header(last_id, now) => {
+        @last_id = last_id
+        @now = now
+      }
+      :queue(name, policy) => @policies[name] = policy
       :message(message) => @add(message)
     }
   }

@@ -13,3 +13,26 @@ pub fn ask(connection: Str, request: Str) -> Text {
 }
 
 pub fn send(queue: Str, body: Str) -> Text { ask("producer", "SEND {queue} {body.size}\n{body}") }
+
+pub data Received { id: Int, handle: Text, timeout_ms: Int, receives: Int, body: Text }
+
+// Returns none if the reply isn't a whole message.
+pub fn parse_message(reply: Str) -> Received? {
+  (heading, rest) = reply.cut('\n')
+  body = try rest
+  ["MESSAGE", id, handle, timeout_ms, receives, size] = heading.split(' ').list() else return none
+  if size != "{body.size}" { return none }
+  Received {
+    id: try id.to_int(),
+    handle,
+    timeout_ms: try timeout_ms.to_int(),
+    receives: try receives.to_int(),
+    body,
+  }
+}
+
+// Fails the test unless the queue has a message to give at once.
+pub fn receive(connection: Str, queue: Str) -> Received {
+  reply = ask(connection, "RECEIVE {queue}")
+  parse_message(reply) else panic("expected a message, but got {reply}")
+}

@@ -7,8 +7,9 @@ import net
 import system
 import server/listener
 import server/state_machine
-import ./engine { Engine }
+import ./engine { Engine, ServerClock }
 import ./talk
+import ./timer
 
 data Options is cli.Cli {
   listen: net.Address,  // where clients connect
@@ -23,6 +24,7 @@ fn serve(address: net.Address) {
     port => Console.line("listening on {address.line_with_port(port)}"),
     connection => talk.handle_connection(edit connection),
     talk.send_goodbye,
+    background: timer.run,
   )
   if not has_listened { fail error.other("the server couldn't listen") }
 }
@@ -33,5 +35,9 @@ fn main() {
   system.private_file_modes()  // so that this machine's other users can't read the messages
   options = cli.read<Options>("queue")
   folder: Path = options.data?.path() else "data"
-  with Engine = state_machine.new() { engine.run(folder, () => serve(options.listen)) }
+  with Engine = state_machine.new() {
+    engine.run(folder, () => {
+      with ServerClock = engine.start_clock() { serve(options.listen) }
+    })
+  }
 }

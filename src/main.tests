@@ -2,7 +2,7 @@
 import server/scenarios {
   checkpoint, close, power_loss, send_sigterm, set_disk_fault, start, write_bytes,
 }
-import ./client { ask, send, with_server }
+import ./client { ask, receive, send, with_server }
 
 with scenarios
 
@@ -10,9 +10,9 @@ test "an operator creates a queue and changes its timeout" {
   with_server(() => {
     expect ask("operator", "STATS jobs") == "ERR no_queue"
     expect ask("operator", "QUEUE jobs 30000") == "OK"
-    expect ask("other", "STATS jobs") == "OK 0 30000"
+    expect ask("other", "STATS jobs") == "OK 0 0 30000"
     expect ask("operator", "QUEUE jobs 500") == "OK"
-    expect ask("other", "STATS jobs") == "OK 0 500"
+    expect ask("other", "STATS jobs") == "OK 0 0 500"
   })
 }
 
@@ -23,8 +23,8 @@ test "queues survive a shutdown and a power failure" {
     expect ask("second", "QUEUE mail 500") == "OK"
     power_loss()
     start([])
-    expect ask("third", "STATS jobs") == "OK 0 30000"
-    expect ask("third", "STATS mail") == "OK 0 500"
+    expect ask("third", "STATS jobs") == "OK 0 0 30000"
+    expect ask("third", "STATS mail") == "OK 0 0 500"
   })
 }
 
@@ -37,8 +37,22 @@ test "messages are counted in their own queue, and their ids go on after a resta
 
     start([])
     expect ask("later", "SEND jobs 3\r\ntwo\r") == "OK 3"
-    expect ask("later", "STATS jobs") == "OK 2 500"
-    expect ask("later", "STATS mail") == "OK 1 500"
+    expect ask("later", "STATS jobs") == "OK 2 0 500"
+    expect ask("later", "STATS mail") == "OK 1 0 500"
+  })
+}
+
+test "messages are received oldest first, each by one worker" {
+  with_server(() => {
+    expect ask("ann", "RECEIVE jobs") == "ERR no_queue"
+    expect ask("operator", "QUEUE jobs 30000") == "OK"
+    expect send("jobs", "two\nlines") == "OK 1"
+    expect send("jobs", "") == "OK 2"
+
+    (first, second) = (receive("ann", "jobs"), receive("bob", "jobs"))
+    expect (first.id, first.receives, first.body) == (1, 1, "two\nlines")
+    expect (second.id, second.receives, second.body) == (2, 1, "")
+    expect ask("cy", "RECEIVE jobs") == "EMPTY"
   })
 }
 
@@ -49,7 +63,7 @@ test "a body that's cut off, too large, or longer than its stated size isn't sto
     expect ask("too large", "SEND jobs 1048577") == "ERR bad_request"
     expect ask("cut off", "SEND jobs 9\nfour") == ""
     close("cut off")
-    expect ask("operator", "STATS jobs") == "OK 0 500"
+    expect ask("operator", "STATS jobs") == "OK 0 0 500"
   })
 }
 
@@ -70,7 +84,7 @@ test "a change that doesn't fit on the disk is refused, and has no effect" {
     expect ask("operator", "QUEUE jobs 500") == "OK"
     set_disk_fault(:full)
     expect ask("operator", "QUEUE jobs 900") == "ERR full"
-    expect ask("operator", "STATS jobs") == "OK 0 500"
+    expect ask("operator", "STATS jobs") == "OK 0 0 500"
   })
 }
 

@@ -1,18 +1,41 @@
 // One message, and the rules for changing it. Other modules can't write its fields.
 import bytes { Bytes }
-import ./queue_policy { QueueName }
+import uuid { Uuid }
+import ./queue_policy { Policy, QueueName }
 
 // Ids count from 1, so a lower one belongs to an older message.
 pub type MessageId = distinct Int
+
+// A receipt handle. Its serial number sets it apart from the message's other handles, and its
+// secret keeps anyone else from guessing it.
+pub data Handle { message: MessageId, serial: Size, secret: Uuid }
 
 pub type Message {
   pub readonly id: MessageId,
   pub readonly body: List<u8>,
   pub readonly queue: QueueName,
+  pub readonly visible_at: Moment,
+  pub readonly receives: Size = 0,  // How often it's been received since it entered this queue.
+  pub readonly handles_issued: Size = 0,
+  pub readonly handle: Handle? = none,  // The only handle that works.
 }
 
 pub Message is Bytes
 
-pub fn Message.new(id: MessageId, take body: List<u8>, queue: QueueName) -> Message {
-  Message { id, body, queue }
+pub fn Message.new(id: MessageId, take body: List<u8>, queue: QueueName, now: Moment) -> Message {
+  Message { id, body, queue, visible_at: now }
+}
+
+pub fn Message.is_visible(self, now: Moment) -> Bool { @visible_at <= now }
+
+// Hides the message for the queue's timeout, and returns a handle that replaces the last one.
+pub fn Message.receive(edit self, policy: Policy, now: Moment, secret: Uuid) -> Handle {
+  require @is_visible(now)
+
+  @visible_at = now + policy.timeout
+  @receives += 1
+  @handles_issued += 1
+  handle = Handle { message: @id, serial: @handles_issued, secret }
+  @handle = handle
+  handle
 }

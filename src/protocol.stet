@@ -1,7 +1,8 @@
 // Parses requests and words the replies. README.md describes both.
 import error
-import ./broker { Stats }
+import ./broker { Delivery, Stats }
 import ./commands { Answer }
+import ./messages { Handle }
 import ./queue_policy { Policy, QueueName, Timeout }
 import ./refusal { Refusal }
 
@@ -14,6 +15,7 @@ pub type Request =
   | configure(queue: QueueName, policy: Policy)
   | stats(queue: QueueName)
   | send(queue: QueueName, size: BodySize)
+  | receive(queue: QueueName)
 
 // Returns none if the line isn't a request, or if one of its values is out of range.
 pub fn parse(line: [u8]) -> Request? {
@@ -23,6 +25,7 @@ pub fn parse(line: [u8]) -> Request? {
     ["STATS", queue] => :stats(try QueueName.of(queue))
     ["SEND", queue, size] =>
       :send(try QueueName.of(queue), try BodySize.of(try size.parse_digits(10)))
+    ["RECEIVE", queue] => :receive(try QueueName.of(queue))
     else => none
   }
 }
@@ -40,14 +43,26 @@ pub fn answer_reply(answer: Answer) -> List<u8> {
   match answer {
     :done => reply_line("OK")
     :sent(id) => reply_line("OK {Int(id)}")
+    :received(delivery) => delivery_reply(delivery)
   }
 }
 
-pub fn stats_reply(stats: Stats) -> List<u8> {
-  reply_line("OK {stats.visible} {stats.policy.timeout.ms()}")
+fn delivery_reply(delivery: Delivery) -> List<u8> {
+  Delivery { handle, timeout, receives, body } = delivery
+  id = Int(handle.message)
+  heading = "MESSAGE {id} {handle_text(handle)} {timeout.ms()} {receives} {body.size}\n"
+  concat([heading, body, "\n"])
 }
 
-pub fn refusal_reply(refusal: Refusal) -> List<u8> { reply_line("ERR {refusal.name}") }
+fn handle_text(handle: Handle) -> Text { "{Int(handle.message)}.{handle.serial}.{handle.secret}" }
+
+pub fn stats_reply(stats: Stats) -> List<u8> {
+  reply_line("OK {stats.visible} {stats.hidden} {stats.policy.timeout.ms()}")
+}
+
+pub fn refusal_reply(refusal: Refusal) -> List<u8> {
+  if refusal is :empty { reply_line("EMPTY") } else { reply_line("ERR {refusal.name}") }
+}
 
 // The reply for when the disk or memory kept the server from answering.
 pub fn failure_reply(failure: error.Error) -> List<u8> {

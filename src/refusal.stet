@@ -1,4 +1,5 @@
-// Why a well-formed request was refused. The client gets "ERR" and the case's name.
+// Why a well-formed request was refused. The client gets "ERR" and the case's name, or "EMPTY".
 pub type Refusal =
   | no_queue         // There's no queue with that name.
   | too_many_queues  // The server has as many queues as it allows.
+  | empty            // The queue has no visible message.

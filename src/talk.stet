@@ -1,8 +1,9 @@
 // Handles one connection: it reads each request, carries it out, and sends the reply.
 import error
 import net
+import uuid
 import server/listener
-import ./commands { Command }
+import ./commands { Action }
 import ./engine
 import ./protocol
 import ./refusal { Refusal }
@@ -40,6 +41,7 @@ fn answer_next_request(edit connection: listener.Connection) -> List<u8> {
     :configure(queue, policy) => execute(:configure(queue, policy))
     :stats(queue) => protocol.stats_reply(engine.stats(queue))
     :send(queue, size) => execute(:send(queue, read_body(edit connection, size)))
+    :receive(queue) => execute(:receive(queue, uuid.v4(Random.bytes(16))))
   }
 }
 
@@ -49,7 +51,7 @@ fn read_body(edit connection: listener.Connection, size: protocol.BodySize) -> L
   body
 }
 
-fn execute(take command: Command) -> List<u8> { protocol.answer_reply(engine.execute(command)) }
+fn execute(take action: Action) -> List<u8> { protocol.answer_reply(engine.execute(action)) }
 
 // The listener calls this whenever a connection ends, unless handle_connection returned normally.
 pub fn send_goodbye(socket: net.Conn, reason: listener.EndReason) {
