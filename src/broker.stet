@@ -73,6 +73,27 @@ pub fn Broker.receive(edit self, queue: QueueName, secret: Uuid) -> Delivery {
   Delivery { handle, timeout: policy.timeout, receives: message.receives, body: message.body }
 }
 
+fn Broker.check_handle(self, handle: Handle) {
+  message = @messages.get(handle.message) else fail Refusal.no_message
+  if message.handle != handle { fail Refusal.stale_handle }
+}
+
+pub fn Broker.delete(edit self, handle: Handle) {
+  @check_handle(handle)
+  @index.remove(@messages[handle.message])
+  @messages.swap_remove(handle.message)
+}
+
+// Returns how long the message will now stay hidden.
+pub fn Broker.extend(edit self, handle: Handle, timeout: Timeout) -> Duration {
+  @check_handle(handle)
+  edit message = @messages[handle.message]
+  @index.remove(message)
+  message.extend(timeout, @now)
+  @index.add(message, @now)
+  message.visible_at - @now
+}
+
 // ## Operators
 
 // Creates a queue, or replaces its policy.

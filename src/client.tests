@@ -36,3 +36,14 @@ pub fn receive(connection: Str, queue: Str) -> Received {
   reply = ask(connection, "RECEIVE {queue}")
   parse_message(reply) else panic("expected a message, but got {reply}")
 }
+
+// Runs a scenario in which Ann has just received the only message, for ten seconds.
+pub fn with_held_message(scenario: fn(Received)) {
+  with_server(() => {
+    expect ask("operator", "QUEUE jobs 10000") == "OK"
+    expect send("jobs", "paint") == "OK 1"
+    held = receive("ann", "jobs")
+    expect held.timeout_ms == 10_000
+    scenario(held)
+  })
+}

@@ -2,8 +2,8 @@
 import bytes { Bytes }
 import uuid { Uuid }
 import ./broker { Broker, Delivery, Outlook, Stats }
-import ./messages { MessageId }
-import ./queue_policy { Policy, QueueName }
+import ./messages { Handle, MessageId }
+import ./queue_policy { Policy, QueueName, Timeout }
 
 // A command carries its time and its random numbers, so that it does the same after a restart.
 pub data Command { now: Moment, action: Action }
@@ -14,9 +14,11 @@ pub type Action =
   | configure(queue: QueueName, policy: Policy)
   | send(queue: QueueName, body: List<u8>)
   | receive(queue: QueueName, secret: Uuid)
+  | delete(handle: Handle)
+  | extend(handle: Handle, timeout: Timeout)
   | pass_time
 
-pub type Answer = done | sent(MessageId) | received(Delivery)
+pub type Answer = done | sent(MessageId) | received(Delivery) | extended(time_left: Duration)
 
 pub type Query = stats(queue: QueueName) | outlook
 pub type QueryResult = stats(Stats?) | outlook(Outlook)
@@ -30,6 +32,11 @@ pub fn execute(edit state: Broker, command: Command) -> Answer {
     }
     :send(queue, body) => :sent(state.send(queue, body))
     :receive(queue, secret) => :received(state.receive(queue, secret))
+    :delete(handle) => {
+      state.delete(handle)
+      :done
+    }
+    :extend(handle, timeout) => :extended(state.extend(handle, timeout))
     :pass_time => :done
   }
 }
@@ -45,7 +52,7 @@ pub fn precheck(state: Broker, command: Command) {
 pub fn may_grow(command: Command) -> Bool {
   match command.action {
     :configure(_, _) | :send(_, _) => true
-    :receive(_, _) | :pass_time => false
+    :receive(_, _) | :delete(_) | :extend(_, _) | :pass_time => false
   }
 }
 

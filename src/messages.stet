@@ -1,7 +1,7 @@
 // One message, and the rules for changing it. Other modules can't write its fields.
 import bytes { Bytes }
 import uuid { Uuid }
-import ./queue_policy { Policy, QueueName }
+import ./queue_policy { Policy, QueueName, Timeout }
 
 // Ids count from 1, so a lower one belongs to an older message.
 pub type MessageId = distinct Int
@@ -38,4 +38,9 @@ pub fn Message.receive(edit self, policy: Policy, now: Moment, secret: Uuid) -> 
   handle = Handle { message: @id, serial: @handles_issued, secret }
   @handle = handle
   handle
+}
+
+// Keeps the message hidden for at least `timeout` from now.
+pub fn Message.extend(edit self, timeout: Timeout, now: Moment) {
+  @visible_at = max(@visible_at, now + timeout)
 }

@@ -1,8 +1,9 @@
 // Parses requests and words the replies. README.md describes both.
 import error
+import uuid
 import ./broker { Delivery, Stats }
 import ./commands { Answer }
-import ./messages { Handle }
+import ./messages { Handle, MessageId }
 import ./queue_policy { Policy, QueueName, Timeout }
 import ./refusal { Refusal }
 
@@ -16,6 +17,8 @@ pub type Request =
   | stats(queue: QueueName)
   | send(queue: QueueName, size: BodySize)
   | receive(queue: QueueName)
+  | delete(handle: Handle)
+  | extend(handle: Handle, timeout: Timeout)
 
 // Returns none if the line isn't a request, or if one of its values is out of range.
 pub fn parse(line: [u8]) -> Request? {
@@ -26,6 +29,8 @@ pub fn parse(line: [u8]) -> Request? {
     ["SEND", queue, size] =>
       :send(try QueueName.of(queue), try BodySize.of(try size.parse_digits(10)))
     ["RECEIVE", queue] => :receive(try QueueName.of(queue))
+    ["DELETE", handle] => :delete(try parse_handle(handle))
+    ["EXTEND", handle, timeout] => :extend(try parse_handle(handle), try parse_timeout(timeout))
     else => none
   }
 }
@@ -33,6 +38,15 @@ pub fn parse(line: [u8]) -> Request? {
 fn parse_duration(word: Str) -> Duration? { Duration.from_ms(try word.parse_digits(10)) }
 
 fn parse_timeout(word: Str) -> Timeout? { Timeout.of(try parse_duration(word)) }
+
+fn parse_handle(word: Str) -> Handle? {
+  [id, serial, secret] = word.split('.').list() else return none
+  Handle {
+    message: MessageId(try id.parse_digits(10)),
+    serial: try Size.of(try serial.parse_digits(10)),
+    secret: try uuid.parse(secret),
+  }
+}
 
 // ## Replies
 
@@ -44,6 +58,7 @@ pub fn answer_reply(answer: Answer) -> List<u8> {
     :done => reply_line("OK")
     :sent(id) => reply_line("OK {Int(id)}")
     :received(delivery) => delivery_reply(delivery)
+    :extended(time_left) => reply_line("OK {time_left.ms()}")
   }
 }
 

@@ -3,3 +3,5 @@ pub type Refusal =
   | no_queue         // There's no queue with that name.
   | too_many_queues  // The server has as many queues as it allows.
   | empty            // The queue has no visible message.
+  | no_message       // The handle's message has been deleted, or never existed.
+  | stale_handle     // The handle isn't the message's latest.

@@ -42,6 +42,8 @@ fn answer_next_request(edit connection: listener.Connection) -> List<u8> {
     :stats(queue) => protocol.stats_reply(engine.stats(queue))
     :send(queue, size) => execute(:send(queue, read_body(edit connection, size)))
     :receive(queue) => execute(:receive(queue, uuid.v4(Random.bytes(16))))
+    :delete(handle) => execute(:delete(handle))
+    :extend(handle, timeout) => execute(:extend(handle, timeout))
   }
 }
 

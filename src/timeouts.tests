@@ -1,21 +1,11 @@
 // A received message is hidden until its timeout passes, whatever happens meanwhile.
-import server/scenarios { checkpoint, kill, move_clock, power_loss, send_sigterm, start, wait }
-import ./client { ask, receive, send, with_server }
+import server/scenarios { kill, move_clock, power_loss, send_sigterm, start, wait }
+import ./client { ask, receive, with_held_message }
 
 with scenarios
 
-// Runs a scenario in which Ann has just received the only message, for ten seconds.
-fn with_held_message(scenario: fn()) {
-  with_server(() => {
-    expect ask("operator", "QUEUE jobs 10000") == "OK"
-    expect send("jobs", "paint") == "OK 1"
-    expect receive("ann", "jobs").timeout_ms == 10_000
-    scenario()
-  })
-}
-
 test "a message is hidden until its timeout passes, and then it comes back" {
-  with_held_message(() => {
+  with_held_message(_ => {
     wait(9500ms)
     expect ask("bob", "RECEIVE jobs") == "EMPTY"
     expect ask("operator", "STATS jobs") == "OK 0 1 10000"
@@ -27,7 +17,7 @@ test "a message is hidden until its timeout passes, and then it comes back" {
 }
 
 test "a shorter timeout for the queue doesn't cut short one that was already given" {
-  with_held_message(() => {
+  with_held_message(_ => {
     expect ask("operator", "QUEUE jobs 1") == "OK"
     wait(9s)
     expect ask("bob", "RECEIVE jobs") == "EMPTY"
@@ -37,7 +27,7 @@ test "a shorter timeout for the queue doesn't cut short one that was already giv
 }
 
 test "a jump of the machine's date neither ends a timeout nor holds it up" {
-  with_held_message(() => {
+  with_held_message(_ => {
     move_clock(each(1h, -1h))
     wait(9s)
     expect ask("bob", "RECEIVE jobs") == "EMPTY"
@@ -49,7 +39,7 @@ test "a jump of the machine's date neither ends a timeout nor holds it up" {
 type Stop = shutdown | crash | power_failure
 
 test "a timeout and a receive count outlast a restart, and the time that it's down counts" {
-  with_held_message(() => {
+  with_held_message(_ => {
     match each(Stop.all) {
       :shutdown => send_sigterm()
       :crash => kill()
@@ -65,7 +55,7 @@ test "a timeout and a receive count outlast a restart, and the time that it's do
 }
 
 test "a date that was set back before a restart doesn't hold a message up" {
-  with_held_message(() => {
+  with_held_message(_ => {
     send_sigterm()
     move_clock(-1h)
     start([])
