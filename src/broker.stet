@@ -25,10 +25,20 @@ pub fn Broker.new() -> Broker { Broker {} }
 // Ends the timeouts that have passed. Call it before each command.
 pub fn Broker.advance_to(edit self, now: Moment) {
   @now = max(@now, now)
-  while @index.first_timed_out(@now) is some(id) {
-    @index.remove(@messages[id])
-    @index.add(@messages[id], @now)
+  while @index.first_timed_out(@now) is some(id) { @release(id) }
+}
+
+// Offers a message that nobody holds to its queue's workers, or to the dead-letter queue's if it
+// has had all its receives.
+fn Broker.release(edit self, id: MessageId) {
+  edit message = @messages[id]
+  @index.remove(message)
+  policy = @policies[message.queue]
+  if policy.limit is some(limit) and not policy.allows_another_receive(message.receives) {
+    message.move_to(limit.dead_letter_queue)
   }
+
+  @index.add(message, @now)
 }
 
 pub fn Broker.has_timeout_due(self, now: Moment) -> Bool { @index.first_timed_out(now) is not none }
@@ -99,7 +109,25 @@ pub fn Broker.extend(edit self, handle: Handle, timeout: Timeout) -> Duration {
 // Creates a queue, or replaces its policy.
 pub fn Broker.configure(edit self, queue: QueueName, policy: Policy) {
   if @policies.size >= max_queues and not @policies.has(queue) { fail Refusal.too_many_queues }
-  @policies[queue] = policy
+  if policy.limit is some(limit) { @check_dead_letter_queue(queue, limit.dead_letter_queue) }
+  previous = @policies.put(queue, policy)
+
+  // A message may already have had all the receives that a new limit allows.
+  if previous?.limit != policy.limit {
+    for id in @index.all_visible(queue) { @release(id) }
+  }
+}
+
+// In a cycle of dead-letter queues, a bad message would be received forever.
+fn Broker.check_dead_letter_queue(self, queue: QueueName, dead_letter_queue: QueueName) {
+  var next = dead_letter_queue
+  while next != queue {
+    policy = @policies.get(next) else fail Refusal.no_dead_letter_queue
+    limit = policy.limit else return
+    next = limit.dead_letter_queue
+  }
+
+  fail Refusal.dead_letter_cycle
 }
 
 pub data Stats { visible: Size, hidden: Size, policy: Policy }

@@ -34,6 +34,10 @@ pub fn Index.remove(edit self, message: Message) {
 
 pub fn Index.oldest_visible(self, queue: QueueName) -> MessageId? { @visible.get(queue)?.first() }
 
+pub fn Index.all_visible(self, queue: QueueName) -> List<MessageId> {
+  @visible.get(queue)?.keys() else []
+}
+
 pub fn Index.next_timeout(self) -> Moment? { @hidden.first().map(((visible_at, _)) => visible_at) }
 
 // Returns a message that was added as hidden, and whose timeout has passed by `now`.

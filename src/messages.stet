@@ -30,7 +30,7 @@ pub fn Message.is_visible(self, now: Moment) -> Bool { @visible_at <= now }
 
 // Hides the message for the queue's timeout, and returns a handle that replaces the last one.
 pub fn Message.receive(edit self, policy: Policy, now: Moment, secret: Uuid) -> Handle {
-  require @is_visible(now)
+  require @is_visible(now), policy.allows_another_receive(@receives)
 
   @visible_at = now + policy.timeout
   @receives += 1
@@ -43,4 +43,11 @@ pub fn Message.receive(edit self, policy: Policy, now: Moment, secret: Uuid) -> 
 // Keeps the message hidden for at least `timeout` from now.
 pub fn Message.extend(edit self, timeout: Timeout, now: Moment) {
   @visible_at = max(@visible_at, now + timeout)
+}
+
+// Moves the message to a queue in which it starts afresh. No worker holds it there.
+pub fn Message.move_to(edit self, queue: QueueName) {
+  @queue = queue
+  @receives = 0
+  @handle = none
 }

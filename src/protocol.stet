@@ -4,7 +4,7 @@ import uuid
 import ./broker { Delivery, Stats }
 import ./commands { Answer }
 import ./messages { Handle, MessageId }
-import ./queue_policy { Policy, QueueName, Timeout }
+import ./queue_policy { MaxReceives, Policy, QueueName, ReceiveLimit, Timeout }
 import ./refusal { Refusal }
 
 pub const max_line_size = 512
@@ -25,6 +25,10 @@ pub fn parse(line: [u8]) -> Request? {
   match (try line.utf8()).words().list() {
     ["QUEUE", queue, timeout] =>
       :configure(try QueueName.of(queue), Policy { timeout: try parse_timeout(timeout) })
+    ["QUEUE", queue, timeout, max_receives, dead_letter_queue] => {
+      limit = try parse_limit(max_receives, dead_letter_queue)
+      :configure(try QueueName.of(queue), Policy { timeout: try parse_timeout(timeout), limit })
+    }
     ["STATS", queue] => :stats(try QueueName.of(queue))
     ["SEND", queue, size] =>
       :send(try QueueName.of(queue), try BodySize.of(try size.parse_digits(10)))
@@ -38,6 +42,13 @@ pub fn parse(line: [u8]) -> Request? {
 fn parse_duration(word: Str) -> Duration? { Duration.from_ms(try word.parse_digits(10)) }
 
 fn parse_timeout(word: Str) -> Timeout? { Timeout.of(try parse_duration(word)) }
+
+fn parse_limit(max_receives: Str, dead_letter_queue: Str) -> ReceiveLimit? {
+  ReceiveLimit {
+    max_receives: try MaxReceives.of(try max_receives.parse_digits(10)),
+    dead_letter_queue: try QueueName.of(dead_letter_queue),
+  }
+}
 
 fn parse_handle(word: Str) -> Handle? {
   [id, serial, secret] = word.split('.').list() else return none
@@ -72,7 +83,9 @@ fn delivery_reply(delivery: Delivery) -> List<u8> {
 fn handle_text(handle: Handle) -> Text { "{Int(handle.message)}.{handle.serial}.{handle.secret}" }
 
 pub fn stats_reply(stats: Stats) -> List<u8> {
-  reply_line("OK {stats.visible} {stats.hidden} {stats.policy.timeout.ms()}")
+  var text = "OK {stats.visible} {stats.hidden} {stats.policy.timeout.ms()}"
+  if stats.policy.limit is some(limit) { text += " {limit.max_receives} {limit.dead_letter_queue}" }
+  reply_line(text)
 }
 
 pub fn refusal_reply(refusal: Refusal) -> List<u8> {

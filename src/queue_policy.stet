@@ -6,8 +6,17 @@ const max_timeout = 24h * 365
 
 pub type QueueName = Text where is_queue_name(it)
 pub type Timeout = Duration where 1ms <= it <= max_timeout
+pub type MaxReceives = Int where it >= 1
 
-pub data Policy { timeout: Timeout }
+// A message that's been received `max_receives` times moves on, when its last timeout passes.
+pub data ReceiveLimit { max_receives: MaxReceives, dead_letter_queue: QueueName }
+
+pub data Policy { timeout: Timeout, limit: ReceiveLimit? = none }
+
+pub fn Policy.allows_another_receive(self, receives: Size) -> Bool {
+  limit = @limit else return true
+  receives < limit.max_receives
+}
 
 fn is_queue_name(text: Str) -> Bool {
   1 <= text.size <= max_name_size

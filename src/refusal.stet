@@ -1,7 +1,9 @@
 // Why a well-formed request was refused. The client gets "ERR" and the case's name, or "EMPTY".
 pub type Refusal =
-  | no_queue         // There's no queue with that name.
-  | too_many_queues  // The server has as many queues as it allows.
-  | empty            // The queue has no visible message.
-  | no_message       // The handle's message has been deleted, or never existed.
-  | stale_handle     // The handle isn't the message's latest.
+  | no_queue              // There's no queue with that name.
+  | too_many_queues       // The server has as many queues as it allows.
+  | no_dead_letter_queue  // There's no queue with the name that was given for dead letters.
+  | dead_letter_cycle     // The queue's dead letters would come back to it.
+  | empty                 // The queue has no visible message.
+  | no_message            // The handle's message has been deleted, or never existed.
+  | stale_handle          // The handle isn't the message's latest.

@@ -1,0 +1,105 @@
+// A message that's received too often moves to its queue's dead-letter queue.
+import server/scenarios { power_loss, start, wait }
+import ./client { Received, ask, receive, send, with_server }
+
+with scenarios
+
+// Runs a scenario with one message in a queue that allows two receives of a second each.
+fn with_limited_queue(scenario: fn()) {
+  with_server(() => {
+    expect ask("operator", "QUEUE dead 5000") == "OK"
+    expect ask("operator", "QUEUE jobs 1000 2 dead") == "OK"
+    expect send("jobs", "poison") == "OK 1"
+    scenario()
+  })
+}
+
+// Receives a message this many times, and lets each timeout pass. Returns the last delivery.
+fn abandon(queue: Str, times: Int) -> Received {
+  received = receive("worker", queue)
+  wait(Duration.from_ms(received.timeout_ms))
+  if times == 1 { received } else { abandon(queue, times - 1) }
+}
+
+test "a message moves when the timeout of its last receive passes, and not before" {
+  with_limited_queue(() => {
+    _ = abandon("jobs", 1)
+    expect receive("worker", "jobs").receives == 2
+    expect ask("operator", "STATS jobs") == "OK 0 1 1000 2 dead"
+    expect ask("operator", "STATS dead") == "OK 0 0 5000"
+
+    wait(1s)
+    expect ask("operator", "STATS jobs") == "OK 0 0 1000 2 dead"
+    expect ask("operator", "STATS dead") == "OK 1 0 5000"
+    expect ask("worker", "RECEIVE jobs") == "EMPTY"
+    letter = receive("operator", "dead")
+    expect (letter.id, letter.timeout_ms, letter.receives, letter.body) == (1, 5000, 1, "poison")
+  })
+}
+
+test "the last worker can still extend and delete the message" {
+  with_limited_queue(() => {
+    _ = abandon("jobs", 1)
+    last = receive("worker", "jobs")
+    expect ask("worker", "EXTEND {last.handle} 9000") == "OK 9000"
+    wait(8s)
+    expect ask("worker", "DELETE {last.handle}") == "OK"
+    wait(8s)
+    expect ask("operator", "STATS dead") == "OK 0 0 5000"
+  })
+}
+
+test "a late worker can't delete or hide a dead letter" {
+  with_limited_queue(() => {
+    last = abandon("jobs", 2)
+    expect ask("worker", "DELETE {last.handle}") == "ERR stale_handle"
+    expect ask("worker", "EXTEND {last.handle} 9000") == "ERR stale_handle"
+    expect ask("operator", "STATS dead") == "OK 1 0 5000"
+  })
+}
+
+test "a message whose last timeout passed while the server was down moves as it starts" {
+  with_limited_queue(() => {
+    _ = abandon("jobs", 1)
+    _ = receive("worker", "jobs")
+    power_loss()
+    wait(1m)
+    start([])
+    expect ask("later", "STATS dead") == "OK 1 0 5000"
+    expect ask("later", "RECEIVE jobs") == "EMPTY"
+  })
+}
+
+test "a lower limit moves a visible message at once, and a hidden one when its timeout passes" {
+  with_limited_queue(() => {
+    expect send("jobs", "also poison") == "OK 2"
+    held = receive("slow worker", "jobs")
+    expect ask("slow worker", "EXTEND {held.handle} 9000") == "OK 9000"
+    _ = abandon("jobs", 1)
+    expect send("jobs", "fresh") == "OK 3"
+
+    expect ask("operator", "QUEUE jobs 1000 1 dead") == "OK"
+    expect ask("operator", "STATS jobs") == "OK 1 1 1000 1 dead"
+    expect ask("operator", "STATS dead") == "OK 1 0 5000"
+    wait(9s)
+    expect ask("operator", "STATS dead") == "OK 2 0 5000"
+  })
+}
+
+test "a queue with no dead-letter queue has no limit" {
+  with_limited_queue(() => {
+    expect ask("operator", "QUEUE jobs 1000") == "OK"
+    expect abandon("jobs", 5).receives == 5
+  })
+}
+
+test "a dead-letter queue has to exist, and can't lead back to its own queue" {
+  with_limited_queue(() => {
+    expect ask("operator", "QUEUE mail 1000 2 nowhere") == "ERR no_dead_letter_queue"
+    expect ask("operator", "STATS mail") == "ERR no_queue"
+    expect ask("operator", "QUEUE jobs 1000 2 jobs") == "ERR dead_letter_cycle"
+    expect ask("operator", "QUEUE mail 1000 2 jobs") == "OK"
+    expect ask("operator", "QUEUE dead 1000 2 mail") == "ERR dead_letter_cycle"
+    expect ask("operator", "STATS dead") == "OK 0 0 5000"
+  })
+}
