@@ -35,7 +35,7 @@ fn Broker.release(edit self, id: MessageId) {
   @index.remove(message)
   policy = @policies[message.queue]
   if policy.limit is some(limit) and not policy.allows_another_receive(message.receives) {
-    message.move_to(limit.dead_letter_queue)
+    message.move_to_dead_letters(limit.dead_letter_queue)
   }
 
   @index.add(message, @now)
@@ -128,6 +128,21 @@ fn Broker.check_dead_letter_queue(self, queue: QueueName, dead_letter_queue: Que
   }
 
   fail Refusal.dead_letter_cycle
+}
+
+// Moves a queue's dead letters back to where they came from, and returns how many moved. One that's
+// hidden stays, since someone is working on it.
+pub fn Broker.redrive(edit self, queue: QueueName) -> Size {
+  if not @policies.has(queue) { fail Refusal.no_queue }
+  letters = @index.all_visible(queue).filter(id => @messages[id].is_dead_letter())
+  for id in letters {
+    edit message = @messages[id]
+    @index.remove(message)
+    message.move_back()
+    @index.add(message, @now)
+  }
+
+  letters.size
 }
 
 pub data Stats { visible: Size, hidden: Size, policy: Policy }

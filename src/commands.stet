@@ -16,9 +16,15 @@ pub type Action =
   | receive(queue: QueueName, secret: Uuid)
   | delete(handle: Handle)
   | extend(handle: Handle, timeout: Timeout)
+  | redrive(queue: QueueName)
   | pass_time
 
-pub type Answer = done | sent(MessageId) | received(Delivery) | extended(time_left: Duration)
+pub type Answer =
+  | done
+  | sent(MessageId)
+  | received(Delivery)
+  | extended(time_left: Duration)
+  | moved(count: Size)
 
 pub type Query = stats(queue: QueueName) | outlook
 pub type QueryResult = stats(Stats?) | outlook(Outlook)
@@ -37,6 +43,7 @@ pub fn execute(edit state: Broker, command: Command) -> Answer {
       :done
     }
     :extend(handle, timeout) => :extended(state.extend(handle, timeout))
+    :redrive(queue) => :moved(state.redrive(queue))
     :pass_time => :done
   }
 }
@@ -52,7 +59,7 @@ pub fn precheck(state: Broker, command: Command) {
 pub fn may_grow(command: Command) -> Bool {
   match command.action {
     :configure(_, _) | :send(_, _) => true
-    :receive(_, _) | :delete(_) | :extend(_, _) | :pass_time => false
+    :receive(_, _) | :delete(_) | :extend(_, _) | :redrive(_) | :pass_time => false
   }
 }
 

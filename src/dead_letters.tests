@@ -103,3 +103,47 @@ test "a dead-letter queue has to exist, and can't lead back to its own queue" {
     expect ask("operator", "STATS dead") == "OK 0 0 5000"
   })
 }
+
+test "each dead letter goes back to its own queue with all its receives, even after a restart" {
+  with_limited_queue(() => {
+    expect ask("operator", "QUEUE mail 1000 1 dead") == "OK"
+    expect send("mail", "bounce") == "OK 2"
+    expect send("dead", "was always here") == "OK 3"
+    last = abandon("jobs", 2)
+    _ = abandon("mail", 1)
+
+    start([])
+    expect ask("later", "REDRIVE dead") == "OK 2"
+    expect ask("later", "REDRIVE dead") == "OK 0"
+    expect ask("later", "REDRIVE nowhere") == "ERR no_queue"
+    expect ask("later", "DELETE {last.handle}") == "ERR stale_handle"
+    for (queue, id) in [("jobs", 1), ("mail", 2), ("dead", 3)] {
+      received = receive("later", queue)
+      expect (received.id, received.receives) == (id, 1)
+    }
+  })
+}
+
+test "a dead letter that someone holds isn't moved back until their timeout passes" {
+  with_limited_queue(() => {
+    _ = abandon("jobs", 2)
+    held = receive("inspector", "dead")
+    expect ask("operator", "REDRIVE dead") == "OK 0"
+    wait(5s)
+    expect ask("operator", "REDRIVE dead") == "OK 1"
+    expect ask("inspector", "DELETE {held.handle}") == "ERR stale_handle"
+  })
+}
+
+test "a message goes back along a chain of dead-letter queues one step at a time" {
+  with_limited_queue(() => {
+    expect ask("operator", "QUEUE archive 1000") == "OK"
+    expect ask("operator", "QUEUE dead 1000 1 archive") == "OK"
+    _ = abandon("jobs", 2)
+    _ = abandon("dead", 1)
+    expect ask("operator", "REDRIVE archive") == "OK 1"
+    expect ask("operator", "REDRIVE dead") == "OK 1"
+    expect ask("operator", "REDRIVE jobs") == "OK 0"
+    expect receive("worker", "jobs").body == "poison"
+  })
+}

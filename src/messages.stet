@@ -18,6 +18,8 @@ pub type Message {
   pub readonly receives: Size = 0,  // How often it's been received since it entered this queue.
   pub readonly handles_issued: Size = 0,
   pub readonly handle: Handle? = none,  // The only handle that works.
+  // The queues that it left as a dead letter, in order.
+  pub readonly died_in: List<QueueName> = [],
 }
 
 pub Message is Bytes
@@ -45,8 +47,21 @@ pub fn Message.extend(edit self, timeout: Timeout, now: Moment) {
   @visible_at = max(@visible_at, now + timeout)
 }
 
-// Moves the message to a queue in which it starts afresh. No worker holds it there.
-pub fn Message.move_to(edit self, queue: QueueName) {
+pub fn Message.move_to_dead_letters(edit self, dead_letter_queue: QueueName) {
+  @died_in.push(@queue)
+  @start_afresh_in(dead_letter_queue)
+}
+
+pub fn Message.is_dead_letter(self) -> Bool { not @died_in.is_empty() }
+
+// Returns a dead letter to the queue that it came from.
+pub fn Message.move_back(edit self) {
+  require @is_dead_letter()
+
+  @start_afresh_in(@died_in.remove(@died_in.size - 1))
+}
+
+fn Message.start_afresh_in(edit self, take queue: QueueName) {
   @queue = queue
   @receives = 0
   @handle = none

@@ -15,6 +15,7 @@ pub type BodySize = Int where 0 <= it <= max_body_size
 pub type Request =
   | configure(queue: QueueName, policy: Policy)
   | stats(queue: QueueName)
+  | redrive(queue: QueueName)
   | send(queue: QueueName, size: BodySize)
   | receive(queue: QueueName)
   | delete(handle: Handle)
@@ -30,6 +31,7 @@ pub fn parse(line: [u8]) -> Request? {
       :configure(try QueueName.of(queue), Policy { timeout: try parse_timeout(timeout), limit })
     }
     ["STATS", queue] => :stats(try QueueName.of(queue))
+    ["REDRIVE", queue] => :redrive(try QueueName.of(queue))
     ["SEND", queue, size] =>
       :send(try QueueName.of(queue), try BodySize.of(try size.parse_digits(10)))
     ["RECEIVE", queue] => :receive(try QueueName.of(queue))
@@ -70,6 +72,7 @@ pub fn answer_reply(answer: Answer) -> List<u8> {
     :sent(id) => reply_line("OK {Int(id)}")
     :received(delivery) => delivery_reply(delivery)
     :extended(time_left) => reply_line("OK {time_left.ms()}")
+    :moved(count) => reply_line("OK {count}")
   }
 }
 

@@ -40,6 +40,7 @@ fn answer_next_request(edit connection: listener.Connection) -> List<u8> {
   match request {
     :configure(queue, policy) => execute(:configure(queue, policy))
     :stats(queue) => protocol.stats_reply(engine.stats(queue))
+    :redrive(queue) => execute(:redrive(queue))
     :send(queue, size) => execute(:send(queue, read_body(edit connection, size)))
     :receive(queue) => execute(:receive(queue, uuid.v4(Random.bytes(16))))
     :delete(handle) => execute(:delete(handle))
