@@ -44,10 +44,14 @@ fn Broker.release(edit self, id: MessageId) {
 pub fn Broker.has_timeout_due(self, now: Moment) -> Bool { @index.first_timed_out(now) is not none }
 
 // What the server has to watch for between commands.
-pub data Outlook { now: Moment, next_timeout: Moment? }
+pub data Outlook { now: Moment, next_timeout: Moment?, stocked_queues: List<QueueName> }
 
 pub fn Broker.outlook(self) -> Outlook {
-  Outlook { now: @now, next_timeout: @index.next_timeout() }
+  Outlook {
+    now: @now,
+    next_timeout: @index.next_timeout(),
+    stocked_queues: @index.stocked_queues(),
+  }
 }
 
 // ## Producers

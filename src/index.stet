@@ -38,6 +38,9 @@ pub fn Index.all_visible(self, queue: QueueName) -> List<MessageId> {
   @visible.get(queue)?.keys() else []
 }
 
+// The queues that have a visible message.
+pub fn Index.stocked_queues(self) -> List<QueueName> { @visible.keys() }
+
 pub fn Index.next_timeout(self) -> Moment? { @hidden.first().map(((visible_at, _)) => visible_at) }
 
 // Returns a message that was added as hidden, and whose timeout has passed by `now`.

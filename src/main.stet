@@ -9,7 +9,8 @@ import server/listener
 import server/state_machine
 import ./engine { Engine, ServerClock }
 import ./talk
-import ./timer
+import ./waiting { Lines }
+import ./watcher
 
 data Options is cli.Cli {
   listen: net.Address,  // where clients connect
@@ -24,7 +25,7 @@ fn serve(address: net.Address) {
     port => Console.line("listening on {address.line_with_port(port)}"),
     connection => talk.handle_connection(edit connection),
     talk.send_goodbye,
-    background: timer.run,
+    background: watcher.run,
   )
   if not has_listened { fail error.other("the server couldn't listen") }
 }
@@ -37,7 +38,7 @@ fn main() {
   folder: Path = options.data?.path() else "data"
   with Engine = state_machine.new() {
     engine.run(folder, () => {
-      with ServerClock = engine.start_clock() { serve(options.listen) }
+      with ServerClock = engine.start_clock(), Lines = waiting.new() { serve(options.listen) }
     })
   }
 }

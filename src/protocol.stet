@@ -17,7 +17,7 @@ pub type Request =
   | stats(queue: QueueName)
   | redrive(queue: QueueName)
   | send(queue: QueueName, size: BodySize)
-  | receive(queue: QueueName)
+  | receive(queue: QueueName, patience: Duration)
   | delete(handle: Handle)
   | extend(handle: Handle, timeout: Timeout)
 
@@ -34,7 +34,8 @@ pub fn parse(line: [u8]) -> Request? {
     ["REDRIVE", queue] => :redrive(try QueueName.of(queue))
     ["SEND", queue, size] =>
       :send(try QueueName.of(queue), try BodySize.of(try size.parse_digits(10)))
-    ["RECEIVE", queue] => :receive(try QueueName.of(queue))
+    ["RECEIVE", queue] => :receive(try QueueName.of(queue), 0s)
+    ["RECEIVE", queue, patience] => :receive(try QueueName.of(queue), try parse_duration(patience))
     ["DELETE", handle] => :delete(try parse_handle(handle))
     ["EXTEND", handle, timeout] => :extend(try parse_handle(handle), try parse_timeout(timeout))
     else => none

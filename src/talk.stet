@@ -1,12 +1,12 @@
 // Handles one connection: it reads each request, carries it out, and sends the reply.
 import error
 import net
-import uuid
 import server/listener
 import ./commands { Action }
 import ./engine
 import ./protocol
 import ./refusal { Refusal }
+import ./waiting
 
 pub const options: listener.Options = listener.Options {
   idle_timeout: 15m,  // A worker is silent while it works on a message.
@@ -42,7 +42,8 @@ fn answer_next_request(edit connection: listener.Connection) -> List<u8> {
     :stats(queue) => protocol.stats_reply(engine.stats(queue))
     :redrive(queue) => execute(:redrive(queue))
     :send(queue, size) => execute(:send(queue, read_body(edit connection, size)))
-    :receive(queue) => execute(:receive(queue, uuid.v4(Random.bytes(16))))
+    :receive(queue, patience) =>
+      protocol.answer_reply(waiting.receive(edit connection, queue, patience))
     :delete(handle) => execute(:delete(handle))
     :extend(handle, timeout) => execute(:extend(handle, timeout))
   }

@@ -1,0 +1,149 @@
+// Receivers that wait are served in the order that they began waiting.
+import tasks
+import server/scenarios { checkpoint, close, send_sigterm, set_disk_fault, wait, write_bytes }
+import ./client { ask, parse_message, send, with_held_message, with_server }
+
+with scenarios
+
+fn with_empty_queue(scenario: fn()) {
+  with_server(() => {
+    expect ask("operator", "QUEUE jobs 600000") == "OK"
+    scenario()
+  })
+}
+
+// Sends a request without waiting for its reply.
+fn post(connection: Str, request: Str) {
+  expect write_bytes(connection, "{request}\n", 10ms).bytes().is_empty()
+}
+
+fn begin_waiting(connection: Str, queue: Str = "jobs") { post(connection, "RECEIVE {queue} 60000") }
+
+// Returns what the server sends within `timeout`, without its last newline.
+fn listen(connection: Str, timeout: Duration = 50ms) -> Text {
+  write_bytes(connection, "", timeout).bytes().utf8_lossy().trim_suffix("\n")
+}
+
+fn body_for(connection: Str, timeout: Duration = 50ms) -> Text? {
+  parse_message(listen(connection, timeout))?.body
+}
+
+test "each message goes at once to the receiver that has waited longest" {
+  with_empty_queue(() => {
+    for worker in ["ann", "bob", "cy"] { begin_waiting(worker) }
+    expect send("jobs", "first") == "OK 1"
+    expect body_for("ann") == "first"
+
+    begin_waiting("ann")
+    for (worker, body) in [("bob", "second"), ("cy", "third"), ("ann", "fourth")] {
+      expect send("jobs", body).starts_with("OK")
+      expect body_for(worker) == body
+    }
+  })
+}
+
+test "a receiver that would wait gets a message that's already there at once" {
+  with_empty_queue(() => {
+    expect send("jobs", "paint") == "OK 1"
+    reply = write_bytes("ann", "RECEIVE jobs {each(1, 60_000)}\n", 20ms)
+    expect reply.bytes().ends_with("\npaint\n")
+  })
+}
+
+test "a wait ends at its own time, wherever it is in line, and those behind keep their places" {
+  with_empty_queue(() => {
+    begin_waiting("ann")
+    post("bob", "RECEIVE jobs 2000")
+    begin_waiting("cy")
+    expect listen("bob", 1900ms) == ""
+    expect listen("bob", 200ms) == "EMPTY"
+
+    for body in ["first", "second"] { expect send("jobs", body).starts_with("OK") }
+    expect (body_for("ann"), body_for("cy")) == ("first", "second")
+  })
+}
+
+test "a receiver that won't wait is answered at once, even behind one that does" {
+  with_empty_queue(() => {
+    begin_waiting("ann")
+    expect write_bytes("bob", "RECEIVE jobs\n", 50ms).bytes() == "EMPTY\n"
+  })
+}
+
+test "nobody waits for a queue that doesn't exist" {
+  with_server(() => {
+    replies = simulate(only: [], () => tasks.map_index(3, i => ask("{i}", "RECEIVE jobs 60000")))
+    expect replies.all(reply => reply == "ERR no_queue")
+  })
+}
+
+test "a receiver that hangs up loses its place, and uses up none of a message's receives" {
+  with_empty_queue(() => {
+    for worker in ["ann", "bob"] { begin_waiting(worker) }
+    close("ann")
+    expect send("jobs", "paint") == "OK 1"
+    expect parse_message(listen("bob"))?.receives == 1
+  })
+}
+
+test "a receiver is woken by a timeout, by a dead letter and by a redrive" {
+  with_held_message(_ => {
+    expect ask("operator", "QUEUE dead 1000") == "OK"
+    expect ask("operator", "QUEUE jobs 1000 2 dead") == "OK"
+    for worker in ["bob", "cy"] { begin_waiting(worker) }
+    begin_waiting("inspector", "dead")
+    expect listen("bob", 9s) == ""
+    expect body_for("bob", 1s) == "paint"
+    expect body_for("inspector", 1s) == "paint"
+
+    wait(1s)
+    expect ask("operator", "REDRIVE dead") == "OK 1"
+    expect body_for("cy") == "paint"
+  })
+}
+
+test "a newcomer doesn't take a message that's on its way to a receiver who was waiting" {
+  with_empty_queue(() => {
+    begin_waiting("ann")
+    simulate(only: [], () => {
+      _ = tasks.all(() => send("jobs", "paint"), () => expect ask("bob", "RECEIVE jobs") == "EMPTY")
+    })
+
+    expect body_for("ann", 5s) == "paint"
+  })
+}
+
+test "a receiver has its place in line even while its first try waits for a slow disk" {
+  with_empty_queue(() => {
+    set_disk_fault(:slow(1s))
+    post("operator", "QUEUE other 1000")
+    begin_waiting("ann")
+    post("producer", "SEND jobs 5\npaint")
+    begin_waiting("bob")
+    expect body_for("ann", 10s) == "paint"
+    expect listen("bob") == ""
+  })
+}
+
+test "messages that arrive together go to the receivers in order" {
+  with_empty_queue(() => {
+    for i in 0..4 { begin_waiting("worker {i}") }
+    simulate(only: [], () => {
+      _ = tasks.map_index(3, i => ask("producer {i}", "SEND jobs 1\nx"))
+    })
+
+    for i in 0..3 { expect parse_message(listen("worker {i}", 5s))?.id == i + 1 }
+    expect listen("worker 3") == ""
+  })
+}
+
+test "a shutdown ends a wait" {
+  with_empty_queue(() => {
+    begin_waiting("ann")
+    since = checkpoint()
+    send_sigterm()
+    expect since.exit_codes() == [0]
+    expect checkpoint().at - since.at < 2000
+    expect listen("ann") == "EMPTY"
+  })
+}
