@@ -1,0 +1,112 @@
+// Compares the commands with the model, over long runs of random steps.
+import random { Rng }
+import server/state_machine { InRows }
+import ./model { Model, Rules, Step, model_secret, rules_text }
+import ./protocol
+import ./refusal
+
+const queue_names: List<Text> = ["a", "b", "c"]
+
+fn random_queue(edit rng: Rng) -> Text { queue_names[rng.below(queue_names.size)] }
+
+// Returns an id and a serial number, which are usually those of a message's latest handle.
+fn random_handle(edit rng: Rng, expected: Model) -> (Int, Int) {
+  item = rng.choice(expected.items) else return (rng.below(expected.sent + 2), 1)
+  (item.id, if rng.below(3) == 0 { rng.below(item.serial + 2) } else { item.serial })
+}
+
+fn random_step(edit rng: Rng, expected: Model) -> Step {
+  (queue, timeout) = (random_queue(edit rng), 1 + rng.below(6))
+  (id, serial) = random_handle(edit rng, expected)
+  match rng.below(20) {
+    0 => :configure(queue, Rules { timeout })
+    1..=3 => {
+      max_receives = 1 + rng.below(3)
+      :configure(queue, Rules { timeout, max_receives, dead_letter_queue: random_queue(edit rng) })
+    }
+    4..=6 => :send(queue, "body {expected.sent}")
+    7..=8 => :delete(id, serial)
+    9..=10 => :extend(id, serial, timeout)
+    11 => :redrive(queue)
+    12 => :stats(queue)
+    else => :receive(queue)
+  }
+}
+
+fn request_line(step: Step) -> Text {
+  match step {
+    :configure(queue, rules) => "QUEUE {queue} {rules_text(rules)}"
+    :send(queue, body) => "SEND {queue} {body.size}"
+    :receive(queue) => "RECEIVE {queue}"
+    :delete(id, serial) => "DELETE {id}.{serial}.{model_secret}"
+    :extend(id, serial, timeout) => "EXTEND {id}.{serial}.{model_secret} {timeout}"
+    :redrive(queue) => "REDRIVE {queue}"
+    :stats(queue) => "STATS {queue}"
+  }
+}
+
+// Handles a step as the server does, but with no connection or disk.
+fn reply_to(edit state: Broker, step: Step, now: Moment) -> List<u8> {
+  action: Action = match protocol.parse(request_line(step)) else panic("each step is well formed") {
+    :configure(queue, policy) => :configure(queue, policy)
+    :send(queue, _) => {
+      :send(_, body) = step else panic("only a send is parsed as one")
+      :send(queue, copy body.bytes)
+    }
+    :receive(queue, _) => :receive(queue, uuid.nil)
+    :delete(handle) => :delete(handle)
+    :extend(handle, timeout) => :extend(handle, timeout)
+    :redrive(queue) => :redrive(queue)
+    :stats(queue) => {
+      _ = execute(edit state, Command { now, action: :pass_time })
+      return protocol.stats_reply(state.stats(queue) else fail refusal.Refusal.no_queue)
+    }
+  }
+
+  precheck(state, Command { now, action })
+  protocol.answer_reply(execute(edit state, Command { now, action }))
+}
+
+fn through_snapshot(state: Broker) -> Broker {
+  var restored = Broker.new()
+  state.each_row(row => {
+    restored.restore(bytes.try_decode<broker.Row>(bytes.encode(row)) else panic("it reads back"))
+  })
+
+  restored
+}
+
+test "the commands agree with the model, with or without snapshots between them" (seed: u32) {
+  var rng = random.new(seed), state = Broker.new(), expected = Model {}
+  for _ in 0..200 {
+    expected.now += rng.below(2)
+    if rng.below(20) == 0 { state = through_snapshot(state) }
+    step = random_step(edit rng, expected)
+    reply = reply_to(edit state, step, Moment.from_ms(expected.now)) catch e {
+      protocol.refusal_reply(e)
+    }
+
+    expect reply.utf8_lossy() == "{expected.run(step)}\n"
+  }
+}
+
+fn run_at(edit state: Broker, ms: Int, action: Action) -> Answer {
+  execute(edit state, Command { now: Moment.from_ms(ms), action })
+}
+
+test "a command whose time is behind the last one's doesn't get a shorter timeout" {
+  var state = Broker.new()
+  _ = run_at(edit state, 100, :configure("jobs", Policy { timeout: 10ms }))
+  _ = run_at(edit state, 100, :send("jobs", []))
+  _ = run_at(edit state, 0, :receive("jobs", uuid.nil))
+  expect run_at(edit state, 109, :receive("jobs", uuid.nil)) fails :empty
+  expect run_at(edit state, 110, :receive("jobs", uuid.nil)) is :received(_)
+}
+
+test "there can be 10,000 queues, and their policies can still be changed" {
+  var state = Broker.new()
+  policy = Policy { timeout: 1s }
+  for i in 0..10_000 { state.configure("queue-{i}", policy) }
+  expect state.configure("another", policy) fails :too_many_queues
+  state.configure("queue-0", Policy { timeout: 2s })
+}

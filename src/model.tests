@@ -1,0 +1,127 @@
+// A slow, plain queue server, written from SPEC.md and README.md. It calls none of the real code.
+// Its times are in milliseconds, and its handles all have the same secret.
+
+pub const model_secret = "00000000-0000-0000-0000-000000000000"
+
+pub data Rules { timeout: Int, max_receives: Int = 0, dead_letter_queue: Text? = none }
+
+pub type Step =
+  | configure(queue: Text, rules: Rules)
+  | send(queue: Text, body: Text)
+  | receive(queue: Text)
+  | delete(id: Int, serial: Int)
+  | extend(id: Int, serial: Int, timeout: Int)
+  | redrive(queue: Text)
+  | stats(queue: Text)
+
+pub data Item {
+  id: Int,
+  body: Text,
+  path: List<Text>,  // The queue that it was sent to, and then each that it moved on to.
+  hidden_until: Int = 0,
+  receives: Int = 0,
+  serial: Int = 0,
+}
+
+fn Item.queue(self) -> Str { @path[@path.size - 1] }
+
+pub data Model {
+  now: Int = 0,
+  queues: Map<Text, Rules> = Map(),
+  items: List<Item> = [],
+  sent: Int = 0,
+}
+
+// Returns the reply, without its last newline.
+pub fn Model.run(edit self, step: Step) -> Text {
+  @move_dead_letters()
+  if step is :send(queue, _) | :receive(queue) | :redrive(queue) | :stats(queue) {
+    if not @queues.has(queue) { return "ERR no_queue" }
+  }
+
+  match step {
+    :configure(queue, rules) => @configure(queue, rules)
+    :send(queue, body) => {
+      @sent += 1
+      @items.push(Item { id: @sent, body, path: [queue] })
+      "OK {@sent}"
+    }
+    :receive(queue) => @receive(queue)
+    :delete(id, serial) => {
+      if @handle_error(id, serial) is some(reply) { return reply }
+      @items.retain(item => item.id != id)
+      "OK"
+    }
+    :extend(id, serial, timeout) => {
+      if @handle_error(id, serial) is some(reply) { return reply }
+      edit item = @items.first_where(other => other.id == id) else panic("it was just found")
+      item.hidden_until = max(item.hidden_until, @now + timeout)
+      "OK {item.hidden_until - @now}"
+    }
+    :redrive(queue) => @redrive(queue)
+    :stats(queue) => @stats(queue)
+  }
+}
+
+fn Model.move_dead_letters(edit self) {
+  for edit item in @items {
+    rules = @queues[item.queue()]
+    dead_letter_queue = rules.dead_letter_queue else continue
+    if item.hidden_until <= @now and item.receives >= rules.max_receives {
+      item.path.push(dead_letter_queue)
+      item.receives = 0
+    }
+  }
+}
+
+fn Model.configure(edit self, queue: Str, rules: Rules) -> Text {
+  var onward = rules.dead_letter_queue
+  while onward is some(name) {
+    if name == queue { return "ERR dead_letter_cycle" }
+    if not @queues.has(name) { return "ERR no_dead_letter_queue" }
+    onward = @queues[name].dead_letter_queue
+  }
+
+  @queues[queue] = rules
+  "OK"
+}
+
+fn Model.receive(edit self, queue: Str) -> Text {
+  (now, timeout) = (@now, @queues[queue].timeout)
+  edit item = @items.first_where(other => other.queue() == queue and other.hidden_until <= now)
+    else return "EMPTY"
+  item.hidden_until = now + timeout
+  item.receives += 1
+  item.serial += 1
+  handle = "{item.id}.{item.serial}.{model_secret}"
+  "MESSAGE {item.id} {handle} {timeout} {item.receives} {item.body.size}\n{item.body}"
+}
+
+fn Model.handle_error(self, id: Int, serial: Int) -> Text? {
+  item = @items.first_where(other => other.id == id) else return "ERR no_message"
+  if item.serial == serial and item.receives > 0 { none } else { "ERR stale_handle" }
+}
+
+fn Model.redrive(edit self, queue: Str) -> Text {
+  var count = 0
+  for edit item in @items {
+    if item.queue() == queue and item.path.size > 1 and item.hidden_until <= @now {
+      _ = item.path.pop()
+      item.receives = 0
+      count += 1
+    }
+  }
+
+  "OK {count}"
+}
+
+fn Model.stats(self, queue: Str) -> Text {
+  items = @items.filter(item => item.queue() == queue)
+  hidden = items.count(item => item.hidden_until > @now)
+  "OK {items.size - hidden} {hidden} {rules_text(@queues[queue])}"
+}
+
+pub fn rules_text(rules: Rules) -> Text {
+  dead_letter_queue = rules.dead_letter_queue else return "{rules.timeout}"
+  "{rules.timeout} {rules.max_receives} {dead_letter_queue}"
+}
