@@ -1,0 +1,161 @@
+// Clients that act at the same time, in many orders, and through crashes and a failing disk.
+import concurrency_check { Call }
+import sim
+import tasks
+import server/scenarios { close, power_loss, start, wait }
+import ./client { ask, parse_message, receive, send, with_server }
+import ./model { Model, Rules, Step, model_secret }
+
+with scenarios
+
+// ## Some order explains the replies
+
+const pace = concurrency_check.Timing { gaps: [0s, 1ms, 3ms] }
+
+fn record(caller: Str, step: Step, request: Str) -> Call<Step, Text> {
+  concurrency_check.call(step, pace, _ => ask(caller, request))
+}
+
+// Receives a message, and deletes it if there was one.
+fn receive_and_delete(caller: Str, patience_ms: Int) -> List<Call<Step, Text>> {
+  first = record(caller, :receive("jobs"), "RECEIVE jobs {patience_ms}")
+  reply = first.result else panic("these callers never give up")
+  held = parse_message(reply) else return [first]
+  [first, record(caller, :delete(held.id, held.receives), "DELETE {held.handle}")]
+}
+
+fn with_model_secret(reply: Str) -> Text {
+  held = parse_message(reply) else return reply
+  reply.replace(held.handle.last_bytes(model_secret.size), model_secret)
+}
+
+test "sends, receives and a late worker's delete behave as if they came one at a time" {
+  with_server(() => {
+    // Message 1 has timed out, and its worker is about to delete it. No other timeout will pass.
+    expect ask("operator", "QUEUE jobs 1000") == "OK"
+    expect send("jobs", "old") == "OK 1"
+    late = receive("late", "jobs")
+    expect ask("operator", "QUEUE jobs 600000") == "OK"
+    wait(1s)
+
+    var first = Model {}
+    _ = first.run(:configure("jobs", Rules { timeout: 1000 }))
+    _ = first.run(:send("jobs", "old"))
+    _ = first.run(:receive("jobs"))
+    _ = first.run(:configure("jobs", Rules { timeout: 600_000 }))
+    first.now += 1000
+
+    histories = simulate(only: [], () => tasks.map_index(5, i => match i {
+      0 => [record("late", :delete(1, 1), "DELETE {late.handle}")]
+      1 => [record("producer", :send("jobs", "new"), "SEND jobs 3\nnew")]
+      2 => receive_and_delete("waiting worker", 2000)
+      else => receive_and_delete("worker {i}", 0)
+    }))
+
+    last = record("operator", :stats("jobs"), "STATS jobs")
+    calls = concurrency_check.merge(histories + [[last]])
+    violation = concurrency_check.find_violation(first, calls, (expected, call) => {
+      expected.run(call.request) == call.result.map(reply => with_model_secret(reply))
+    })
+
+    expect violation is none
+  })
+}
+
+// ## No message is with two workers
+
+// A worker was promised the message until at least `until`, by the simulator's clock.
+data Hold { message: Int, until: Int }
+
+shared port Holds = HoldLog { add, all }
+
+type HoldLog { holds: List<Hold> = [] }
+
+fn HoldLog.add(edit self, hold: Hold) { @holds.push(hold) }
+
+fn HoldLog.all(self) -> List<Hold> { @holds }
+
+fn is_each_message_with_one_worker() -> Bool {
+  current = Holds.all().filter(hold => hold.until > Sim.now())
+  current.all(hold => current.count(other => other.message == hold.message) == 1)
+}
+
+// Uses a new connection, so that a reply that a fault held up isn't taken for the next one.
+fn ask_once(caller: Str, request: Str) -> Text {
+  reply = ask(caller, request)
+  close(caller)
+  reply
+}
+
+fn take_and_abandon(worker: Str) {
+  asked_at = Sim.now()
+  held = parse_message(ask_once(worker, "RECEIVE jobs 500")) else return
+  Holds.add(Hold { message: held.id, until: asked_at + held.timeout_ms })
+}
+
+test "whatever fails, a message is never with two workers, or received too often"
+    with Holds = HoldLog {} {
+  with_server(() => {
+    expect ask("operator", "QUEUE dead 1000") == "OK"
+    expect ask("operator", "QUEUE jobs 1500 2 dead") == "OK"
+    expect send("jobs", "poison") == "OK 1"
+
+    always(is_each_message_with_one_worker, () => simulate(() => {
+      _ = tasks.map_index(3, i => {
+        for _ in 0..6 { take_and_abandon("worker {i}") }
+      })
+    }))
+
+    expect Holds.all().size <= 2
+    if Sim.fault_count() == 0 { expect Holds.all().size == 2 }
+  })
+}
+
+// ## Nothing is lost or copied
+
+// Deletes every message in the queue, and returns their bodies.
+fn drain(queue: Str) -> List<Text> {
+  var bodies = List<Text>()
+  loop {
+    reply = ask("drainer", "RECEIVE {queue}")
+    if reply == "EMPTY" { return bodies }
+    held = parse_message(reply) else panic("expected a message, but got {reply}")
+    expect ask("drainer", "DELETE {held.handle}") == "OK"
+    bodies.push(held.body)
+  }
+}
+
+test "whatever fails, each confirmed message is in exactly one queue until it's deleted" {
+  with_server(() => {
+    expect ask("operator", "QUEUE dead 1000") == "OK"
+    expect ask("operator", "QUEUE jobs 1000 1 dead") == "OK"
+    for body in ["poison", "finished"] { expect send("jobs", body).starts_with("OK") }
+    _ = receive("ann", "jobs")
+    held = receive("bob", "jobs")
+
+    (deleted, sent, redriven) = simulate(() => {
+      (deleted, sent) = tasks.all(
+        () => ask_once("bob", "DELETE {held.handle}"),
+        () => ask_once("producer", "SEND jobs 3\nnew"),
+      )
+      wait(1s)  // Ann's message becomes a dead letter.
+      (deleted, sent, ask_once("operator", "REDRIVE dead"))
+    })
+
+    wait(2s)
+    power_loss()
+    start([])
+    (in_jobs, in_dead) = (drain("jobs"), drain("dead"))
+    found = in_jobs + in_dead
+    expect found.count(body => body == "poison") == 1
+    expect possible_effects(sent).has(found.count(body => body == "new"))
+    expect possible_effects(deleted).has(1 - found.count(body => body == "finished"))
+    if redriven.starts_with("OK") and redriven != "OK 0" { expect in_jobs.has("poison") }
+  })
+}
+
+// How many times a request that got this reply may have taken effect.
+fn possible_effects(reply: Str) -> List<Int> {
+  if reply.starts_with("OK") { return [1] }
+  if reply is "" | "ERR outcome_unknown" { [0, 1] } else { [0] }
+}
