@@ -13,6 +13,7 @@ const max_queues = 10_000
 pub type Broker {
   policies: Map<QueueName, Policy> = Map(),
   messages: Map<MessageId, Message> = Map(),
+  message_room: Size = 0,  // The most that `messages` has held since it last gave memory back.
   last_id: MessageId = MessageId(0),
   now: Moment = Moment.epoch(),  // The time of the latest command. It never goes back.
   index: Index = Index.new(),
@@ -66,6 +67,7 @@ pub fn Broker.send(edit self, queue: QueueName, body: [u8]) -> MessageId {
 fn Broker.add(edit self, take message: Message) {
   @index.add(message, @now)
   @messages.put(message.id, message)
+  @message_room = max(@message_room, @messages.size)
 }
 
 // ## Workers
@@ -96,6 +98,12 @@ pub fn Broker.delete(edit self, handle: Handle) {
   @check_handle(handle)
   @index.remove(@messages[handle.message])
   @messages.swap_remove(handle.message)
+
+  // A Map keeps its room as it empties, so a server that had been full would stay nearly full.
+  if @messages.size < @message_room / 4 {
+    @messages.shrink_to_fit()
+    @message_room = @messages.size
+  }
 }
 
 // Returns how long the message will now stay hidden.
