@@ -4,7 +4,7 @@ import bytes { Bytes }
 import uuid { Uuid }
 import server/state_machine
 import ./index { Index }
-import ./messages { Handle, Message, MessageId }
+import ./messages { Body, Handle, Message, MessageId }
 import ./queue_policy { Policy, QueueName, Timeout }
 import ./refusal { Refusal }
 
@@ -57,7 +57,7 @@ pub fn Broker.outlook(self) -> Outlook {
 
 // ## Producers
 
-pub fn Broker.send(edit self, queue: QueueName, body: [u8]) -> MessageId {
+pub fn Broker.send(edit self, queue: QueueName, body: Body) -> MessageId {
   if not @policies.has(queue) { fail Refusal.no_queue }
   @last_id = MessageId(Int(@last_id) + 1)
   @add(Message(@last_id, body, queue, @now))
@@ -72,7 +72,7 @@ fn Broker.add(edit self, take message: Message) {
 
 // ## Workers
 
-pub data Delivery { handle: Handle, timeout: Timeout, receives: Size, body: List<u8> }
+pub data Delivery { handle: Handle, timeout: Timeout, receives: Size, body: Body }
 
 pub fn Broker.oldest_visible(self, queue: QueueName) -> MessageId {
   if not @policies.has(queue) { fail Refusal.no_queue }

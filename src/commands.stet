@@ -2,7 +2,7 @@
 import bytes { Bytes }
 import uuid { Uuid }
 import ./broker { Broker, Delivery, Outlook, Stats }
-import ./messages { Handle, MessageId }
+import ./messages { Body, Handle, MessageId }
 import ./queue_policy { Policy, QueueName, Timeout }
 
 // A command carries its time and its random numbers, so that it does the same after a restart.
@@ -12,7 +12,7 @@ pub Command is Bytes
 
 pub type Action =
   | configure(queue: QueueName, policy: Policy)
-  | send(queue: QueueName, body: List<u8>)
+  | send(queue: QueueName, body: Body)
   | receive(queue: QueueName, secret: Uuid)
   | delete(handle: Handle)
   | extend(handle: Handle, timeout: Timeout)

@@ -46,12 +46,12 @@ fn request_line(step: Step) -> Text {
 }
 
 // Handles a step as the server does, but with no connection or disk.
-fn reply_to(edit state: Broker, step: Step, now: Moment) -> List<u8> {
+fn reply_to(edit state: Broker, step: Step, now: Moment) -> protocol.Reply {
   action: Action = match protocol.parse(request_line(step)) else panic("each step is well formed") {
     :configure(queue, policy) => :configure(queue, policy)
     :send(queue, _) => {
       :send(_, body) = step else panic("only a send is parsed as one")
-      :send(queue, copy body.bytes)
+      :send(queue, Frozen.of(copy body.bytes))
     }
     :receive(queue, _) => :receive(queue, uuid.nil)
     :delete(handle) => :delete(handle)
@@ -86,7 +86,8 @@ test "the commands agree with the model, with or without snapshots between them"
       protocol.refusal_reply(e)
     }
 
-    expect reply.utf8_lossy() == "{expected.run(step)}\n"
+    text = if reply.body is some(body) { "{reply.line}{body.utf8_lossy()}\n" } else { reply.line }
+    expect text == "{expected.run(step)}\n"
   }
 }
 
@@ -97,7 +98,7 @@ fn run_at(edit state: Broker, ms: Int, action: Action) -> Answer {
 test "a command whose time is behind the last one's doesn't get a shorter timeout" {
   var state = Broker.new()
   _ = run_at(edit state, 100, :configure("jobs", Policy { timeout: 10ms }))
-  _ = run_at(edit state, 100, :send("jobs", []))
+  _ = run_at(edit state, 100, :send("jobs", Frozen.of(List<u8>())))
   _ = run_at(edit state, 0, :receive("jobs", uuid.nil))
   expect run_at(edit state, 109, :receive("jobs", uuid.nil)) fails :empty
   expect run_at(edit state, 110, :receive("jobs", uuid.nil)) is :received(_)

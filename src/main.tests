@@ -56,6 +56,20 @@ test "messages are received oldest first, each by one worker" {
   })
 }
 
+test "a body comes back byte for byte, whatever its size" {
+  with_server(() => {
+    body = List.filled_by(each(1, 4096, 4097, 100_000), i => u8.wrap(i * 7))
+    expect ask("operator", "QUEUE jobs 30000") == "OK"
+    request = concat(["SEND jobs {body.size}\n", body, "\n"])
+    expect write_bytes("producer", request, 1s).bytes() == "OK 1\n"
+
+    reply = write_bytes("ann", "RECEIVE jobs\n", 1s).bytes()
+    (line, rest) = reply.cut('\n')
+    expect line.ends_with(" {body.size}")
+    expect rest is some(bytes) and bytes == concat([body, "\n"])
+  })
+}
+
 test "a body that's cut off, too large, or longer than its stated size isn't stored" {
   with_server(() => {
     expect ask("operator", "QUEUE jobs 500") == "OK"

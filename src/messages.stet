@@ -6,13 +6,17 @@ import ./queue_policy { Policy, QueueName, Timeout }
 // Ids count from 1, so a lower one belongs to an older message.
 pub type MessageId = distinct Int
 
+// A delivery shares its message's body. With copies, many workers at once could run a nearly full
+// server out of memory.
+pub type Body = Frozen<List<u8>>
+
 // A receipt handle. Its serial number sets it apart from the message's other handles, and its
 // secret keeps anyone else from guessing it.
 pub data Handle { message: MessageId, serial: Size, secret: Uuid }
 
 pub type Message {
   pub readonly id: MessageId,
-  pub readonly body: List<u8>,
+  pub readonly body: Body,
   pub readonly queue: QueueName,
   pub readonly visible_at: Moment,
   pub readonly receives: Size = 0,  // How often it's been received since it entered this queue.
@@ -24,7 +28,7 @@ pub type Message {
 
 pub Message is Bytes
 
-pub fn Message.new(id: MessageId, take body: List<u8>, queue: QueueName, now: Moment) -> Message {
+pub fn Message.new(id: MessageId, take body: Body, queue: QueueName, now: Moment) -> Message {
   Message { id, body, queue, visible_at: now }
 }
 

@@ -3,7 +3,7 @@ import error
 import uuid
 import ./broker { Delivery, Stats }
 import ./commands { Answer }
-import ./messages { Handle, MessageId }
+import ./messages { Body, Handle, MessageId }
 import ./queue_policy { MaxReceives, Policy, QueueName, ReceiveLimit, Timeout }
 import ./refusal { Refusal }
 
@@ -64,10 +64,13 @@ fn parse_handle(word: Str) -> Handle? {
 
 // ## Replies
 
+// A line, with its newline. If there's a body, that comes next, and then another newline.
+pub data Reply { line: Text, body: Body? = none }
+
 pub const bad_request_reply = "ERR bad_request\n"
 pub const unavailable_reply = "ERR unavailable\n"
 
-pub fn answer_reply(answer: Answer) -> List<u8> {
+pub fn answer_reply(answer: Answer) -> Reply {
   match answer {
     :done => reply_line("OK")
     :sent(id) => reply_line("OK {Int(id)}")
@@ -77,29 +80,29 @@ pub fn answer_reply(answer: Answer) -> List<u8> {
   }
 }
 
-fn delivery_reply(delivery: Delivery) -> List<u8> {
+fn delivery_reply(delivery: Delivery) -> Reply {
   Delivery { handle, timeout, receives, body } = delivery
   id = Int(handle.message)
-  heading = "MESSAGE {id} {handle_text(handle)} {timeout.ms()} {receives} {body.size}\n"
-  concat([heading, body, "\n"])
+  line = "MESSAGE {id} {handle_text(handle)} {timeout.ms()} {receives} {body.size}\n"
+  Reply { line, body }
 }
 
 fn handle_text(handle: Handle) -> Text { "{Int(handle.message)}.{handle.serial}.{handle.secret}" }
 
-pub fn stats_reply(stats: Stats) -> List<u8> {
+pub fn stats_reply(stats: Stats) -> Reply {
   var text = "OK {stats.visible} {stats.hidden} {stats.policy.timeout.ms()}"
   if stats.policy.limit is some(limit) { text += " {limit.max_receives} {limit.dead_letter_queue}" }
   reply_line(text)
 }
 
-pub fn refusal_reply(refusal: Refusal) -> List<u8> {
+pub fn refusal_reply(refusal: Refusal) -> Reply {
   if refusal is :empty { reply_line("EMPTY") } else { reply_line("ERR {refusal.name}") }
 }
 
 // The reply for when the disk or memory kept the server from answering.
-pub fn failure_reply(failure: error.Error) -> List<u8> {
+pub fn failure_reply(failure: error.Error) -> Reply {
   if not failure.had_no_effect() { return reply_line("ERR outcome_unknown") }
-  if failure.status == 507 { reply_line("ERR full") } else { copy unavailable_reply.bytes }
+  if failure.status == 507 { reply_line("ERR full") } else { Reply { line: unavailable_reply } }
 }
 
-fn reply_line(text: Str) -> List<u8> { concat([text, "\n"]) }
+fn reply_line(text: Str) -> Reply { Reply { line: "{text}\n" } }

@@ -4,9 +4,13 @@ import net
 import server/listener
 import ./commands { Action }
 import ./engine
-import ./protocol
+import ./messages { Body }
+import ./protocol { Reply }
 import ./refusal { Refusal }
 import ./waiting
+
+// A reply with a body up to this size is sent in one write.
+const max_copied_body_size = 4096
 
 pub const options: listener.Options = listener.Options {
   idle_timeout: 15m,  // A worker is silent while it works on a message.
@@ -28,14 +32,22 @@ pub fn handle_connection(edit connection: listener.Connection) {
       }
     }
 
-    connection.send(reply)
+    send_reply(edit connection, reply)
     connection.flush()  // The next request may wait, and this reply shouldn't wait with it.
   }
 }
 
+fn send_reply(edit connection: listener.Connection, reply: Reply) {
+  body = reply.body else return connection.send(reply.line)
+  if body.size <= max_copied_body_size { return connection.send(concat([reply.line, body, "\n"])) }
+  connection.send(reply.line)
+  connection.send(body)
+  connection.send("\n")
+}
+
 type BadRequest {}
 
-fn answer_next_request(edit connection: listener.Connection) -> List<u8> {
+fn answer_next_request(edit connection: listener.Connection) -> Reply {
   request = protocol.parse(connection.read_line(protocol.max_line_size)) else fail BadRequest {}
   match request {
     :configure(queue, policy) => execute(:configure(queue, policy))
@@ -49,13 +61,13 @@ fn answer_next_request(edit connection: listener.Connection) -> List<u8> {
   }
 }
 
-fn read_body(edit connection: listener.Connection, size: protocol.BodySize) -> List<u8> {
+fn read_body(edit connection: listener.Connection, size: protocol.BodySize) -> Body {
   body = connection.read_exact(size)
   if not connection.read_line(protocol.max_line_size).is_empty() { fail BadRequest {} }
-  body
+  Frozen.of(body)
 }
 
-fn execute(take action: Action) -> List<u8> { protocol.answer_reply(engine.execute(action)) }
+fn execute(take action: Action) -> Reply { protocol.answer_reply(engine.execute(action)) }
 
 // The listener calls this whenever a connection ends, unless handle_connection returned normally.
 pub fn send_goodbye(socket: net.Conn, reason: listener.EndReason) {
