@@ -17,6 +17,7 @@ pub type Broker {
   last_id: MessageId = MessageId(0),
   now: Moment = Moment.epoch(),  // The time of the latest command. It never goes back.
   index: Index = Index.new(),
+  body_being_restored: List<u8> = [],
 }
 
 pub fn Broker.new() -> Broker { Broker {} }
@@ -166,10 +167,16 @@ pub fn Broker.stats(self, queue: QueueName) -> Stats? {
 
 // ## Snapshots
 
+// The library reads each snapshot back, and a large row could end a nearly full server as it did
+// so.
+const max_piece_size = 64 << 10
+
 pub type Row =
   | header(last_id: MessageId, now: Moment)
   | queue(name: QueueName, policy: Policy)
   | message(Message)
+  | body_piece(List<u8>)
+  | message_without_body(Message)  // Its body is in the pieces just before it.
 
 pub Row is Bytes
 
@@ -179,7 +186,14 @@ pub Broker is state_machine.InRows {
   fn each_row(self, save: fn(take Row)) {
     save(:header(@last_id, @now))
     for name, policy in @policies { save(:queue(name, policy)) }
-    for _, message in @messages { save(:message(message)) }
+    for _, message in @messages {
+      if message.body.size <= max_piece_size {
+        save(:message(message))
+      } else {
+        for piece in message.body.chunks(max_piece_size) { save(:body_piece(piece)) }
+        save(:message_without_body(message.with_body([])))
+      }
+    }
   }
 
   fn restore(edit self, row: Row) {
@@ -190,6 +204,12 @@ pub Broker is state_machine.InRows {
       }
       :queue(name, policy) => @policies[name] = policy
       :message(message) => @add(message)
+      :body_piece(piece) => @body_being_restored.extend(piece)
+      :message_without_body(message) => {
+        var body = replace(edit @body_being_restored, [])
+        body.shrink_to_fit()
+        @add(message.with_body(body))
+      }
     }
   }
 }

@@ -56,13 +56,14 @@ test "messages are received oldest first, each by one worker" {
   })
 }
 
-test "a body comes back byte for byte, whatever its size" {
+test "a body comes back byte for byte after a restart, whatever its size" {
   with_server(() => {
-    body = List.filled_by(each(1, 4096, 4097, 100_000), i => u8.wrap(i * 7))
+    body = List.filled_by(each(1, 4096, 4097, 65_536, 65_537, 200_000), i => u8(i % 251))
     expect ask("operator", "QUEUE jobs 30000") == "OK"
     request = concat(["SEND jobs {body.size}\n", body, "\n"])
     expect write_bytes("producer", request, 1s).bytes() == "OK 1\n"
 
+    start([])
     reply = write_bytes("ann", "RECEIVE jobs\n", 1s).bytes()
     (line, rest) = reply.cut('\n')
     expect line.ends_with(" {body.size}")

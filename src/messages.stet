@@ -32,6 +32,11 @@ pub fn Message.new(id: MessageId, take body: Body, queue: QueueName, now: Moment
   Message { id, body, queue, visible_at: now }
 }
 
+// For a snapshot, which saves a large body apart from its message.
+pub fn Message.with_body(self, take body: List<u8>) -> Message {
+  Message { ..self, body: Frozen.of(body) }
+}
+
 pub fn Message.is_visible(self, now: Moment) -> Bool { @visible_at <= now }
 
 // Hides the message for the queue's timeout, and returns a handle that replaces the last one.

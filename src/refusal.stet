@@ -7,3 +7,4 @@ pub type Refusal =
   | empty                 // The queue has no visible message.
   | no_message            // The handle's message has been deleted, or never existed.
   | stale_handle          // The handle isn't the message's latest.
+  | full                  // The server has no room for another message.

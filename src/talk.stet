@@ -1,6 +1,7 @@
 // Handles one connection: it reads each request, carries it out, and sends the reply.
 import error
 import net
+import server/config
 import server/listener
 import ./commands { Action }
 import ./engine
@@ -64,6 +65,9 @@ fn answer_next_request(edit connection: listener.Connection) -> Reply {
 fn read_body(edit connection: listener.Connection, size: protocol.BodySize) -> Body {
   body = connection.read_exact(size)
   if not connection.read_line(protocol.max_line_size).is_empty() { fail BadRequest {} }
+
+  // The queues leave room to read the largest body, or its sender would stall and not be told why.
+  if not config.has_memory_for_growth(3 * protocol.max_body_size) { fail Refusal.full }
   Frozen.of(body)
 }
 

@@ -1,20 +1,104 @@
-// Checks the built server, for what a simulation can't show: real sockets, a real disk and size.
+// Checks the built server, for what a simulation can't show: real sockets, a real disk and memory.
 // It runs in an empty folder, with the program's path in PROGRAM and a free port in PORT.
 import exec
 import net
 import settings
+import tasks
+import server/listener { Connection }
+
+const largest_body_size = 1 << 20
+const client_count = 100
+
+fn server_port() -> net.Port { settings.port("PORT") else panic("PORT isn't set") }
+
+fn start_server() -> exec.Child {
+  program = Env.get("PROGRAM") else panic("PROGRAM isn't set")
+  command = exec.any_program(program, ["--listen", "127.0.0.1:{server_port()}"])
+  memory_limit = exec.EnvVar { name: "STET_MEMORY", value: "64M" }
+  options = exec.Start { output: :pipe, error: :inherit, settings: [memory_limit] }
+  :started(server) = exec.start(command, options) else panic("the server didn't start")
+  if Exec.stream(server, :output)?.next() is none { panic("the server didn't start") }
+  server
+}
+
+// Runs `work` on many connections at once, and adds up the results.
+fn sum_over_clients(
+  count: Size,
+  work: concurrent fn(edit Connection) -> Int fails listener.EndReason,
+) -> Int {
+  tasks
+    .map_index(count, _ => {
+      socket = net.connect("127.0.0.1", server_port())
+      var client = listener.wrap_outgoing(socket.id(), 60s)
+      work(edit client)
+    })
+    .sum()
+}
+
+fn ask(edit client: Connection, request: [u8]) -> Text {
+  client.send(concat([request, "\n"]))
+  client.read_line(512).utf8_lossy()
+}
+
+fn expect_reply(request: Str, expected: Str) {
+  _ = sum_over_clients(1, client => {
+    reply = ask(edit client, request)
+    if reply != expected { panic("{request} got {reply}, and not {expected}") }
+    0
+  })
+}
+
+// Sends messages until the server is full, and returns how many it took.
+fn fill(edit client: Connection, body: [u8]) -> Int {
+  var count = 0
+  loop {
+    reply = ask(edit client, concat(["SEND jobs {body.size}\n", body]))
+    if reply == "ERR full" { return count }
+    if not reply.starts_with("OK ") { panic("a send got {reply}") }
+    count += 1
+  }
+}
+
+// Receives and deletes messages until there are none, and returns how many there were.
+fn drain(edit client: Connection, body: [u8]) -> Int {
+  var count = 0
+  loop {
+    reply = ask(edit client, "RECEIVE jobs")
+    if reply == "EMPTY" { return count }
+    ["MESSAGE", _, handle, _, "1", _] = reply.words().list() else panic("a receive got {reply}")
+    if client.read_exact(body.size + 1) != concat([body, "\n"]) { panic("a body was changed") }
+    if ask(edit client, "DELETE {handle}") != "OK" { panic("a delete was refused") }
+    count += 1
+  }
+}
+
+// Fills the server's memory, kills it, and gets every message back. Returns how many there were.
+fn fill_crash_and_drain(body: [u8]) -> Int {
+  first_run = start_server()
+  expect_reply("QUEUE jobs 600000", "OK")
+  sent = sum_over_clients(client_count, client => fill(edit client, body))
+  _ = exec.stop(first_run, :kill, 10s)
+
+  second_run = start_server()
+  expect_reply("STATS jobs", "OK {sent} 0 600000")
+  received = sum_over_clients(client_count, client => drain(edit client, body))
+  if received != sent {
+    panic("{sent} messages were sent, and {received} were received")
+  }
+
+  // An emptied server has its memory back, for at least half of its limit in large messages.
+  large_body = List.filled(largest_body_size, u8('x'))
+  room = sum_over_clients(1, client => fill(edit client, large_body))
+  if room < 32 { panic("an emptied server had room for only {room} MiB") }
+  _ = sum_over_clients(client_count, client => drain(edit client, large_body))
+
+  if exec.stop(second_run, :term, 30s) is not :exited(0) { panic("the server didn't stop cleanly") }
+  sent
+}
 
 fn main() {
-  program = Env.get("PROGRAM") else panic("PROGRAM isn't set")
-  port = settings.port("PORT") else panic("PORT isn't set")
-  command = exec.any_program(program, ["--listen", "127.0.0.1:{port}"])
-  :started(server) = exec.start(command, exec.Start { output: :pipe, error: :inherit })
-    else panic("the server didn't start")
-  if Exec.stream(server, :output)?.next() is none { panic("the server didn't start") }
-
-  client = net.connect("127.0.0.1", port)
-  client.add("QUEUE jobs 500\n".bytes)
-  if (client.next() else []) != "OK\n" { panic("the queue wasn't created") }
-
-  if exec.stop(server, :term, 10s) is not :exited(0) { panic("the server didn't stop cleanly") }
+  for size in [0, largest_body_size] {
+    count = fill_crash_and_drain(List.filled_by(size, i => u8(i % 251)))
+    Console.print("{count} messages of {size} bytes came back")
+  }
 }
