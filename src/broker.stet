@@ -4,13 +4,14 @@ import bytes { Bytes }
 import uuid { Uuid }
 import server/state_machine
 import ./index { Index }
-import ./messages { Body, Handle, Message, MessageId }
+import ./messages { Body, Handle, Message, MessageId, QueueId }
 import ./queue_policy { Policy, QueueName, Timeout }
 import ./refusal { Refusal }
 
 const max_queues = 10_000
 
 pub type Broker {
+  // A queue's id is its position, as none is ever removed.
   policies: Map<QueueName, Policy> = Map(),
   messages: Map<MessageId, Message> = Map(),
   message_room: Size = 0,  // The most that `messages` has held since it last gave memory back.
@@ -21,6 +22,14 @@ pub type Broker {
 }
 
 pub fn Broker.new() -> Broker { Broker {} }
+
+fn Broker.find_queue(self, name: QueueName) -> QueueId? { QueueId(try @policies.position(name)) }
+
+fn Broker.queue_named(self, name: QueueName) -> QueueId {
+  @find_queue(name) else fail Refusal.no_queue
+}
+
+fn Broker.policy_of(self, queue: QueueId) -> Policy { @policies.value_at(Int(queue)) }
 
 // ## Time
 
@@ -33,14 +42,17 @@ pub fn Broker.advance_to(edit self, now: Moment) {
 // Offers a message that nobody holds to its queue's workers, or to the dead-letter queue's if it
 // has had all its receives.
 fn Broker.release(edit self, id: MessageId) {
-  edit message = @messages[id]
-  @index.remove(message)
-  policy = @policies[message.queue]
-  if policy.limit is some(limit) and not policy.allows_another_receive(message.receives) {
-    message.move_to_dead_letters(limit.dead_letter_queue)
-  }
+  @index.remove(@messages[id])
+  if @dead_letter_queue_for(@messages[id]) is some(queue) { @messages[id].move_to(queue) }
+  @index.add(@messages[id], @now)
+}
 
-  @index.add(message, @now)
+// Returns none while the message has receives left.
+fn Broker.dead_letter_queue_for(self, message: Message) -> QueueId? {
+  policy = @policy_of(message.queue)
+  limit = try policy.limit
+  if policy.allows_another_receive(message.receives) { return none }
+  @find_queue(limit.dead_letter_queue) else panic("a dead-letter queue is checked as it's named")
 }
 
 pub fn Broker.has_timeout_due(self, now: Moment) -> Bool { @index.first_timed_out(now) is not none }
@@ -52,14 +64,14 @@ pub fn Broker.outlook(self) -> Outlook {
   Outlook {
     now: @now,
     next_timeout: @index.next_timeout(),
-    stocked_queues: @index.stocked_queues(),
+    stocked_queues: @index.stocked_queues().map(queue => @policies.key_at(Int(queue))),
   }
 }
 
 // ## Producers
 
-pub fn Broker.send(edit self, queue: QueueName, body: Body) -> MessageId {
-  if not @policies.has(queue) { fail Refusal.no_queue }
+pub fn Broker.send(edit self, name: QueueName, body: Body) -> MessageId {
+  queue = @queue_named(name)
   @last_id = MessageId(Int(@last_id) + 1)
   @add(Message(@last_id, body, queue, @now))
   @last_id
@@ -75,14 +87,13 @@ fn Broker.add(edit self, take message: Message) {
 
 pub data Delivery { handle: Handle, timeout: Timeout, receives: Size, body: Body }
 
-pub fn Broker.oldest_visible(self, queue: QueueName) -> MessageId {
-  if not @policies.has(queue) { fail Refusal.no_queue }
-  @index.oldest_visible(queue) else fail Refusal.empty
+pub fn Broker.oldest_visible(self, name: QueueName) -> MessageId {
+  @index.oldest_visible(@queue_named(name)) else fail Refusal.empty
 }
 
-pub fn Broker.receive(edit self, queue: QueueName, secret: Uuid) -> Delivery {
-  id = @oldest_visible(queue)
-  policy = @policies[queue]
+pub fn Broker.receive(edit self, name: QueueName, secret: Uuid) -> Delivery {
+  id = @oldest_visible(name)
+  policy = @policy_of(@messages[id].queue)
   edit message = @messages[id]
   @index.remove(message)
   handle = message.receive(policy, @now, secret)
@@ -120,14 +131,14 @@ pub fn Broker.extend(edit self, handle: Handle, timeout: Timeout) -> Duration {
 // ## Operators
 
 // Creates a queue, or replaces its policy.
-pub fn Broker.configure(edit self, queue: QueueName, policy: Policy) {
-  if @policies.size >= max_queues and not @policies.has(queue) { fail Refusal.too_many_queues }
-  if policy.limit is some(limit) { @check_dead_letter_queue(queue, limit.dead_letter_queue) }
-  previous = @policies.put(queue, policy)
+pub fn Broker.configure(edit self, name: QueueName, policy: Policy) {
+  if @policies.size >= max_queues and not @policies.has(name) { fail Refusal.too_many_queues }
+  if policy.limit is some(limit) { @check_dead_letter_queue(name, limit.dead_letter_queue) }
+  previous = @policies.put(name, policy) else return
 
   // A message may already have had all the receives that a new limit allows.
-  if previous?.limit != policy.limit {
-    for id in @index.all_visible(queue) { @release(id) }
+  if previous.limit != policy.limit {
+    for id in @index.all_visible(@queue_named(name)) { @release(id) }
   }
 }
 
@@ -143,15 +154,15 @@ fn Broker.check_dead_letter_queue(self, queue: QueueName, dead_letter_queue: Que
   fail Refusal.dead_letter_cycle
 }
 
-// Moves a queue's dead letters back to where they came from, and returns how many moved. One that's
+// Moves a queue's dead letters back to where they were sent, and returns how many moved. One that's
 // hidden stays, since someone is working on it.
-pub fn Broker.redrive(edit self, queue: QueueName) -> Size {
-  if not @policies.has(queue) { fail Refusal.no_queue }
+pub fn Broker.redrive(edit self, name: QueueName) -> Size {
+  queue = @queue_named(name)
   letters = @index.all_visible(queue).filter(id => @messages[id].is_dead_letter())
   for id in letters {
     edit message = @messages[id]
     @index.remove(message)
-    message.move_back()
+    message.move_to(message.home)
     @index.add(message, @now)
   }
 
@@ -160,8 +171,9 @@ pub fn Broker.redrive(edit self, queue: QueueName) -> Size {
 
 pub data Stats { visible: Size, hidden: Size, policy: Policy }
 
-pub fn Broker.stats(self, queue: QueueName) -> Stats? {
-  policy = try @policies.get(queue)
+pub fn Broker.stats(self, name: QueueName) -> Stats? {
+  queue = try @find_queue(name)
+  policy = @policy_of(queue)
   Stats { visible: @index.visible_count(queue), hidden: @index.hidden_count(queue), policy }
 }
 

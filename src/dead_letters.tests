@@ -135,14 +135,14 @@ test "a dead letter that someone holds isn't moved back until their timeout pass
   })
 }
 
-test "a message goes back along a chain of dead-letter queues one step at a time" {
+test "from the end of a chain of dead-letter queues, a message goes back to where it was sent" {
   with_limited_queue(() => {
     expect ask("operator", "QUEUE archive 1000") == "OK"
     expect ask("operator", "QUEUE dead 1000 1 archive") == "OK"
     _ = abandon("jobs", 2)
     _ = abandon("dead", 1)
     expect ask("operator", "REDRIVE archive") == "OK 1"
-    expect ask("operator", "REDRIVE dead") == "OK 1"
+    expect ask("operator", "REDRIVE dead") == "OK 0"
     expect ask("operator", "REDRIVE jobs") == "OK 0"
     expect receive("worker", "jobs").body == "poison"
   })

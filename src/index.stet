@@ -1,13 +1,12 @@
 // Finds the next message to deliver and the next to time out. It only holds what can be worked out
 // from the messages, so it isn't saved. Remove a message from it before a change, and add it after.
 import sorted { SortedSet }
-import ./messages { Message, MessageId }
-import ./queue_policy { QueueName }
+import ./messages { Message, MessageId, QueueId }
 
 pub type Index {
-  visible: Map<QueueName, SortedSet<MessageId>> = Map(),  // No set here is empty.
+  visible: Map<QueueId, SortedSet<MessageId>> = Map(),  // No set here is empty.
   hidden: SortedSet<(Moment, MessageId)> = SortedSet.new(),
-  hidden_counts: Map<QueueName, Size> = Map(),
+  hidden_counts: Map<QueueId, Size> = Map(),
 }
 
 pub fn Index.new() -> Index { Index {} }
@@ -32,14 +31,14 @@ pub fn Index.remove(edit self, message: Message) {
   if ids.is_empty() { @visible.swap_remove(message.queue) }
 }
 
-pub fn Index.oldest_visible(self, queue: QueueName) -> MessageId? { @visible.get(queue)?.first() }
+pub fn Index.oldest_visible(self, queue: QueueId) -> MessageId? { @visible.get(queue)?.first() }
 
-pub fn Index.all_visible(self, queue: QueueName) -> List<MessageId> {
+pub fn Index.all_visible(self, queue: QueueId) -> List<MessageId> {
   @visible.get(queue)?.keys() else []
 }
 
 // The queues that have a visible message.
-pub fn Index.stocked_queues(self) -> List<QueueName> { @visible.keys() }
+pub fn Index.stocked_queues(self) -> List<QueueId> { @visible.keys() }
 
 pub fn Index.next_timeout(self) -> Moment? { @hidden.first().map(((visible_at, _)) => visible_at) }
 
@@ -49,6 +48,6 @@ pub fn Index.first_timed_out(self, now: Moment) -> MessageId? {
   if visible_at <= now { id } else { none }
 }
 
-pub fn Index.visible_count(self, queue: QueueName) -> Size { @visible.get(queue)?.size() else 0 }
+pub fn Index.visible_count(self, queue: QueueId) -> Size { @visible.get(queue)?.size() else 0 }
 
-pub fn Index.hidden_count(self, queue: QueueName) -> Size { @hidden_counts.get(queue) else 0 }
+pub fn Index.hidden_count(self, queue: QueueId) -> Size { @hidden_counts.get(queue) else 0 }

@@ -1,10 +1,14 @@
 // One message, and the rules for changing it. Other modules can't write its fields.
 import bytes { Bytes }
 import uuid { Uuid }
-import ./queue_policy { Policy, QueueName, Timeout }
+import ./queue_policy { Policy, Timeout }
 
 // Ids count from 1, so a lower one belongs to an older message.
 pub type MessageId = distinct Int
+
+// Queues are numbered from 0 as they're created. A message holds these and not names, so that
+// moving it takes no memory, which a full server may not have.
+pub type QueueId = distinct Int
 
 // A delivery shares its message's body. With copies, many workers at once could run a nearly full
 // server out of memory.
@@ -17,19 +21,18 @@ pub data Handle { message: MessageId, serial: Size, secret: Uuid }
 pub type Message {
   pub readonly id: MessageId,
   pub readonly body: Body,
-  pub readonly queue: QueueName,
+  pub readonly home: QueueId,  // The queue that it was sent to.
+  pub readonly queue: QueueId,
   pub readonly visible_at: Moment,
   pub readonly receives: Size = 0,  // How often it's been received since it entered this queue.
   pub readonly handles_issued: Size = 0,
   pub readonly handle: Handle? = none,  // The only handle that works.
-  // The queues that it left as a dead letter, in order.
-  pub readonly died_in: List<QueueName> = [],
 }
 
 pub Message is Bytes
 
-pub fn Message.new(id: MessageId, take body: Body, queue: QueueName, now: Moment) -> Message {
-  Message { id, body, queue, visible_at: now }
+pub fn Message.new(id: MessageId, take body: Body, queue: QueueId, now: Moment) -> Message {
+  Message { id, body, home: queue, queue, visible_at: now }
 }
 
 // For a snapshot, which saves a large body apart from its message.
@@ -56,21 +59,10 @@ pub fn Message.extend(edit self, timeout: Timeout, now: Moment) {
   @visible_at = max(@visible_at, now + timeout)
 }
 
-pub fn Message.move_to_dead_letters(edit self, dead_letter_queue: QueueName) {
-  @died_in.push(@queue)
-  @start_afresh_in(dead_letter_queue)
-}
+pub fn Message.is_dead_letter(self) -> Bool { @queue != @home }
 
-pub fn Message.is_dead_letter(self) -> Bool { not @died_in.is_empty() }
-
-// Returns a dead letter to the queue that it came from.
-pub fn Message.move_back(edit self) {
-  require @is_dead_letter()
-
-  @start_afresh_in(@died_in.remove(@died_in.size - 1))
-}
-
-fn Message.start_afresh_in(edit self, take queue: QueueName) {
+// Moves the message to a queue in which it starts afresh. No worker holds it there.
+pub fn Message.move_to(edit self, queue: QueueId) {
   @queue = queue
   @receives = 0
   @handle = none

@@ -105,8 +105,8 @@ fn Model.handle_error(self, id: Int, serial: Int) -> Text? {
 fn Model.redrive(edit self, queue: Str) -> Text {
   var count = 0
   for edit item in @items {
-    if item.queue() == queue and item.path.size > 1 and item.hidden_until <= @now {
-      _ = item.path.pop()
+    if item.queue() == queue and item.path[0] != queue and item.hidden_until <= @now {
+      item.path.truncate(1)
       item.receives = 0
       count += 1
     }

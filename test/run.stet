@@ -96,9 +96,38 @@ fn fill_crash_and_drain(body: [u8]) -> Int {
   sent
 }
 
+// Fills the server with the smallest messages, and has them all become dead letters.
+fn fill_with_dead_letters() {
+  dead = "d".repeat(128)
+  server = start_server()
+  expect_reply("QUEUE {dead} 600000", "OK")
+  expect_reply("QUEUE jobs 1 1 {dead}", "OK")
+  sent = sum_over_clients(client_count, client => fill(edit client, []))
+  abandoned = sum_over_clients(client_count, client => {
+    var count = 0
+    while ask(edit client, "RECEIVE jobs") != "EMPTY" {
+      _ = client.read_line(0)
+      count += 1
+    }
+
+    count
+  })
+
+  if abandoned != sent {
+    panic("{sent} messages were sent, and {abandoned} were received")
+  }
+
+  _ = tasks.sleep(2ms)
+  expect_reply("REDRIVE {dead}", "OK {sent}")
+  expect_reply("STATS jobs", "OK {sent} 0 1 1 {dead}")
+  if exec.stop(server, :term, 30s) is not :exited(0) { panic("the server didn't stop cleanly") }
+}
+
 fn main() {
   for size in [0, largest_body_size] {
     count = fill_crash_and_drain(List.filled_by(size, i => u8(i % 251)))
     Console.print("{count} messages of {size} bytes came back")
   }
+
+  fill_with_dead_letters()
 }
