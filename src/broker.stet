@@ -20,6 +20,51 @@ pub type Broker {
   index: Index = Index.new(),
   body_being_restored: List<u8> = [],
 }
+  // **One queue.** Each message is stored once, under its own id, and is in a queue that exists.
+  claim every id, message in @messages {
+    message.id == id and is_known(message, @last_id, @policies.size)
+  }
+
+  // **Nothing is lost.** Only a delete removes a message, and nothing takes one from its worker.
+  claim every method except [delete, restore] { keeps_messages(old @messages, @messages, @now) }
+
+  // Only `advance_to` moves the time that those rules go by.
+  claim every method except [advance_to, restore] { @now == old @now }
+
+// Whether a message's id has been issued, and its queues exist.
+fn is_known(message: Message, last_id: MessageId, queue_count: Size) -> Bool {
+  message.id <= last_id
+    and 0 <= Int(message.queue) < queue_count
+    and 0 <= Int(message.home) < queue_count
+}
+
+spec fn keeps_messages(
+  before: Map<MessageId, Message>,
+  after: Map<MessageId, Message>,
+  now: Moment,
+) -> Bool {
+  every id, was in before {
+    after.get(id) is some(message) and may_become(was, message, now)
+  }
+}
+
+spec fn may_become(was: Message, message: Message, now: Moment) -> Bool {
+  is_still_held = message.handle == was.handle and message.queue == was.queue
+  is_new_handle = message.handle is none or message.handles_issued > was.handles_issued
+  new_receives = message.handles_issued - was.handles_issued
+  is_counted = if message.queue == was.queue {
+    message.receives == was.receives + new_receives
+  } else {
+    message.receives == 0
+  }
+
+  is_counted
+    and message.body == was.body
+    and message.home == was.home
+    and message.visible_at >= was.visible_at
+    and message.handles_issued >= was.handles_issued
+    and (is_still_held or (was.visible_at <= now and is_new_handle))
+}
 
 pub fn Broker.new() -> Broker { Broker {} }
 
@@ -31,10 +76,16 @@ fn Broker.queue_named(self, name: QueueName) -> QueueId {
 
 fn Broker.policy_of(self, queue: QueueId) -> Policy { @policies.value_at(Int(queue)) }
 
+spec fn Broker.is_in(self, message: Message, name: QueueName) -> Bool {
+  @policies.position(name) == Int(message.queue)
+}
+
 // ## Time
 
 // Ends the timeouts that have passed. Call it before each command.
 pub fn Broker.advance_to(edit self, now: Moment) {
+  claim @now == max(old @now, now)
+
   @now = max(@now, now)
   while @index.first_timed_out(@now) is some(id) { @release(id) }
 }
@@ -43,7 +94,7 @@ pub fn Broker.advance_to(edit self, now: Moment) {
 // has had all its receives.
 fn Broker.release(edit self, id: MessageId) {
   @index.remove(@messages[id])
-  if @dead_letter_queue_for(@messages[id]) is some(queue) { @messages[id].move_to(queue) }
+  if @dead_letter_queue_for(@messages[id]) is some(queue) { @messages[id].move_to(queue, @now) }
   @index.add(@messages[id], @now)
 }
 
@@ -71,6 +122,17 @@ pub fn Broker.outlook(self) -> Outlook {
 // ## Producers
 
 pub fn Broker.send(edit self, name: QueueName, body: Body) -> MessageId {
+  // A queue that exists takes the message, under a new id, and it can be received at once.
+  claim succeeds == old @policies.has(name)
+  claim if succeeds {
+    result > old @last_id
+      and @messages.get(result) is some(sent)
+      and sent.body == body
+      and @is_in(sent, name)
+      and sent.visible_at <= @now
+      and sent.receives == 0
+  }
+
   queue = @queue_named(name)
   @last_id = MessageId(Int(@last_id) + 1)
   @add(Message(@last_id, body, queue, @now))
@@ -78,6 +140,8 @@ pub fn Broker.send(edit self, name: QueueName, body: Body) -> MessageId {
 }
 
 fn Broker.add(edit self, take message: Message) {
+  require is_known(message, @last_id, @policies.size), not @messages.has(message.id)
+
   @index.add(message, @now)
   @messages.put(message.id, message)
   @message_room = max(@message_room, @messages.size)
@@ -92,13 +156,38 @@ pub fn Broker.oldest_visible(self, name: QueueName) -> MessageId {
 }
 
 pub fn Broker.receive(edit self, name: QueueName, secret: Uuid) -> Delivery {
+  // The worker gets the message's latest handle, which differs from all its earlier ones, and the
+  // message is hidden for the queue's whole timeout.
+  claim if succeeds {
+    (old @messages).get(result.handle.message) is some(was)
+      and @messages.get(result.handle.message) is some(message)
+      and @is_in(message, name)
+      and result.body == was.body
+      and message.handle == result.handle
+      and result.handle.serial > was.handles_issued
+      and result.timeout == @policies[name].timeout
+      and message.visible_at == @now + result.timeout
+      and message.receives == was.receives + 1
+      and result.receives == message.receives
+  }
+
+  // **At most N times.**
+  claim if succeeds and @policies[name].limit is some(limit) {
+    result.receives <= limit.max_receives
+  }
+
   id = @oldest_visible(name)
-  policy = @policy_of(@messages[id].queue)
+  if @messages[id].queue != @queue_named(name) { panic("the index has each message in its queue") }
+  policy = @policies[name]
   edit message = @messages[id]
   @index.remove(message)
   handle = message.receive(policy, @now, secret)
   @index.add(message, @now)
   Delivery { handle, timeout: policy.timeout, receives: message.receives, body: message.body }
+}
+
+spec fn Broker.is_latest(self, handle: Handle) -> Bool {
+  any _, message in @messages { message.handle == handle }
 }
 
 fn Broker.check_handle(self, handle: Handle) {
@@ -107,6 +196,13 @@ fn Broker.check_handle(self, handle: Handle) {
 }
 
 pub fn Broker.delete(edit self, handle: Handle) {
+  // **Handles.** The latest one deletes its own message, and any other changes nothing.
+  claim succeeds == (old self).is_latest(handle)
+  claim if succeeds { not @messages.has(handle.message) } else { identical(self, old self) }
+  claim every other: MessageId {
+    other == handle.message or @messages.get(other) == (old @messages).get(other)
+  }
+
   @check_handle(handle)
   @index.remove(@messages[handle.message])
   @messages.swap_remove(handle.message)
@@ -120,6 +216,18 @@ pub fn Broker.delete(edit self, handle: Handle) {
 
 // Returns how long the message will now stay hidden.
 pub fn Broker.extend(edit self, handle: Handle, timeout: Timeout) -> Duration {
+  // **Handles.** The latest one extends its own message, and any other changes nothing.
+  claim succeeds == (old self).is_latest(handle)
+  claim if succeeds {
+    @messages[handle.message].visible_at >= @now + timeout
+  } else {
+    identical(self, old self)
+  }
+
+  claim every other: MessageId {
+    other == handle.message or @messages.get(other) == (old @messages).get(other)
+  }
+
   @check_handle(handle)
   edit message = @messages[handle.message]
   @index.remove(message)
@@ -162,7 +270,7 @@ pub fn Broker.redrive(edit self, name: QueueName) -> Size {
   for id in letters {
     edit message = @messages[id]
     @index.remove(message)
-    message.move_to(message.home)
+    message.move_to(message.home, @now)
     @index.add(message, @now)
   }
 
@@ -211,6 +319,7 @@ pub Broker is state_machine.InRows {
   fn restore(edit self, row: Row) {
     match row {
       :header(last_id, now) => {
+        if not @messages.is_empty() { panic("a snapshot begins with its header") }
         @last_id = last_id
         @now = now
       }

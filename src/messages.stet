@@ -28,6 +28,8 @@ pub type Message {
   pub readonly handles_issued: Size = 0,
   pub readonly handle: Handle? = none,  // The only handle that works.
 }
+  // That handle is the last one that was issued for this message.
+  claim if @handle is some(latest) { latest.message == @id and latest.serial == @handles_issued }
 
 pub Message is Bytes
 
@@ -62,7 +64,9 @@ pub fn Message.extend(edit self, timeout: Timeout, now: Moment) {
 pub fn Message.is_dead_letter(self) -> Bool { @queue != @home }
 
 // Moves the message to a queue in which it starts afresh. No worker holds it there.
-pub fn Message.move_to(edit self, queue: QueueId) {
+pub fn Message.move_to(edit self, queue: QueueId, now: Moment) {
+  require @is_visible(now), queue != @queue
+
   @queue = queue
   @receives = 0
   @handle = none
