@@ -137,6 +137,29 @@ test "messages that arrive together go to the receivers in order" {
   })
 }
 
+test "a wait may outlast the time that a silent client is otherwise allowed" {
+  with_empty_queue(() => {
+    post("ann", "RECEIVE jobs {Int.max_value()}")
+    wait(20m, jumps: 20)
+    expect send("jobs", "paint") == "OK 1"
+    expect body_for("ann") == "paint"
+  })
+}
+
+test "a waiting receiver is told when its receive can't be saved, and the message isn't lost" {
+  with_held_message(_ => {
+    begin_waiting("bob")
+    set_disk_fault(:full)
+    wait(11s)
+    expect ask("cy", "RECEIVE jobs") == "ERR full"
+    expect listen("bob") == "ERR full"
+
+    set_disk_fault(:ok)
+    wait(5s)
+    expect parse_message(ask("bob", "RECEIVE jobs"))?.receives == 2
+  })
+}
+
 test "a shutdown ends a wait" {
   with_empty_queue(() => {
     begin_waiting("ann")
