@@ -1,3 +1,89 @@
 # Visibility Timeout Queue
 
-A message queue over TCP, with visibility timeouts, receipt handles and dead-letter queues.
+A message queue over TCP. A received message is hidden from other workers until its timeout passes,
+and then it comes back unless its worker has deleted it. After too many receives it moves to a
+dead-letter queue. Every change is on disk before it's confirmed.
+
+    stet build
+    tmp/main --listen 127.0.0.1:7000 --data data
+
+There's no sign-in, so listen only where every client is trusted. The messages are also kept in
+memory, which the environment variable `STET_MEMORY` limits, as in `STET_MEMORY=2G`. Stop the server
+with SIGTERM before you upgrade it, since a new build won't start on the log that a crash left.
+
+This is a session, as you could type it into `nc 127.0.0.1 7000`. The replies are indented, and your
+handle will differ.
+
+    QUEUE dead 60000
+        OK
+    QUEUE jobs 30000 3 dead
+        OK
+    SEND jobs 5
+    hello
+        OK 1
+    RECEIVE jobs 20000
+        MESSAGE 1 1.1.7d444840-9dc0-41d2-b245-5ffdce74fad2 30000 1 5
+        hello
+    EXTEND 1.1.7d444840-9dc0-41d2-b245-5ffdce74fad2 60000
+        OK 60000
+    DELETE 1.1.7d444840-9dc0-41d2-b245-5ffdce74fad2
+        OK
+    STATS jobs
+        OK 0 0 30000 3 dead
+
+## The protocol
+A request is a line of words that ends in LF or CR LF. Times are in milliseconds. A body is exactly
+`size` bytes of any kind, and a newline follows it.
+
+| Request | Reply | What it does |
+|-|-|-|
+| `QUEUE name timeout [max_receives dead_letter_queue]` | `OK` | Creates a queue, or replaces its settings. Create its dead-letter queue first |
+| `SEND queue size`, and a body | `OK id` | Adds a message |
+| `RECEIVE queue [wait]` | `MESSAGE id handle timeout receives size` and a body, or `EMPTY` | Takes the oldest visible message, and waits up to `wait` for one |
+| `DELETE handle` | `OK` | Removes the message |
+| `EXTEND handle timeout` | `OK time_left` | Hides the message for at least `timeout` from now |
+| `REDRIVE queue` | `OK count` | Moves the queue's visible dead letters back to the queues that they were sent to |
+| `STATS queue` | `OK visible hidden timeout [max_receives dead_letter_queue]` | Shows a queue's counts and settings |
+
+A name has 1 to 128 letters, digits, `-`, `_` and `.`. A body is at most 1 MiB, a timeout is from
+1 ms to 365 days, and there can be 10,000 queues. Any request may get `ERR` and one of these words:
+
+| Word | Meaning |
+|-|-|
+| `stale_handle` | The message has been received again, or has moved to another queue |
+| `no_message` | The message has been deleted, or never existed |
+| `no_queue`, `no_dead_letter_queue` | No queue has that name |
+| `dead_letter_cycle` | The queue's dead letters would come back to it |
+| `too_many_queues` | There are already 10,000 |
+| `bad_request` | The request is malformed, or a value is out of range. The server closes the connection |
+| `full`, `unavailable` | The server has no room, or can't serve now. Nothing was done, so try again later |
+| `outcome_unknown` | The request may or may not have been saved, as when no reply comes. Repeating a `SEND` may add a second message |
+
+## What's proved and what's tested
+These are **proved** of the queues' rules, in src/broker.stet:
+- Each message is in exactly one queue. Only a delete removes it, and its body never changes.
+- A handle deletes or extends a message exactly when it's that message's current handle, and it
+  affects no other message. Each receive replaces the current handle with one that the message has
+  never had.
+- A receive hides its message for the queue's whole timeout, and nothing shortens that time.
+
+These are **checked on every call**, and it's proved that no command gets around the checks. The
+server would stop before it broke one.
+- A hidden message isn't given to another worker, or moved.
+- A message is received at most N times during one stay in a queue.
+
+The rest is **only tested**: that the oldest visible message is the one found, that a message comes
+back or moves when its timeout passes, where it moves to, the order of waiting receivers, the clock,
+the protocol, and that everything survives a restart. The tests compare the commands with a plain
+model, race clients against each other, and simulate crashes, power failures and a failing disk.
+test/run.stet fills the built server's memory, kills it and gets every message back.
+
+## How it's built
+- **main.stet** starts the server, **talk.stet** handles a connection, and **protocol.stet** has the
+  requests and replies.
+- **waiting.stet** keeps receivers in line, and **watcher.stet** wakes them and ends timeouts.
+- **engine.stet** saves and runs the **commands.stet**, and keeps the server's time.
+- **broker.stet** has the rules, over **messages.stet**, **queue_policy.stet** and **index.stet**.
+
+Receivers that wait take turns, so one queue serves them at about one message for each disk sync.
+Other requests share their syncs.
