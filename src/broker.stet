@@ -282,7 +282,8 @@ pub data Stats { visible: Size, hidden: Size, policy: Policy }
 pub fn Broker.stats(self, name: QueueName) -> Stats? {
   queue = try @find_queue(name)
   policy = @policy_of(queue)
-  Stats { visible: @index.visible_count(queue), hidden: @index.hidden_count(queue), policy }
+  visible = @index.visible_count(queue)
+  Stats { visible, hidden: @index.size_of(queue) - visible, policy }
 }
 
 // ## Snapshots

@@ -1,53 +1,122 @@
 // Finds the next message to deliver and the next to time out. It only holds what can be worked out
 // from the messages, so it isn't saved. Remove a message from it before a change, and add it after.
-import sorted { SortedSet }
+import sorted { SortedMap }
 import ./messages { Message, MessageId, QueueId }
 
+// Its sets are SortedMaps with no values, since a proof can't see into a SortedSet.
 pub type Index {
-  visible: Map<QueueId, SortedSet<MessageId>> = Map(),  // No set here is empty.
-  hidden: SortedSet<(Moment, MessageId)> = SortedSet.new(),
-  hidden_counts: Map<QueueId, Size> = Map(),
+  visible: Map<QueueId, SortedMap<MessageId, ()>> = Map(),
+  hidden: SortedMap<(Moment, MessageId), ()> = SortedMap.new(),
+  sizes: Map<QueueId, Size> = Map(),
+}
+  claim @hidden.is_valid()
+  claim every _, ids in @visible { ids.is_valid() and ids.size > 0 }
+
+pub spec fn Index.has_visible(self, queue: QueueId, id: MessageId) -> Bool {
+  @visible.get(queue) is some(ids) and ids.has(id)
 }
 
-pub fn Index.new() -> Index { Index {} }
+pub spec fn Index.has_hidden(self, until: Moment, id: MessageId) -> Bool {
+  @hidden.has((until, id))
+}
+
+pub fn Index.new() -> Index {
+  claim every queue: QueueId, id: MessageId { not result.has_visible(queue, id) }
+  claim every until: Moment, id: MessageId { not result.has_hidden(until, id) }
+  claim every queue: QueueId { result.size_of(queue) == 0 }
+
+  Index {}
+}
 
 pub fn Index.add(edit self, message: Message, now: Moment) {
+  claim every queue: QueueId, id: MessageId {
+    is_added = message.visible_at <= now and queue == message.queue and id == message.id
+    @has_visible(queue, id) == ((old self).has_visible(queue, id) or is_added)
+  }
+
+  claim every until: Moment, id: MessageId {
+    is_added = message.visible_at > now and until == message.visible_at and id == message.id
+    @has_hidden(until, id) == ((old self).has_hidden(until, id) or is_added)
+  }
+
+  claim every queue: QueueId {
+    @size_of(queue) == (old self).size_of(queue) + Int(queue == message.queue)
+  }
+
+  @sizes.get_or_insert(message.queue, 0) += 1
   if message.is_visible(now) {
-    _ = @visible.get_or_insert(message.queue, SortedSet.new()).add(message.id)
+    _ = @visible.get_or_insert(message.queue, SortedMap.new()).put(message.id, ())
   } else {
-    _ = @hidden.add((message.visible_at, message.id))
-    @hidden_counts.get_or_insert(message.queue, 0) += 1
+    _ = @hidden.put((message.visible_at, message.id), ())
   }
 }
 
 pub fn Index.remove(edit self, message: Message) {
-  if @hidden.remove((message.visible_at, message.id)) {
-    @hidden_counts[message.queue] -= 1
-    return
+  spec was_hidden = (old self).has_hidden(message.visible_at, message.id)
+  claim every queue: QueueId, id: MessageId {
+    is_removed = not was_hidden and queue == message.queue and id == message.id
+    @has_visible(queue, id) == ((old self).has_visible(queue, id) and not is_removed)
   }
 
+  claim every until: Moment, id: MessageId {
+    is_removed = until == message.visible_at and id == message.id
+    @has_hidden(until, id) == ((old self).has_hidden(until, id) and not is_removed)
+  }
+
+  claim every queue: QueueId {
+    @size_of(queue) == (old self).size_of(queue) - Int(queue == message.queue)
+  }
+
+  @sizes[message.queue] -= 1
+  if @hidden.remove((message.visible_at, message.id)) is not none { return }
+
   edit ids = @visible[message.queue]
-  if not ids.remove(message.id) { panic("every message is in the index") }
+  if ids.remove(message.id) is none { panic("every message is in the index") }
   if ids.is_empty() { @visible.swap_remove(message.queue) }
 }
 
-pub fn Index.oldest_visible(self, queue: QueueId) -> MessageId? { @visible.get(queue)?.first() }
+pub fn Index.oldest_visible(self, queue: QueueId) -> MessageId? {
+  claim if result is some(oldest) { @has_visible(queue, oldest) }
+  claim every id: MessageId {
+    if @has_visible(queue, id) { result is some(oldest) and oldest <= id }
+  }
+
+  @visible.get(queue)?.first()?.key
+}
 
 pub fn Index.all_visible(self, queue: QueueId) -> List<MessageId> {
+  claim every id: MessageId { result.has(id) == @has_visible(queue, id) }
+  claim result.all_distinct(id => id) and result.size == @visible_count(queue)
+
   @visible.get(queue)?.keys() else []
 }
 
 // The queues that have a visible message.
-pub fn Index.stocked_queues(self) -> List<QueueId> { @visible.keys() }
+pub fn Index.stocked_queues(self) -> List<QueueId> {
+  claim every queue: QueueId { result.has(queue) == (@oldest_visible(queue) is not none) }
 
-pub fn Index.next_timeout(self) -> Moment? { @hidden.first().map(((visible_at, _)) => visible_at) }
+  @visible.keys()
+}
+
+// The hidden message whose timeout ends first, and when that is.
+pub fn Index.first_hidden(self) -> (Moment, MessageId)? {
+  claim if result is some((until, id)) { @has_hidden(until, id) }
+  claim every until: Moment, id: MessageId {
+    if @has_hidden(until, id) { result is some((first, _)) and first <= until }
+  }
+
+  @hidden.first()?.key
+}
+
+pub fn Index.next_timeout(self) -> Moment? { @first_hidden().map(((until, _)) => until) }
 
 // Returns a message that was added as hidden, and whose timeout has passed by `now`.
 pub fn Index.first_timed_out(self, now: Moment) -> MessageId? {
-  (visible_at, id) = try @hidden.first()
-  if visible_at <= now { id } else { none }
+  (until, id) = try @first_hidden()
+  if until <= now { id } else { none }
 }
 
-pub fn Index.visible_count(self, queue: QueueId) -> Size { @visible.get(queue)?.size() else 0 }
+pub fn Index.visible_count(self, queue: QueueId) -> Size { @visible.get(queue)?.size else 0 }
 
-pub fn Index.hidden_count(self, queue: QueueId) -> Size { @hidden_counts.get(queue) else 0 }
+// How many messages the queue has, both visible and hidden.
+pub fn Index.size_of(self, queue: QueueId) -> Size { @sizes.get(queue) else 0 }
