@@ -3,30 +3,30 @@
 import bytes { Bytes }
 import uuid { Uuid }
 import server/state_machine
-import ./index { Index }
 import ./messages { Body, Handle, Message, MessageId, QueueId }
 import ./queue_policy { Policy, QueueName, Timeout }
 import ./refusal { Refusal }
+import ./store { Store }
 
 const max_queues = 10_000
 
 pub type Broker {
   // A queue's id is its position, as none is ever removed.
   policies: Map<QueueName, Policy> = Map(),
-  messages: Map<MessageId, Message> = Map(),
-  message_room: Size = 0,  // The most that `messages` has held since it last gave memory back.
+  store: Store = Store.new(),
   last_id: MessageId = MessageId(0),
   now: Moment = Moment.epoch(),  // The time of the latest command. It never goes back.
-  index: Index = Index.new(),
   body_being_restored: List<u8> = [],
 }
   // **One queue.** Each message is stored once, under its own id, and is in a queue that exists.
-  claim every id, message in @messages {
+  claim every id, message in @store.messages {
     message.id == id and is_known(message, @last_id, @policies.size)
   }
 
   // **Nothing is lost.** Only a delete removes a message, and nothing takes one from its worker.
-  claim every method except [delete, restore] { keeps_messages(old @messages, @messages, @now) }
+  claim every method except [delete, restore] {
+    keeps_messages(old @store.messages, @store.messages, @now)
+  }
 
   // Only `advance_to` moves the time that those rules go by.
   claim every method except [advance_to, restore] { @now == old @now }
@@ -87,15 +87,15 @@ pub fn Broker.advance_to(edit self, now: Moment) {
   claim @now == max(old @now, now)
 
   @now = max(@now, now)
-  while @index.first_timed_out(@now) is some(id) { @release(id) }
+  while @store.first_timed_out(@now) is some(id) { @release(id) }
 }
 
 // Offers a message that nobody holds to its queue's workers, or to the dead-letter queue's if it
 // has had all its receives.
 fn Broker.release(edit self, id: MessageId) {
-  @index.remove(@messages[id])
-  if @dead_letter_queue_for(@messages[id]) is some(queue) { @messages[id].move_to(queue, @now) }
-  @index.add(@messages[id], @now)
+  var message = @store.messages[id]
+  if @dead_letter_queue_for(message) is some(queue) { message.move_to(queue, @now) }
+  @store.put(message, @now)
 }
 
 // Returns none while the message has receives left.
@@ -106,7 +106,7 @@ fn Broker.dead_letter_queue_for(self, message: Message) -> QueueId? {
   @find_queue(limit.dead_letter_queue) else panic("a dead-letter queue is checked as it's named")
 }
 
-pub fn Broker.has_timeout_due(self, now: Moment) -> Bool { @index.first_timed_out(now) is not none }
+pub fn Broker.has_timeout_due(self, now: Moment) -> Bool { @store.first_timed_out(now) is not none }
 
 // What the server has to watch for between commands.
 pub data Outlook { now: Moment, next_timeout: Moment?, stocked_queues: List<QueueName> }
@@ -114,8 +114,8 @@ pub data Outlook { now: Moment, next_timeout: Moment?, stocked_queues: List<Queu
 pub fn Broker.outlook(self) -> Outlook {
   Outlook {
     now: @now,
-    next_timeout: @index.next_timeout(),
-    stocked_queues: @index.stocked_queues().map(queue => @policies.key_at(Int(queue))),
+    next_timeout: @store.next_timeout().map(((until, _)) => until),
+    stocked_queues: @store.stocked_queues().map(queue => @policies.key_at(Int(queue))),
   }
 }
 
@@ -126,7 +126,7 @@ pub fn Broker.send(edit self, name: QueueName, body: Body) -> MessageId {
   claim succeeds == old @policies.has(name)
   claim if succeeds {
     result > old @last_id
-      and @messages.get(result) is some(sent)
+      and @store.messages.get(result) is some(sent)
       and sent.body == body
       and @is_in(sent, name)
       and sent.visible_at <= @now
@@ -140,11 +140,9 @@ pub fn Broker.send(edit self, name: QueueName, body: Body) -> MessageId {
 }
 
 fn Broker.add(edit self, take message: Message) {
-  require is_known(message, @last_id, @policies.size), not @messages.has(message.id)
+  require is_known(message, @last_id, @policies.size), not @store.messages.has(message.id)
 
-  @index.add(message, @now)
-  @messages.put(message.id, message)
-  @message_room = max(@message_room, @messages.size)
+  @store.put(message, @now)
 }
 
 // ## Workers
@@ -152,15 +150,15 @@ fn Broker.add(edit self, take message: Message) {
 pub data Delivery { handle: Handle, timeout: Timeout, receives: Size, body: Body }
 
 pub fn Broker.oldest_visible(self, name: QueueName) -> MessageId {
-  @index.oldest_visible(@queue_named(name)) else fail Refusal.empty
+  @store.oldest_offered(@queue_named(name)) else fail Refusal.empty
 }
 
 pub fn Broker.receive(edit self, name: QueueName, secret: Uuid) -> Delivery {
   // The worker gets the message's latest handle, which differs from all its earlier ones, and the
   // message is hidden for the queue's whole timeout.
   claim if succeeds {
-    (old @messages).get(result.handle.message) is some(was)
-      and @messages.get(result.handle.message) is some(message)
+    (old @store.messages).get(result.handle.message) is some(was)
+      and @store.messages.get(result.handle.message) is some(message)
       and @is_in(message, name)
       and result.body == was.body
       and message.handle == result.handle
@@ -177,41 +175,32 @@ pub fn Broker.receive(edit self, name: QueueName, secret: Uuid) -> Delivery {
   }
 
   id = @oldest_visible(name)
-  if @messages[id].queue != @queue_named(name) { panic("the index has each message in its queue") }
   policy = @policies[name]
-  edit message = @messages[id]
-  @index.remove(message)
+  var message = @store.messages[id]
   handle = message.receive(policy, @now, secret)
-  @index.add(message, @now)
+  @store.put(message, @now)
   Delivery { handle, timeout: policy.timeout, receives: message.receives, body: message.body }
 }
 
 spec fn Broker.is_latest(self, handle: Handle) -> Bool {
-  any _, message in @messages { message.handle == handle }
+  any _, message in @store.messages { message.handle == handle }
 }
 
 fn Broker.check_handle(self, handle: Handle) {
-  message = @messages.get(handle.message) else fail Refusal.no_message
+  message = @store.messages.get(handle.message) else fail Refusal.no_message
   if message.handle != handle { fail Refusal.stale_handle }
 }
 
 pub fn Broker.delete(edit self, handle: Handle) {
   // **Handles.** The latest one deletes its own message, and any other changes nothing.
   claim succeeds == (old self).is_latest(handle)
-  claim if succeeds { not @messages.has(handle.message) } else { identical(self, old self) }
+  claim if succeeds { not @store.messages.has(handle.message) } else { identical(self, old self) }
   claim every other: MessageId {
-    other == handle.message or @messages.get(other) == (old @messages).get(other)
+    other == handle.message or @store.messages.get(other) == (old @store.messages).get(other)
   }
 
   @check_handle(handle)
-  @index.remove(@messages[handle.message])
-  @messages.swap_remove(handle.message)
-
-  // A Map keeps its room as it empties, so a server that had been full would stay nearly full.
-  if @messages.size < @message_room / 4 {
-    @messages.shrink_to_fit()
-    @message_room = @messages.size
-  }
+  @store.remove(handle.message)
 }
 
 // Returns how long the message will now stay hidden.
@@ -219,20 +208,19 @@ pub fn Broker.extend(edit self, handle: Handle, timeout: Timeout) -> Duration {
   // **Handles.** The latest one extends its own message, and any other changes nothing.
   claim succeeds == (old self).is_latest(handle)
   claim if succeeds {
-    @messages[handle.message].visible_at >= @now + timeout
+    @store.messages[handle.message].visible_at >= @now + timeout
   } else {
     identical(self, old self)
   }
 
   claim every other: MessageId {
-    other == handle.message or @messages.get(other) == (old @messages).get(other)
+    other == handle.message or @store.messages.get(other) == (old @store.messages).get(other)
   }
 
   @check_handle(handle)
-  edit message = @messages[handle.message]
-  @index.remove(message)
+  var message = @store.messages[handle.message]
   message.extend(timeout, @now)
-  @index.add(message, @now)
+  @store.put(message, @now)
   message.visible_at - @now
 }
 
@@ -246,7 +234,7 @@ pub fn Broker.configure(edit self, name: QueueName, policy: Policy) {
 
   // A message may already have had all the receives that a new limit allows.
   if previous.limit != policy.limit {
-    for id in @index.all_visible(@queue_named(name)) { @release(id) }
+    for id in @store.all_offered(@queue_named(name)) { @release(id) }
   }
 }
 
@@ -266,12 +254,11 @@ fn Broker.check_dead_letter_queue(self, queue: QueueName, dead_letter_queue: Que
 // hidden stays, since someone is working on it.
 pub fn Broker.redrive(edit self, name: QueueName) -> Size {
   queue = @queue_named(name)
-  letters = @index.all_visible(queue).filter(id => @messages[id].is_dead_letter())
+  letters = @store.all_offered(queue).filter(id => @store.messages[id].is_dead_letter())
   for id in letters {
-    edit message = @messages[id]
-    @index.remove(message)
+    var message = @store.messages[id]
     message.move_to(message.home, @now)
-    @index.add(message, @now)
+    @store.put(message, @now)
   }
 
   letters.size
@@ -282,8 +269,8 @@ pub data Stats { visible: Size, hidden: Size, policy: Policy }
 pub fn Broker.stats(self, name: QueueName) -> Stats? {
   queue = try @find_queue(name)
   policy = @policy_of(queue)
-  visible = @index.visible_count(queue)
-  Stats { visible, hidden: @index.size_of(queue) - visible, policy }
+  visible = @store.offered_count(queue)
+  Stats { visible, hidden: @store.size_of(queue) - visible, policy }
 }
 
 // ## Snapshots
@@ -307,7 +294,7 @@ pub Broker is state_machine.InRows {
   fn each_row(self, save: fn(take Row)) {
     save(:header(@last_id, @now))
     for name, policy in @policies { save(:queue(name, policy)) }
-    for _, message in @messages {
+    for _, message in @store.messages {
       if message.body.size <= max_piece_size {
         save(:message(message))
       } else {
@@ -320,7 +307,7 @@ pub Broker is state_machine.InRows {
   fn restore(edit self, row: Row) {
     match row {
       :header(last_id, now) => {
-        if not @messages.is_empty() { panic("a snapshot begins with its header") }
+        if not @store.messages.is_empty() { panic("a snapshot begins with its header") }
         @last_id = last_id
         @now = now
       }

@@ -53,6 +53,7 @@ pub fn Index.add(edit self, message: Message, now: Moment) {
 
 pub fn Index.remove(edit self, message: Message) {
   spec was_hidden = (old self).has_hidden(message.visible_at, message.id)
+  proved require was_hidden or @has_visible(message.queue, message.id), @size_of(message.queue) > 0
   claim every queue: QueueId, id: MessageId {
     is_removed = not was_hidden and queue == message.queue and id == message.id
     @has_visible(queue, id) == ((old self).has_visible(queue, id) and not is_removed)
@@ -84,9 +85,16 @@ pub fn Index.oldest_visible(self, queue: QueueId) -> MessageId? {
   @visible.get(queue)?.first()?.key
 }
 
-pub fn Index.all_visible(self, queue: QueueId) -> List<MessageId> {
+pub spec fn Index.visible_ids(self, queue: QueueId) -> [MessageId] {
   claim every id: MessageId { result.has(id) == @has_visible(queue, id) }
   claim result.all_distinct(id => id) and result.size == @visible_count(queue)
+
+  ids = @visible.get(queue) else return []
+  ids.entries().map(entry => entry.key)
+}
+
+pub fn Index.all_visible(self, queue: QueueId) -> List<MessageId> {
+  claim result == @visible_ids(queue)
 
   @visible.get(queue)?.keys() else []
 }
@@ -106,14 +114,6 @@ pub fn Index.first_hidden(self) -> (Moment, MessageId)? {
   }
 
   @hidden.first()?.key
-}
-
-pub fn Index.next_timeout(self) -> Moment? { @first_hidden().map(((until, _)) => until) }
-
-// Returns a message that was added as hidden, and whose timeout has passed by `now`.
-pub fn Index.first_timed_out(self, now: Moment) -> MessageId? {
-  (until, id) = try @first_hidden()
-  if until <= now { id } else { none }
 }
 
 pub fn Index.visible_count(self, queue: QueueId) -> Size { @visible.get(queue)?.size else 0 }

@@ -1,0 +1,138 @@
+// The messages, together with their index. Every change goes through here, so the two always agree.
+import ./index { Index }
+import ./messages { Message, MessageId, QueueId }
+
+pub type Store {
+  pub readonly messages: Map<MessageId, Message> = Map(),
+  index: Index = Index.new(),
+  room: Size = 0,  // The most that `messages` has held since it last gave memory back.
+}
+  // Each message is stored under its own id. It's in the index once: either on offer in its queue,
+  // or waiting for its timeout.
+  claim every id, message in @messages {
+    message.id == id
+      and @index.has_visible(message.queue, id) != @index.has_hidden(message.visible_at, id)
+  }
+
+  // The index has nothing else, and it counts each queue's messages.
+  claim every queue: QueueId, id: MessageId {
+    if @index.has_visible(queue, id) { @messages.get(id)?.queue == queue }
+  }
+
+  claim every until: Moment, id: MessageId {
+    if @index.has_hidden(until, id) { @messages.get(id)?.visible_at == until }
+  }
+
+  claim every queue: QueueId {
+    @index.size_of(queue) == @messages.values().count(message => message.queue == queue)
+  }
+
+// Whether a message was visible when it was last put here. If so, a receive can find it.
+pub spec fn Store.is_offered(self, id: MessageId) -> Bool {
+  @messages.get(id) is some(message) and @index.has_visible(message.queue, id)
+}
+
+pub spec fn Store.is_offered_in(self, queue: QueueId, id: MessageId) -> Bool {
+  @is_offered(id) and @messages[id].queue == queue
+}
+
+spec fn keeps_others(before: Store, after: Store, id: MessageId) -> Bool {
+  every other: MessageId {
+    if other != id {
+      after.messages.get(other) == before.messages.get(other)
+        and after.is_offered(other) == before.is_offered(other)
+    }
+  }
+}
+
+pub fn Store.new() -> Store {
+  claim result.messages.is_empty()
+
+  Store {}
+}
+
+// Adds a message, or replaces the one that has its id.
+pub fn Store.put(edit self, take message: Message, now: Moment) {
+  claim @messages.get(message.id) == message
+  claim @is_offered(message.id) == (message.visible_at <= now)
+  claim keeps_others(old self, self, message.id)
+
+  if @messages.get(message.id) is some(previous) { @index.remove(previous) }
+  @index.add(message, now)
+  @messages.put(message.id, message)
+  @room = max(@room, @messages.size)
+}
+
+pub fn Store.remove(edit self, id: MessageId) {
+  proved require @messages.has(id)
+  claim not @messages.has(id) and keeps_others(old self, self, id)
+
+  @index.remove(@messages[id])
+  @messages.swap_remove(id)
+
+  // A Map keeps its room as it empties, so a server that had been full would stay nearly full.
+  if @messages.size < @room / 4 {
+    @messages.shrink_to_fit()
+    @room = @messages.size
+  }
+}
+
+pub fn Store.oldest_offered(self, queue: QueueId) -> MessageId? {
+  claim if result is some(oldest) { @is_offered_in(queue, oldest) }
+  claim every id, _ in @messages {
+    if @is_offered_in(queue, id) { result is some(oldest) and oldest <= id }
+  }
+
+  @index.oldest_visible(queue)
+}
+
+pub fn Store.all_offered(self, queue: QueueId) -> List<MessageId> {
+  claim every id: MessageId { result.has(id) == @is_offered_in(queue, id) }
+  claim result.all_distinct(id => id)
+
+  @index.all_visible(queue)
+}
+
+// The queues that have a message on offer.
+pub fn Store.stocked_queues(self) -> List<QueueId> {
+  claim every queue: QueueId { result.has(queue) == (@oldest_offered(queue) is not none) }
+
+  @index.stocked_queues()
+}
+
+// Of the messages that aren't on offer, the one whose timeout ends first, and when that is.
+pub fn Store.next_timeout(self) -> (Moment, MessageId)? {
+  claim if result is some((until, id)) {
+    @messages.get(id)?.visible_at == until and not @is_offered(id)
+  }
+
+  claim every id, message in @messages {
+    @is_offered(id) or (result is some((until, _)) and until <= message.visible_at)
+  }
+
+  @index.first_hidden()
+}
+
+pub fn Store.first_timed_out(self, now: Moment) -> MessageId? {
+  (until, id) = try @next_timeout()
+  if until <= now { id } else { none }
+}
+
+pub fn Store.offered_count(self, queue: QueueId) -> Size {
+  claim result == @messages.values().count(message => @is_offered_in(queue, message.id))
+
+  spec offered = @messages.values().filter(message => @is_offered_in(queue, message.id))
+  spec ids = @index.visible_ids(queue)
+  prove offered.size <= ids.size by { pigeonhole(offered, message => message.id, ids) }
+  prove every id in ids { offered.has(@messages[id]) }
+  prove ids.size <= offered.size by { pigeonhole(ids, id => @messages[id], offered) }
+  prove ids.size == @index.visible_count(queue)
+  prove offered.size == @messages.values().count(message => @is_offered_in(queue, message.id))
+  @index.visible_count(queue)
+}
+
+pub fn Store.size_of(self, queue: QueueId) -> Size {
+  claim result == @messages.values().count(message => message.queue == queue)
+
+  @index.size_of(queue)
+}
