@@ -4,15 +4,21 @@ import bytes { Bytes }
 import uuid { Uuid }
 import server/state_machine
 import ./messages { Body, Handle, Message, MessageId, QueueId }
-import ./queue_policy { Policy, QueueName, Timeout }
+import ./queue_policy { Policy, QueueName, ReceiveLimit, Timeout }
 import ./refusal { Refusal }
-import ./store { Store }
+import ./store { Store, keeps_others }
 
 const max_queues = 10_000
 
+// The broker's time stops in the year 10000. Sums of times are clamped some way beyond that, and a
+// message that was received there wouldn't be hidden at all.
+const end_of_time = Moment.from_seconds(253_402_300_800)
+
+// A queue's id is its position, as none is ever removed.
+type Policies = Map<QueueName, Policy>
+
 pub type Broker {
-  // A queue's id is its position, as none is ever removed.
-  policies: Map<QueueName, Policy> = Map(),
+  policies: Policies = Map(),
   store: Store = Store.new(),
   last_id: MessageId = MessageId(0),
   now: Moment = Moment.epoch(),  // The time of the latest command. It never goes back.
@@ -22,6 +28,19 @@ pub type Broker {
   claim every id, message in @store.messages {
     message.id == id and is_known(message, @last_id, @policies.size)
   }
+
+  // **Timeouts.** A message is on offer exactly when its timeout has passed.
+  claim every id, message in @store.messages {
+    @store.is_offered(id) == (message.visible_at <= @now)
+  }
+
+  claim @now <= end_of_time
+
+  // **At most N times.** One that's on offer has a receive left.
+  claim offers_none_spent(@store, @policies)
+
+  // No queue takes its own dead letters.
+  claim has_no_own_dead_letters(@policies)
 
   // **Nothing is lost.** Only a delete removes a message, and nothing takes one from its worker.
   claim every method except [delete, restore] {
@@ -36,6 +55,31 @@ fn is_known(message: Message, last_id: MessageId, queue_count: Size) -> Bool {
   message.id <= last_id
     and 0 <= Int(message.queue) < queue_count
     and 0 <= Int(message.home) < queue_count
+}
+
+spec fn has_no_own_dead_letters(policies: Policies) -> Bool {
+  every name, policy in policies { policy.limit?.dead_letter_queue != name }
+}
+
+// The limit that a message has reached in its queue, if it has had all its receives there.
+spec fn limit_reached(message: Message, policies: Policies) -> ReceiveLimit? {
+  if not (0 <= Int(message.queue) < policies.size) { return none }
+  limit = try policies.value_at(Int(message.queue)).limit
+  if message.receives >= limit.max_receives { limit } else { none }
+}
+
+spec fn offers_none_spent(store: Store, policies: Policies) -> Bool {
+  every id, message in store.messages {
+    if store.is_offered(id) { limit_reached(message, policies) is none }
+  }
+}
+
+// The message as it has to be at `now`. Once its last timeout has passed, it's a dead letter.
+spec fn settled(message: Message, policies: Policies, now: Moment) -> Message {
+  if message.visible_at > now { return message }
+  limit = limit_reached(message, policies) else return message
+  queue = policies.position(limit.dead_letter_queue) else return message
+  message.moved_to(QueueId(queue))
 }
 
 spec fn keeps_messages(
@@ -84,27 +128,50 @@ spec fn Broker.is_in(self, message: Message, name: QueueName) -> Bool {
 
 // Ends the timeouts that have passed. Call it before each command.
 pub fn Broker.advance_to(edit self, now: Moment) {
-  claim @now == max(old @now, now)
+  claim @now == max(old @now, min(now, end_of_time))
 
-  @now = max(@now, now)
-  while @store.first_timed_out(@now) is some(id) { @release(id) }
+  @now = max(@now, min(now, end_of_time))
+  while @store.first_timed_out(@now) is some(due) {
+    invariant every id, _ in @store.messages { (old @store.messages).has(id) }
+    invariant every id, was in old @store.messages {
+      if @store.is_offered(id) {
+        was.visible_at <= @now and @store.messages.get(id) == settled(was, @policies, @now)
+      } else {
+        @store.messages.get(id) == was
+      }
+    }
+
+    invariant offers_none_spent(@store, @policies)
+
+    release(edit @store, due, @policies, @now)
+  }
 }
 
 // Offers a message that nobody holds to its queue's workers, or to the dead-letter queue's if it
 // has had all its receives.
-fn Broker.release(edit self, id: MessageId) {
-  var message = @store.messages[id]
-  if @dead_letter_queue_for(message) is some(queue) { message.move_to(queue, @now) }
-  @store.put(message, @now)
+fn release(edit store: Store, id: MessageId, policies: Policies, now: Moment) {
+  proved require store.messages.get(id) is some(due)
+    and due.visible_at <= now
+    and 0 <= Int(due.queue) < policies.size
+  proved require has_no_own_dead_letters(policies)
+  claim store.messages.get(id) == settled((old store).messages[id], policies, now)
+  claim store.is_offered(id) and limit_reached(store.messages[id], policies) is none
+  claim keeps_others(old store, store, id)
+
+  var message = store.messages[id]
+  if dead_letter_queue_for(message, policies) is some(queue) { message.move_to(queue, now) }
+  store.put(message, now)
 }
 
 // Returns none while the message has receives left.
-fn Broker.dead_letter_queue_for(self, message: Message) -> QueueId? {
-  policy = @policy_of(message.queue)
+fn dead_letter_queue_for(message: Message, policies: Policies) -> QueueId? {
+  policy = policies.value_at(Int(message.queue))
   limit = try policy.limit
   if policy.allows_another_receive(message.receives) { return none }
-  @find_queue(limit.dead_letter_queue) else panic("a dead-letter queue is checked as it's named")
+  QueueId(policies.position(limit.dead_letter_queue) else dead_letter_queue_is_missing())
 }
+
+fn dead_letter_queue_is_missing() -> never { panic("a dead-letter queue is checked as it's named") }
 
 pub fn Broker.has_timeout_due(self, now: Moment) -> Bool { @store.first_timed_out(now) is not none }
 
@@ -135,14 +202,8 @@ pub fn Broker.send(edit self, name: QueueName, body: Body) -> MessageId {
 
   queue = @queue_named(name)
   @last_id = MessageId(Int(@last_id) + 1)
-  @add(Message(@last_id, body, queue, @now))
+  @store.put(Message(@last_id, body, queue, @now), @now)
   @last_id
-}
-
-fn Broker.add(edit self, take message: Message) {
-  require is_known(message, @last_id, @policies.size), not @store.messages.has(message.id)
-
-  @store.put(message, @now)
 }
 
 // ## Workers
@@ -230,18 +291,41 @@ pub fn Broker.extend(edit self, handle: Handle, timeout: Timeout) -> Duration {
 pub fn Broker.configure(edit self, name: QueueName, policy: Policy) {
   if @policies.size >= max_queues and not @policies.has(name) { fail Refusal.too_many_queues }
   if policy.limit is some(limit) { @check_dead_letter_queue(name, limit.dead_letter_queue) }
-  previous = @policies.put(name, policy) else return
+  existing = @find_queue(name)
+  previous = @policies.put(name, policy)
+  prove has_no_own_dead_letters(@policies)
 
   // A message may already have had all the receives that a new limit allows.
-  if previous.limit != policy.limit {
-    for id in @store.all_offered(@queue_named(name)) { @release(id) }
+  if existing is some(queue) and previous?.limit != policy.limit {
+    offered = @store.all_offered(queue)
+    for done, next in offered {
+      invariant every id, _ in @store.messages { (old @store.messages).has(id) }
+      invariant every id, was in old @store.messages {
+        @store.is_offered(id) == (was.visible_at <= @now)
+          and if offered[..done].has(id) {
+            @store.messages.get(id) == settled(was, @policies, @now)
+              and limit_reached(@store.messages[id], @policies) is none
+          } else {
+            @store.messages.get(id) == was
+          }
+      }
+
+      release(edit @store, next, @policies, @now)
+    }
   }
 }
 
 // In a cycle of dead-letter queues, a bad message would be received forever.
 fn Broker.check_dead_letter_queue(self, queue: QueueName, dead_letter_queue: QueueName) {
+  claim if succeeds {
+    dead_letter_queue != queue and @policies.has(dead_letter_queue)
+  }
+
   var next = dead_letter_queue
   while next != queue {
+    invariant next == dead_letter_queue
+      or (dead_letter_queue != queue and @policies.has(dead_letter_queue))
+
     policy = @policies.get(next) else fail Refusal.no_dead_letter_queue
     limit = policy.limit else return
     next = limit.dead_letter_queue
@@ -255,8 +339,15 @@ fn Broker.check_dead_letter_queue(self, queue: QueueName, dead_letter_queue: Que
 pub fn Broker.redrive(edit self, name: QueueName) -> Size {
   queue = @queue_named(name)
   letters = @store.all_offered(queue).filter(id => @store.messages[id].is_dead_letter())
-  for id in letters {
-    var message = @store.messages[id]
+  for done, next in letters {
+    invariant every id, _ in @store.messages { (old @store.messages).has(id) }
+    invariant every id, was in old @store.messages {
+      @store.is_offered(id) == (was.visible_at <= @now)
+        and @store.messages.get(id)
+          == if letters[..done].has(id) { was.moved_to(was.home) } else { was }
+    }
+
+    var message = @store.messages[next]
     message.move_to(message.home, @now)
     @store.put(message, @now)
   }
@@ -307,18 +398,34 @@ pub Broker is state_machine.InRows {
   fn restore(edit self, row: Row) {
     match row {
       :header(last_id, now) => {
-        if not @store.messages.is_empty() { panic("a snapshot begins with its header") }
+        if not @store.messages.is_empty() or now > end_of_time { snapshot_is_damaged() }
         @last_id = last_id
         @now = now
       }
-      :queue(name, policy) => @policies[name] = policy
-      :message(message) => @add(message)
+      :queue(name, policy) => {
+        if @policies.has(name) or policy.limit?.dead_letter_queue == name { snapshot_is_damaged() }
+        @policies[name] = policy
+      }
+      :message(message) => restore_message(edit self, message)
       :body_piece(piece) => @body_being_restored.extend(piece)
       :message_without_body(message) => {
         var body = replace(edit @body_being_restored, [])
         body.shrink_to_fit()
-        @add(message.with_body(body))
+        restore_message(edit self, message.with_body(body))
       }
     }
   }
 }
+
+fn restore_message(edit broker: Broker, take message: Message) {
+  if broker.store.messages.has(message.id)
+      or not is_known(message, broker.last_id, broker.policies.size)
+      or message.is_visible(broker.now)
+        and not broker.policy_of(message.queue).allows_another_receive(message.receives) {
+    snapshot_is_damaged()
+  }
+
+  broker.store.put(message, broker.now)
+}
+
+fn snapshot_is_damaged() -> never { panic("the snapshot isn't of a state that the rules allow") }

@@ -111,3 +111,24 @@ test "there can be 10,000 queues, and their policies can still be changed" {
   expect state.configure("another", policy) fails :too_many_queues
   state.configure("queue-0", Policy { timeout: 2s })
 }
+
+test "even at the last possible date, a received message is hidden" {
+  var state = Broker.new()
+  last_date = Moment.epoch() + forever
+  for action in [
+    Action.configure("dead", Policy { timeout: 1s }),
+    :configure("jobs", Policy {
+      timeout: 1s,
+      limit: queue_policy.ReceiveLimit { max_receives: 1, dead_letter_queue: "dead" },
+    }),
+    :send("jobs", Frozen.of(List<u8>())),
+    :receive("jobs", uuid.nil),
+  ] {
+    _ = execute(edit state, Command { now: last_date, action })
+  }
+
+  expect execute(edit state, Command {
+    now: last_date,
+    action: :receive("jobs", uuid.nil),
+  }) fails :empty
+}

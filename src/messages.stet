@@ -47,6 +47,8 @@ pub fn Message.is_visible(self, now: Moment) -> Bool { @visible_at <= now }
 // Hides the message for the queue's timeout, and returns a handle that replaces the last one.
 pub fn Message.receive(edit self, policy: Policy, now: Moment, secret: Uuid) -> Handle {
   require @is_visible(now), policy.allows_another_receive(@receives)
+  proved require @visible_at <= now,
+    if policy.limit is some(limit) { @receives < limit.max_receives }
 
   @visible_at = now + policy.timeout
   @receives += 1
@@ -63,9 +65,16 @@ pub fn Message.extend(edit self, timeout: Timeout, now: Moment) {
 
 pub fn Message.is_dead_letter(self) -> Bool { @queue != @home }
 
+// The message as it is after a move: it starts afresh, and no worker holds it.
+pub spec fn Message.moved_to(self, queue: QueueId) -> Message {
+  Message { ..self, queue, receives: 0, handle: none }
+}
+
 // Moves the message to a queue in which it starts afresh. No worker holds it there.
 pub fn Message.move_to(edit self, queue: QueueId, now: Moment) {
   require @is_visible(now), queue != @queue
+  proved require @visible_at <= now, queue != @queue
+  claim self == (old self).moved_to(queue)
 
   @queue = queue
   @receives = 0

@@ -36,7 +36,7 @@ pub spec fn Store.is_offered_in(self, queue: QueueId, id: MessageId) -> Bool {
   @is_offered(id) and @messages[id].queue == queue
 }
 
-spec fn keeps_others(before: Store, after: Store, id: MessageId) -> Bool {
+pub spec fn keeps_others(before: Store, after: Store, id: MessageId) -> Bool {
   every other: MessageId {
     if other != id {
       after.messages.get(other) == before.messages.get(other)
