@@ -1,5 +1,7 @@
 // The queues, and the rules for changing them. Nothing here waits or reads a clock, so a restart
 // can run the logged commands again and get the same state.
+part effects
+
 import bytes { Bytes }
 import uuid { Uuid }
 import server/state_machine
@@ -18,10 +20,10 @@ const end_of_time = Moment.from_seconds(253_402_300_800)
 type Policies = Map<QueueName, Policy>
 
 pub type Broker {
-  policies: Policies = Map(),
+  pub readonly policies: Policies = Map(),
   store: Store = Store.new(),
-  last_id: MessageId = MessageId(0),
-  now: Moment = Moment.epoch(),  // The time of the latest command. It never goes back.
+  pub readonly last_id: MessageId = MessageId(0),
+  pub readonly now: Moment = Moment.epoch(),  // The time of the latest command. It never goes back.
   body_being_restored: List<u8> = [],
 }
   // **One queue.** Each message is stored once, under its own id, and is in a queue that exists.
@@ -47,6 +49,21 @@ pub type Broker {
     keeps_messages(old @store.messages, @store.messages, @now)
   }
 
+  // **Nothing is made up.** Only a send adds a message, and no id is used twice.
+  claim every method except [send, restore] {
+    @last_id == old @last_id and every id, _ in @store.messages { (old @store.messages).has(id) }
+  }
+
+  // **Moves.** Except in a redrive, a message only moves once it has had all its receives, and then
+  // to its queue's dead-letter queue.
+  claim every method except [redrive, restore] {
+    every id, was in old @store.messages {
+      if @store.messages.get(id) is some(message) and message.queue != was.queue {
+        limit_reached(was, @policies) is some(limit) and @is_in(message, limit.dead_letter_queue)
+      }
+    }
+  }
+
   // Only `advance_to` moves the time that those rules go by.
   claim every method except [advance_to, restore] { @now == old @now }
 
@@ -61,25 +78,10 @@ spec fn has_no_own_dead_letters(policies: Policies) -> Bool {
   every name, policy in policies { policy.limit?.dead_letter_queue != name }
 }
 
-// The limit that a message has reached in its queue, if it has had all its receives there.
-spec fn limit_reached(message: Message, policies: Policies) -> ReceiveLimit? {
-  if not (0 <= Int(message.queue) < policies.size) { return none }
-  limit = try policies.value_at(Int(message.queue)).limit
-  if message.receives >= limit.max_receives { limit } else { none }
-}
-
 spec fn offers_none_spent(store: Store, policies: Policies) -> Bool {
   every id, message in store.messages {
     if store.is_offered(id) { limit_reached(message, policies) is none }
   }
-}
-
-// The message as it has to be at `now`. Once its last timeout has passed, it's a dead letter.
-spec fn settled(message: Message, policies: Policies, now: Moment) -> Message {
-  if message.visible_at > now { return message }
-  limit = limit_reached(message, policies) else return message
-  queue = policies.position(limit.dead_letter_queue) else return message
-  message.moved_to(QueueId(queue))
 }
 
 spec fn keeps_messages(
@@ -120,15 +122,11 @@ fn Broker.queue_named(self, name: QueueName) -> QueueId {
 
 fn Broker.policy_of(self, queue: QueueId) -> Policy { @policies.value_at(Int(queue)) }
 
-spec fn Broker.is_in(self, message: Message, name: QueueName) -> Bool {
-  @policies.position(name) == Int(message.queue)
-}
-
 // ## Time
 
 // Ends the timeouts that have passed. Call it before each command.
 pub fn Broker.advance_to(edit self, now: Moment) {
-  claim @now == max(old @now, min(now, end_of_time))
+  claim is_advance(old self, self, now)
 
   @now = max(@now, min(now, end_of_time))
   while @store.first_timed_out(@now) is some(due) {
@@ -189,15 +187,11 @@ pub fn Broker.outlook(self) -> Outlook {
 // ## Producers
 
 pub fn Broker.send(edit self, name: QueueName, body: Body) -> MessageId {
-  // A queue that exists takes the message, under a new id, and it can be received at once.
   claim succeeds == old @policies.has(name)
   claim if succeeds {
-    result > old @last_id
-      and @store.messages.get(result) is some(sent)
-      and sent.body == body
-      and @is_in(sent, name)
-      and sent.visible_at <= @now
-      and sent.receives == 0
+    is_send(old self, self, name, body, result)
+  } else {
+    identical(self, old self)
   }
 
   queue = @queue_named(name)
@@ -215,19 +209,11 @@ pub fn Broker.oldest_visible(self, name: QueueName) -> MessageId {
 }
 
 pub fn Broker.receive(edit self, name: QueueName, secret: Uuid) -> Delivery {
-  // The worker gets the message's latest handle, which differs from all its earlier ones, and the
-  // message is hidden for the queue's whole timeout.
+  claim succeeds == (old self).has_visible(name)
   claim if succeeds {
-    (old @store.messages).get(result.handle.message) is some(was)
-      and @store.messages.get(result.handle.message) is some(message)
-      and @is_in(message, name)
-      and result.body == was.body
-      and message.handle == result.handle
-      and result.handle.serial > was.handles_issued
-      and result.timeout == @policies[name].timeout
-      and message.visible_at == @now + result.timeout
-      and message.receives == was.receives + 1
-      and result.receives == message.receives
+    is_receive(old self, self, name, secret, result)
+  } else {
+    identical(self, old self)
   }
 
   // **At most N times.**
@@ -243,10 +229,6 @@ pub fn Broker.receive(edit self, name: QueueName, secret: Uuid) -> Delivery {
   Delivery { handle, timeout: policy.timeout, receives: message.receives, body: message.body }
 }
 
-spec fn Broker.is_latest(self, handle: Handle) -> Bool {
-  any _, message in @store.messages { message.handle == handle }
-}
-
 fn Broker.check_handle(self, handle: Handle) {
   message = @store.messages.get(handle.message) else fail Refusal.no_message
   if message.handle != handle { fail Refusal.stale_handle }
@@ -255,10 +237,7 @@ fn Broker.check_handle(self, handle: Handle) {
 pub fn Broker.delete(edit self, handle: Handle) {
   // **Handles.** The latest one deletes its own message, and any other changes nothing.
   claim succeeds == (old self).is_latest(handle)
-  claim if succeeds { not @store.messages.has(handle.message) } else { identical(self, old self) }
-  claim every other: MessageId {
-    other == handle.message or @store.messages.get(other) == (old @store.messages).get(other)
-  }
+  claim if succeeds { is_delete(old self, self, handle) } else { identical(self, old self) }
 
   @check_handle(handle)
   @store.remove(handle.message)
@@ -269,13 +248,9 @@ pub fn Broker.extend(edit self, handle: Handle, timeout: Timeout) -> Duration {
   // **Handles.** The latest one extends its own message, and any other changes nothing.
   claim succeeds == (old self).is_latest(handle)
   claim if succeeds {
-    @store.messages[handle.message].visible_at >= @now + timeout
+    is_extension(old self, self, handle, timeout, result)
   } else {
     identical(self, old self)
-  }
-
-  claim every other: MessageId {
-    other == handle.message or @store.messages.get(other) == (old @store.messages).get(other)
   }
 
   @check_handle(handle)
@@ -289,6 +264,12 @@ pub fn Broker.extend(edit self, handle: Handle, timeout: Timeout) -> Duration {
 
 // Creates a queue, or replaces its policy.
 pub fn Broker.configure(edit self, name: QueueName, policy: Policy) {
+  claim if succeeds {
+    is_configuration(old self, self, name, policy)
+  } else {
+    identical(self, old self)
+  }
+
   if @policies.size >= max_queues and not @policies.has(name) { fail Refusal.too_many_queues }
   if policy.limit is some(limit) { @check_dead_letter_queue(name, limit.dead_letter_queue) }
   existing = @find_queue(name)
@@ -337,6 +318,9 @@ fn Broker.check_dead_letter_queue(self, queue: QueueName, dead_letter_queue: Que
 // Moves a queue's dead letters back to where they were sent, and returns how many moved. One that's
 // hidden stays, since someone is working on it.
 pub fn Broker.redrive(edit self, name: QueueName) -> Size {
+  claim succeeds == old @policies.has(name)
+  claim if succeeds { is_redrive(old self, self, name) } else { identical(self, old self) }
+
   queue = @queue_named(name)
   letters = @store.all_offered(queue).filter(id => @store.messages[id].is_dead_letter())
   for done, next in letters {

@@ -58,6 +58,10 @@ pub fn Message.receive(edit self, policy: Policy, now: Moment, secret: Uuid) -> 
   handle
 }
 
+pub spec fn Message.hidden_until(self, visible_at: Moment) -> Message {
+  Message { ..self, visible_at }
+}
+
 // Keeps the message hidden for at least `timeout` from now.
 pub fn Message.extend(edit self, timeout: Timeout, now: Moment) {
   @visible_at = max(@visible_at, now + timeout)

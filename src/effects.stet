@@ -1,0 +1,156 @@
+// Exactly what each of the broker's changes has to do, in terms of the messages alone. None of this
+// is compiled, and none of it looks at the index.
+part of broker
+
+pub spec fn Broker.message(self, id: MessageId) -> Message? { @store.messages.get(id) }
+
+pub spec fn Broker.is_in(self, message: Message, name: QueueName) -> Bool {
+  @policies.position(name) == Int(message.queue)
+}
+
+pub spec fn Broker.is_visible_in(self, message: Message, name: QueueName) -> Bool {
+  @is_in(message, name) and message.visible_at <= @now
+}
+
+pub spec fn Broker.has_visible(self, name: QueueName) -> Bool {
+  any _, message in @store.messages { @is_visible_in(message, name) }
+}
+
+pub spec fn Broker.is_latest(self, handle: Handle) -> Bool {
+  any _, message in @store.messages { message.handle == handle }
+}
+
+// The limit that a message has reached in its queue, if it has had all its receives there.
+spec fn limit_reached(message: Message, policies: Policies) -> ReceiveLimit? {
+  if not (0 <= Int(message.queue) < policies.size) { return none }
+  limit = try policies.value_at(Int(message.queue)).limit
+  if message.receives >= limit.max_receives { limit } else { none }
+}
+
+// The message as it has to be at `now`. Once its last timeout has passed, it's a dead letter.
+spec fn settled(message: Message, policies: Policies, now: Moment) -> Message {
+  if message.visible_at > now { return message }
+  limit = limit_reached(message, policies) else return message
+  queue = policies.position(limit.dead_letter_queue) else return message
+  message.moved_to(QueueId(queue))
+}
+
+// The only change to the messages is that dead letters have moved.
+spec fn only_settles(before: Broker, after: Broker) -> Bool {
+  after.last_id == before.last_id and every id: MessageId {
+    after.message(id) == before.message(id).map(was => settled(was, after.policies, after.now))
+  }
+}
+
+spec fn keeps_settings(before: Broker, after: Broker) -> Bool {
+  after.now == before.now and identical(after.policies, before.policies)
+}
+
+spec fn changes_only(before: Broker, after: Broker, id: MessageId) -> Bool {
+  keeps_settings(before, after)
+    and every other: MessageId { other == id or after.message(other) == before.message(other) }
+}
+
+// Time moves on, and each message whose last timeout has passed goes to its dead-letter queue.
+pub spec fn is_advance(before: Broker, after: Broker, now: Moment) -> Bool {
+  after.now == max(before.now, min(now, end_of_time))
+    and identical(after.policies, before.policies)
+    and only_settles(before, after)
+}
+
+// The queue takes the message, under a new id, and it can be received at once.
+pub spec fn is_send(
+  before: Broker,
+  after: Broker,
+  name: QueueName,
+  body: Body,
+  id: MessageId,
+) -> Bool {
+  id > before.last_id
+    and changes_only(before, after, id)
+    and after.message(id) is some(sent)
+    and sent.body == body
+    and after.is_visible_in(sent, name)
+    and sent.home == sent.queue
+    and sent.receives == 0
+    and sent.handle is none
+}
+
+// The worker gets the queue's oldest visible message, with a handle that the message has never had.
+// The receive is counted, and the message is hidden for the queue's whole timeout.
+pub spec fn is_receive(
+  before: Broker,
+  after: Broker,
+  name: QueueName,
+  secret: Uuid,
+  delivery: Delivery,
+) -> Bool {
+  id = delivery.handle.message
+  changes_only(before, after, id)
+    and before.message(id) is some(was)
+    and after.message(id) is some(message)
+    and before.is_visible_in(was, name)
+    and every other, rival in before.store.messages {
+      id <= other or not before.is_visible_in(rival, name)
+    }
+    and (message.queue, message.home, message.body) == (was.queue, was.home, was.body)
+    and delivery.body == was.body
+    and message.handle == delivery.handle
+    and delivery.handle.serial > was.handles_issued
+    and delivery.handle.secret == secret
+    and before.policies.get(name)?.timeout == delivery.timeout
+    and message.visible_at - before.now == delivery.timeout
+    and message.receives == was.receives + 1
+    and delivery.receives == message.receives
+}
+
+pub spec fn is_delete(before: Broker, after: Broker, handle: Handle) -> Bool {
+  changes_only(before, after, handle.message) and after.message(handle.message) is none
+}
+
+// The message is hidden for as long as was asked, or for what it had left if that's longer.
+pub spec fn is_extension(
+  before: Broker,
+  after: Broker,
+  handle: Handle,
+  timeout: Timeout,
+  time_left: Duration,
+) -> Bool {
+  changes_only(before, after, handle.message)
+    and before.message(handle.message) is some(was)
+    and after.message(handle.message) is some(message)
+    and message == was.hidden_until(message.visible_at)
+    and message.visible_at - before.now == time_left
+    and time_left == max(timeout, was.visible_at - before.now)
+}
+
+// The queue gets its policy and keeps its id, and visible messages that have reached its limit
+// move.
+pub spec fn is_configuration(
+  before: Broker,
+  after: Broker,
+  name: QueueName,
+  policy: Policy,
+) -> Bool {
+  after.now == before.now
+    and after.policies.get(name) == policy
+    and every other: QueueName {
+      other == name or after.policies.get(other) == before.policies.get(other)
+    }
+    and every other, _ in before.policies {
+      after.policies.position(other) == before.policies.position(other)
+    }
+    and only_settles(before, after)
+}
+
+spec fn Broker.is_redriven(self, message: Message, name: QueueName) -> Bool {
+  @is_visible_in(message, name) and message.queue != message.home
+}
+
+// Each of the queue's visible dead letters goes back to where it was sent, and nothing else moves.
+pub spec fn is_redrive(before: Broker, after: Broker, name: QueueName) -> Bool {
+  keeps_settings(before, after) and every id: MessageId {
+    after.message(id) == before.message(id)
+      .map(was => if before.is_redriven(was, name) { was.moved_to(was.home) } else { was })
+  }
+}
