@@ -177,6 +177,8 @@ pub fn Broker.has_timeout_due(self, now: Moment) -> Bool { @store.first_timed_ou
 pub data Outlook { now: Moment, next_timeout: Moment?, stocked_queues: List<QueueName> }
 
 pub fn Broker.outlook(self) -> Outlook {
+  claim @has_outlook(result)
+
   Outlook {
     now: @now,
     next_timeout: @store.next_timeout().map(((until, _)) => until),
@@ -342,6 +344,8 @@ pub fn Broker.redrive(edit self, name: QueueName) -> Size {
 pub data Stats { visible: Size, hidden: Size, policy: Policy }
 
 pub fn Broker.stats(self, name: QueueName) -> Stats? {
+  claim @has_stats(name, result)
+
   queue = try @find_queue(name)
   policy = @policy_of(queue)
   visible = @store.offered_count(queue)

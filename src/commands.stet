@@ -64,6 +64,12 @@ pub fn may_grow(command: Command) -> Bool {
 }
 
 pub fn look_up(state: Broker, query: Query) -> QueryResult {
+  claim never panics
+  claim match query {
+    :stats(queue) => result is :stats(stats) and state.has_stats(queue, stats)
+    :outlook => result is :outlook(outlook) and state.has_outlook(outlook)
+  }
+
   match query {
     :stats(queue) => :stats(state.stats(queue))
     :outlook => :outlook(state.outlook())

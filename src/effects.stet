@@ -154,3 +154,25 @@ pub spec fn is_redrive(before: Broker, after: Broker, name: QueueName) -> Bool {
       .map(was => if before.is_redriven(was, name) { was.moved_to(was.home) } else { was })
   }
 }
+
+// ## Queries
+
+// The counts are those of the queue's own messages.
+pub spec fn Broker.has_stats(self, name: QueueName, stats: Stats?) -> Bool {
+  found = stats else return not @policies.has(name)
+  all = @store.messages.values()
+  @policies.get(name) == found.policy
+    and found.visible == all.count(message => @is_visible_in(message, name))
+    and found.visible + found.hidden == all.count(message => @is_in(message, name))
+}
+
+// The watcher is told of each queue that has a visible message, and of the next timeout to pass.
+pub spec fn Broker.has_outlook(self, outlook: Outlook) -> Bool {
+  outlook.now == @now
+    and every name: QueueName { outlook.stocked_queues.has(name) == @has_visible(name) }
+    and (outlook.next_timeout is none or outlook.next_timeout is some(first) and first > @now)
+    and every _, message in @store.messages {
+      message.visible_at <= @now
+        or (outlook.next_timeout is some(next) and next <= message.visible_at)
+    }
+}
