@@ -2,7 +2,7 @@
 import bytes { Bytes }
 import uuid { Uuid }
 import ./broker { Broker, Delivery, Outlook, Stats }
-import ./messages { Body, Handle, MessageId }
+import ./messages { Body, Handle, Message, MessageId }
 import ./queue_policy { Policy, QueueName, Timeout }
 
 // A command carries its time and its random numbers, so that it does the same after a restart.
@@ -30,6 +30,44 @@ pub type Query = stats(queue: QueueName) | outlook
 pub type QueryResult = stats(Stats?) | outlook(Outlook)
 
 pub fn execute(edit state: Broker, command: Command) -> Answer {
+  // First the timeouts that have passed end. Then the action does just what effects.stet says, or
+  // else it's refused and does nothing.
+  spec before = advanced(old state, command.now)
+  claim broker.is_advance(old state, before, command.now)
+  claim if succeeds {
+    is_outcome(before, state, command.action, result)
+  } else {
+    identical(state, before)
+  }
+
+  claim if must_accept(before, command.action) is some(is_valid) { succeeds == is_valid }
+
+  // **Harm.** Whatever the command, a message is only removed by its latest handle and only added
+  // by a send. It isn't taken from its worker early, and a stale handle never works again.
+  claim every id: MessageId {
+    if (old state).message(id) is some(was) {
+      if state.message(id) is some(message) {
+        is_fair_change(was, message, state.now)
+      } else {
+        command.action is :delete(handle) and was.handle == handle
+      }
+    } else {
+      state.message(id) is none or (command.action is :send(_, _) and id > (old state).last_id)
+    }
+  }
+
+  // Nobody is given a message that another worker holds, or that has had all its receives.
+  claim if succeeds and result is :received(delivery) {
+    (old state).message(delivery.handle.message) is some(was)
+      and was.visible_at <= state.now
+      and state.message(delivery.handle.message) is some(message)
+      and message.visible_at > state.now
+      and command.action is :receive(queue, _)
+      and state.policies.get(queue) is some(policy)
+      and (policy.limit is none
+        or policy.limit is some(limit) and delivery.receives <= limit.max_receives)
+  }
+
   state.advance_to(command.now)
   match command.action {
     :configure(queue, policy) => {
@@ -48,8 +86,59 @@ pub fn execute(edit state: Broker, command: Command) -> Answer {
   }
 }
 
+fn advanced(state: Broker, now: Moment) -> Broker {
+  var later = copy state
+  later.advance_to(now)
+  later
+}
+
+spec fn is_fair_change(was: Message, message: Message, now: Moment) -> Bool {
+  is_still_held =
+    (message.handle, message.queue, message.receives) == (was.handle, was.queue, was.receives)
+  message.body == was.body
+    and message.visible_at >= was.visible_at
+    and message.handles_issued >= was.handles_issued
+    and (is_still_held or was.visible_at <= now)
+    and (message.handle is none
+      or message.handle == was.handle
+      or message.handles_issued > was.handles_issued)
+}
+
+// Which settings are refused is only tested.
+spec fn must_accept(state: Broker, action: Action) -> Bool? {
+  match action {
+    :configure(_, _) => none
+    :send(queue, _) | :redrive(queue) => state.policies.has(queue)
+    :receive(queue, _) => state.has_visible(queue)
+    :delete(handle) | :extend(handle, _) => state.is_latest(handle)
+    :pass_time => true
+  }
+}
+
+spec fn is_outcome(before: Broker, after: Broker, action: Action, answer: Answer) -> Bool {
+  match action {
+    :configure(queue, policy) =>
+      answer is :done and broker.is_configuration(before, after, queue, policy)
+    :send(queue, body) => answer is :sent(id) and broker.is_send(before, after, queue, body, id)
+    :receive(queue, secret) =>
+      answer is :received(delivery) and broker.is_receive(before, after, queue, secret, delivery)
+    :delete(handle) => answer is :done and broker.is_delete(before, after, handle)
+    :extend(handle, timeout) => answer is :extended(time_left)
+      and broker.is_extension(before, after, handle, timeout, time_left)
+    :redrive(queue) => answer is :moved(_) and broker.is_redrive(before, after, queue)
+    :pass_time => answer is :done and identical(after, before)
+  }
+}
+
 // Refuses a receive that would find nothing, so that polling an empty queue writes nothing to disk.
 pub fn precheck(state: Broker, command: Command) {
+  // It only refuses a receive that `execute` would refuse.
+  claim if fails {
+    command.action is :receive(name, _) and every later: Broker {
+      if broker.is_advance(state, later, command.now) { not later.has_visible(name) }
+    }
+  }
+
   if command.action is :receive(queue, _) and not state.has_timeout_due(command.now) {
     _ = state.oldest_visible(queue)
   }
