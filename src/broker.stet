@@ -3,6 +3,7 @@
 part effects
 
 import bytes { Bytes }
+import sorted
 import uuid { Uuid }
 import server/state_machine
 import ./messages { Body, Handle, Message, MessageId, QueueId }
@@ -17,7 +18,7 @@ const max_queues = 10_000
 const end_of_time = Moment.from_seconds(253_402_300_800)
 
 // A queue's id is its position, as none is ever removed.
-type Policies = Map<QueueName, Policy>
+pub type Policies = Map<QueueName, Policy>
 
 pub type Broker {
   pub readonly policies: Policies = Map(),
@@ -43,6 +44,11 @@ pub type Broker {
 
   // No queue takes its own dead letters.
   claim has_no_own_dead_letters(@policies)
+
+  // Each dead-letter queue exists. That isn't so partway through a restore.
+  claim every method except [restore] {
+    if is_whole(old @policies) { is_whole(@policies) }
+  }
 
   // **Nothing is lost.** Only a delete removes a message, and nothing takes one from its worker.
   claim every method except [delete, restore] {
@@ -72,6 +78,12 @@ fn is_known(message: Message, last_id: MessageId, queue_count: Size) -> Bool {
   message.id <= last_id
     and 0 <= Int(message.queue) < queue_count
     and 0 <= Int(message.home) < queue_count
+}
+
+pub spec fn is_whole(policies: Policies) -> Bool {
+  every _, policy in policies {
+    if policy.limit is some(limit) { policies.has(limit.dead_letter_queue) }
+  }
 }
 
 spec fn has_no_own_dead_letters(policies: Policies) -> Bool {
@@ -112,7 +124,11 @@ spec fn may_become(was: Message, message: Message, now: Moment) -> Bool {
     and (is_still_held or (was.visible_at <= now and is_new_handle))
 }
 
-pub fn Broker.new() -> Broker { Broker {} }
+pub fn Broker.new() -> Broker {
+  claim result.policies.is_empty() and result.store.messages.is_empty()
+
+  Broker {}
+}
 
 fn Broker.find_queue(self, name: QueueName) -> QueueId? { QueueId(try @policies.position(name)) }
 
@@ -197,7 +213,7 @@ pub fn Broker.send(edit self, name: QueueName, body: Body) -> MessageId {
   }
 
   queue = @queue_named(name)
-  @last_id = MessageId(Int(@last_id) + 1)
+  @last_id = messages.next_id(@last_id)
   @store.put(Message(@last_id, body, queue, @now), @now)
   @last_id
 }
@@ -325,6 +341,7 @@ pub fn Broker.redrive(edit self, name: QueueName) -> Size {
 
   queue = @queue_named(name)
   letters = @store.all_offered(queue).filter(id => @store.messages[id].is_dead_letter())
+  prove letters.all_distinct(id => id)
   for done, next in letters {
     invariant every id, _ in @store.messages { (old @store.messages).has(id) }
     invariant every id, was in old @store.messages {
@@ -333,12 +350,22 @@ pub fn Broker.redrive(edit self, name: QueueName) -> Size {
           == if letters[..done].has(id) { was.moved_to(was.home) } else { was }
     }
 
-    var message = @store.messages[next]
-    message.move_to(message.home, @now)
-    @store.put(message, @now)
+    send_home(edit @store, next, @now)
   }
 
   letters.size
+}
+
+fn send_home(edit store: Store, id: MessageId, now: Moment) {
+  spec was = (old store).messages[id]
+  proved require store.messages.has(id) and was.visible_at <= now and was.queue != was.home
+  claim store.messages.get(id) == was.moved_to(was.home) and store.is_offered(id)
+  claim keeps_others(old store, store, id)
+  claim never panics except [messages.one_more, sorted.SortedMap.count_one_more]
+
+  var message = store.messages[id]
+  message.move_to(message.home, now)
+  store.put(message, now)
 }
 
 pub data Stats { visible: Size, hidden: Size, policy: Policy }

@@ -1,5 +1,6 @@
 // The commands that are logged, the queries that aren't, and what each does to the broker.
 import bytes { Bytes }
+import sorted
 import uuid { Uuid }
 import ./broker { Broker, Delivery, Outlook, Stats }
 import ./messages { Body, Handle, Message, MessageId }
@@ -68,6 +69,17 @@ pub fn execute(edit state: Broker, command: Command) -> Answer {
         or policy.limit is some(limit) and delivery.receives <= limit.max_receives)
   }
 
+  // **No command stops the server,** unless a counter runs out. A dead-letter queue could only be
+  // missing if the state weren't whole. A new or restored one is, and each command keeps it so.
+  claim never panics except [
+    messages.next_id,
+    messages.one_more,
+    sorted.SortedMap.count_one_more,
+    broker.dead_letter_queue_is_missing,
+  ]
+  claim before broker.dead_letter_queue_is_missing() { not broker.is_whole((old state).policies) }
+  claim if broker.is_whole((old state).policies) { broker.is_whole(state.policies) }
+
   state.advance_to(command.now)
   match command.action {
     :configure(queue, policy) => {
@@ -132,6 +144,8 @@ spec fn is_outcome(before: Broker, after: Broker, action: Action, answer: Answer
 
 // Refuses a receive that would find nothing, so that polling an empty queue writes nothing to disk.
 pub fn precheck(state: Broker, command: Command) {
+  claim never panics
+
   // It only refuses a receive that `execute` would refuse.
   claim if fails {
     command.action is :receive(name, _) and every later: Broker {

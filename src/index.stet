@@ -43,7 +43,7 @@ pub fn Index.add(edit self, message: Message, now: Moment) {
     @size_of(queue) == (old self).size_of(queue) + Int(queue == message.queue)
   }
 
-  @sizes.get_or_insert(message.queue, 0) += 1
+  @sizes[message.queue] = messages.one_more(@size_of(message.queue))
   if message.is_visible(now) {
     _ = @visible.get_or_insert(message.queue, SortedMap.new()).put(message.id, ())
   } else {

@@ -6,6 +6,12 @@ import ./queue_policy { Policy, Timeout }
 // Ids count from 1, so a lower one belongs to an older message.
 pub type MessageId = distinct Int
 
+// These two panic at 2^56 or beyond, which no run reaches. They have names so that a claim can
+// allow that and no other panic.
+pub fn next_id(id: MessageId) -> MessageId { MessageId(Int(id) + 1) }
+
+pub fn one_more(count: Size) -> Size { count + 1 }
+
 // Queues are numbered from 0 as they're created. A message holds these and not names, so that
 // moving it takes no memory, which a full server may not have.
 pub type QueueId = distinct Int
@@ -51,8 +57,8 @@ pub fn Message.receive(edit self, policy: Policy, now: Moment, secret: Uuid) -> 
     if policy.limit is some(limit) { @receives < limit.max_receives }
 
   @visible_at = now + policy.timeout
-  @receives += 1
-  @handles_issued += 1
+  @receives = one_more(@receives)
+  @handles_issued = one_more(@handles_issued)
   handle = Handle { message: @id, serial: @handles_issued, secret }
   @handle = handle
   handle
