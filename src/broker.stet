@@ -1,6 +1,6 @@
 // The queues, and the rules for changing them. Nothing here waits or reads a clock, so a restart
 // can run the logged commands again and get the same state.
-part effects
+part effects, snapshot
 
 import bytes { Bytes }
 import sorted
@@ -378,69 +378,3 @@ pub fn Broker.stats(self, name: QueueName) -> Stats? {
   visible = @store.offered_count(queue)
   Stats { visible, hidden: @store.size_of(queue) - visible, policy }
 }
-
-// ## Snapshots
-
-// The library reads each snapshot back, and a large row could end a nearly full server as it did
-// so.
-const max_piece_size = 64 << 10
-
-pub type Row =
-  | header(last_id: MessageId, now: Moment)
-  | queue(name: QueueName, policy: Policy)
-  | message(Message)
-  | body_piece(List<u8>)
-  | message_without_body(Message)  // Its body is in the pieces just before it.
-
-pub Row is Bytes
-
-pub Broker is state_machine.InRows {
-  Row = Row
-
-  fn each_row(self, save: fn(take Row)) {
-    save(:header(@last_id, @now))
-    for name, policy in @policies { save(:queue(name, policy)) }
-    for _, message in @store.messages {
-      if message.body.size <= max_piece_size {
-        save(:message(message))
-      } else {
-        for piece in message.body.chunks(max_piece_size) { save(:body_piece(piece)) }
-        save(:message_without_body(message.with_body([])))
-      }
-    }
-  }
-
-  fn restore(edit self, row: Row) {
-    match row {
-      :header(last_id, now) => {
-        if not @store.messages.is_empty() or now > end_of_time { snapshot_is_damaged() }
-        @last_id = last_id
-        @now = now
-      }
-      :queue(name, policy) => {
-        if @policies.has(name) or policy.limit?.dead_letter_queue == name { snapshot_is_damaged() }
-        @policies[name] = policy
-      }
-      :message(message) => restore_message(edit self, message)
-      :body_piece(piece) => @body_being_restored.extend(piece)
-      :message_without_body(message) => {
-        var body = replace(edit @body_being_restored, [])
-        body.shrink_to_fit()
-        restore_message(edit self, message.with_body(body))
-      }
-    }
-  }
-}
-
-fn restore_message(edit broker: Broker, take message: Message) {
-  if broker.store.messages.has(message.id)
-      or not is_known(message, broker.last_id, broker.policies.size)
-      or message.is_visible(broker.now)
-        and not broker.policy_of(message.queue).allows_another_receive(message.receives) {
-    snapshot_is_damaged()
-  }
-
-  broker.store.put(message, broker.now)
-}
-
-fn snapshot_is_damaged() -> never { panic("the snapshot isn't of a state that the rules allow") }

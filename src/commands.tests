@@ -91,6 +91,25 @@ test "the commands agree with the model, with or without snapshots between them"
   }
 }
 
+test "a snapshot keeps large bodies apart, and a queue that's older than its dead-letter queue" {
+  var state = Broker.new()
+  limit = queue_policy.ReceiveLimit { max_receives: 1, dead_letter_queue: "dead" }
+  for name in ["jobs", "dead"] { state.configure(name, Policy { timeout: 1s }) }
+  state.configure("jobs", Policy { timeout: 1s, limit })
+  for size in [200_000, 65_536, 65_537, 0] {
+    _ = state.send("jobs", Frozen.of(List.filled_by(size, i => u8(i % 251))))
+  }
+
+  held = state.receive("jobs", uuid.nil)
+  var restored = through_snapshot(state)
+  for _ in 0..3 {
+    expect restored.receive("jobs", uuid.nil) == state.receive("jobs", uuid.nil)
+  }
+
+  restored.advance_to(Moment.epoch() + 1s)
+  expect restored.receive("dead", uuid.nil).body == held.body
+}
+
 fn run_at(edit state: Broker, ms: Int, action: Action) -> Answer {
   execute(edit state, Command { now: Moment.from_ms(ms), action })
 }

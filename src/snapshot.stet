@@ -1,0 +1,138 @@
+// Saves the broker as a series of rows, and builds it again from them.
+part of broker
+
+// The library reads each snapshot back, and a large row could end a nearly full server as it did
+// so.
+const max_piece_size = 64 << 10
+
+pub type Row =
+  | header(last_id: MessageId, now: Moment)
+  | queue(name: QueueName, policy: Policy)
+  | message(Message)
+  | body_piece(List<u8>)
+  | message_without_body(Message)  // Its body is in the pieces just before it.
+
+pub Row is Bytes
+
+// How much of the broker the rows so far have covered.
+type Progress {
+  has_header: Bool = false,
+  queues: Size = 0,
+  messages: Size = 0,
+  body_bytes: Size = 0,
+}
+
+fn Broker.row_after(self, edit saved: Progress) -> Row? {
+  if not saved.has_header {
+    saved.has_header = true
+    return :header(@last_id, @now)
+  }
+
+  if saved.queues < @policies.size {
+    at = saved.queues
+    saved.queues += 1
+    return :queue(@policies.key_at(at), @policies.value_at(at))
+  }
+
+  if saved.messages >= @store.messages.size { return none }
+  message = @store.messages.value_at(saved.messages)
+  is_large = message.body.size > max_piece_size
+  if is_large and saved.body_bytes < message.body.size {
+    piece = message.body[saved.body_bytes..].first_items(max_piece_size)
+    saved.body_bytes += piece.size
+    return :body_piece(piece)
+  }
+
+  saved.messages += 1
+  saved.body_bytes = 0
+  if is_large { :message_without_body(message.with_body([])) } else { :message(message) }
+}
+
+pub Broker is state_machine.InRows {
+  Row = Row
+
+  fn each_row(self, save: fn(take Row)) {
+    var saved = Progress {}
+    while @row_after(edit saved) is some(row) { save(row) }
+  }
+
+  fn restore(edit self, row: Row) {
+    if not @can_restore(row) { panic("the snapshot isn't of a state that the rules allow") }
+    match row {
+      :header(last_id, now) => {
+        @last_id = last_id
+        @now = now
+      }
+      :queue(name, policy) => @policies[name] = policy
+      :message(message) => @store.put(message, @now)
+      :body_piece(piece) => @body_being_restored.extend(piece)
+      :message_without_body(message) => {
+        var body = replace(edit @body_being_restored, [])
+        body.shrink_to_fit()
+        @store.put(message.with_body(body), @now)
+      }
+    }
+  }
+}
+
+// Whether the broker's claims would still hold with this row.
+fn Broker.can_restore(self, row: Row) -> Bool {
+  match row {
+    :header(_, now) => @store.messages.is_empty() and now <= end_of_time
+    :queue(name, policy) => not @policies.has(name) and policy.limit?.dead_letter_queue != name
+    :message(message) | :message_without_body(message) => not @store.messages.has(message.id)
+      and is_known(message, @last_id, @policies.size)
+      and (not message.is_visible(@now)
+        or @policy_of(message.queue).allows_another_receive(message.receives))
+    :body_piece(_) => true
+  }
+}
+
+// ## The round trip
+
+// Restores each row of a snapshot into a new broker, as a restart does. It's only here for its
+// claims: the restore accepts every row, and nothing is lost or changed.
+pub fn Broker.through_snapshot(self) -> Broker {
+  claim result.now == @now and result.last_id == @last_id
+  claim identical(result.policies.entry_list(), @policies.entry_list())
+  claim identical(result.store.messages.entry_list(), @store.messages.entry_list())
+  claim if is_whole(@policies) { is_whole(result.policies) }
+  claim terminates
+  claim never panics except [messages.one_more, sorted.SortedMap.count_one_more]
+
+  var restored = Broker.new(), saved = Progress {}
+  while @row_after(edit saved) is some(row) {
+    invariant is_restored_so_far(self, restored, saved)
+    decreases (
+      Int(not saved.has_header),
+      @policies.size - saved.queues,
+      @store.messages.size - saved.messages,
+      (1 << 56) - saved.body_bytes,
+    )
+
+    prove restored.can_restore(row)
+    restored.restore(row)
+  }
+
+  restored
+}
+
+spec fn is_restored_so_far(whole: Broker, part: Broker, saved: Progress) -> Bool {
+  queues = whole.policies.entry_list()
+  all = whole.store.messages.entry_list()
+  saved.queues <= queues.size
+    and saved.messages <= all.size
+    and (if saved.has_header {
+      part.now == whole.now and part.last_id == whole.last_id
+    } else {
+      saved.queues == 0 and saved.messages == 0 and saved.body_bytes == 0
+    })
+    and (saved.queues == queues.size or (saved.messages == 0 and saved.body_bytes == 0))
+    and identical(part.policies.entry_list(), queues[..saved.queues])
+    and identical(part.store.messages.entry_list(), all[..saved.messages])
+    and part.body_being_restored.size == saved.body_bytes
+    and (saved.body_bytes == 0
+      or (saved.messages < all.size
+        and all[saved.messages].value.body.size > max_piece_size
+        and part.body_being_restored.is_prefix_of(all[saved.messages].value.body)))
+}
