@@ -1,0 +1,170 @@
+// No message is with two workers while they extend and delete, on time or late, and an operator
+// moves dead letters back. It's judged only by what the clients were told.
+import random
+import sim
+import tasks
+import server/scenarios { close, wait }
+import ./client { Received, ask, parse_message, send, with_server }
+
+const timeout = 1500ms
+const max_receives = 2
+const message_count = 3
+
+// A worker was promised the message until at least `until`, by the simulator's clock.
+data Hold { queue: Text, received: Received, until: Int }
+
+shared port Told = History { add_hold, add_redrive, holds, redrives }
+
+type History { all_holds: List<Hold> = [], redrive_count: Int = 0 }
+
+// An extension replaces the hold that it extends.
+fn History.add_hold(edit self, hold: Hold) {
+  if edit @all_holds.first_where(other => other.received == hold.received) is some(earlier) {
+    earlier.until = max(earlier.until, hold.until)
+  } else {
+    @all_holds.push(hold)
+  }
+}
+
+fn History.add_redrive(edit self) { @redrive_count += 1 }
+
+fn History.holds(self) -> List<Hold> { @all_holds }
+
+fn History.redrives(self) -> Int { @redrive_count }
+
+with scenarios, Told = History {}
+
+fn is_each_message_with_one_worker() -> Bool {
+  current = Told.holds().filter(hold => hold.until > Sim.now())
+  current.all(hold => current.count(other => other.received.id == hold.received.id) == 1)
+}
+
+// Uses a new connection, so that a reply that a fault held up isn't taken for the next one.
+fn ask_once(caller: Str, request: Str) -> Text {
+  reply = ask(caller, request)
+  close(caller)
+  reply
+}
+
+fn serial_of(received: Received) -> Int {
+  received.handle.split('.').get(1)?.to_int() else panic("a handle's second part is its serial")
+}
+
+// Sends a request that has the hold's handle, and checks whether it should have been refused.
+fn use_handle(worker: Str, hold: Hold, request: Str) -> Text {
+  was_redelivered = Told.holds().any(
+    other => other.received.id == hold.received.id
+      and serial_of(other.received) > serial_of(hold.received)
+  )
+  reply = ask_once(worker, request)
+  if was_redelivered { expect not reply.starts_with("OK") }
+  if reply is "ERR stale_handle" | "ERR no_message" { expect Sim.now() >= hold.until }
+  reply
+}
+
+type Act = extend | delete | outstay_timeout
+
+// Receives a message, acts on it, and then abandons it if it's still there.
+fn work(worker: Str, queue: Str, acts: [Act]) {
+  asked_at = Sim.now()
+  received = parse_message(ask_once(worker, "RECEIVE {queue} 2000")) else return
+  var hold = Hold { queue, received, until: asked_at + received.timeout_ms }
+  Told.add_hold(hold)
+  for act in acts {
+    match act {
+      :outstay_timeout => wait(timeout + 200ms)
+      :extend => {
+        extended_at = Sim.now()
+        if use_handle(worker, hold, "EXTEND {received.handle} 2500").starts_with("OK") {
+          hold.until = extended_at + 2500
+          Told.add_hold(hold)
+        }
+      }
+      :delete => {
+        // Nobody may ever be given a deleted message.
+        if use_handle(worker, hold, "DELETE {received.handle}") == "OK" {
+          Told.add_hold(Hold { ..hold, until: Int.max_value() })
+        }
+
+        return
+      }
+    }
+  }
+}
+
+fn redrive_now_and_then() {
+  for _ in 0..6 {
+    wait(1300ms)
+    reply = ask_once("operator", "REDRIVE dead")
+    if reply is not "OK 0" | "ERR full" | "ERR unavailable" { Told.add_redrive() }
+  }
+}
+
+// What one worker does: for each receive, the queue and what follows.
+type Shift = List<(Text, List<Act>)>
+
+fn run_shifts(shifts: [Shift], faults: [sim.FaultKind]) {
+  with_server(() => {
+    expect ask("operator", "QUEUE dead {timeout.ms()}") == "OK"
+    expect ask("operator", "QUEUE jobs {timeout.ms()} {max_receives} dead") == "OK"
+    for id in 1..=message_count { expect send("jobs", "job") == "OK {id}" }
+
+    always(is_each_message_with_one_worker, () => simulate(only: faults, () => {
+      _ = tasks.all(redrive_now_and_then, () => tasks.map_index(shifts.size, i => {
+        for (queue, acts) in shifts[i] { work("worker {i}", queue, acts) }
+      }))
+    }))
+
+    // Only a redrive gives a message more receives.
+    in_jobs = Told.holds().filter(hold => hold.queue == "jobs").map(hold => hold.received)
+    expect in_jobs.all(received => received.receives <= max_receives)
+    for id in 1..=message_count {
+      expect in_jobs.count(received => received.id == id) <= max_receives * (1 + Told.redrives())
+    }
+  })
+}
+
+test "whatever fails, no message is with two workers as they extend, delete and redrive" {
+  set_time_limit(120s)
+  run_shifts(
+    [
+      [("jobs", [:extend, :delete]), ("jobs", [:extend]), ("jobs", [])],
+      [("jobs", [:outstay_timeout, :extend, :delete]), ("jobs", []), ("jobs", [:delete])],
+      [("jobs", []), ("jobs", []), ("jobs", []), ("jobs", [])],
+      [("dead", []), ("dead", [:outstay_timeout, :extend])],
+    ],
+    sim.FaultKind.all,
+  )
+
+  // The scene does reach a redrive, a dead letter and a delete.
+  if Sim.fault_count() == 0 {
+    expect Told.redrives() > 0
+    expect Told.holds().any(hold => hold.queue == "dead")
+    expect Told.holds().any(hold => hold.until == Int.max_value())
+  }
+}
+
+fn random_shift(edit rng: random.Rng) -> Shift {
+  var shift = Shift()
+  for _ in 0..5 {
+    queue = if rng.below(4) == 0 { "dead" } else { "jobs" }
+    var acts = List<Act>()
+    for _ in 0..rng.below(3) {
+      acts.push(match rng.below(6) {
+        0 => :delete
+        1..=3 => :extend
+        else => :outstay_timeout
+      })
+    }
+
+    shift.push((queue, acts))
+  }
+
+  shift
+}
+
+test "no message is with two workers, whatever they choose to do" (seed: u32) {
+  var rng = random.new(seed), shifts = List<Shift>()
+  for _ in 0..4 { shifts.push(random_shift(edit rng)) }
+  run_shifts(shifts, [])
+}
