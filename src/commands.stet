@@ -57,6 +57,9 @@ pub fn execute(edit state: Broker, command: Command) -> Answer {
     }
   }
 
+  // A deleted message's id is never given to another.
+  claim state.last_id >= (old state).last_id
+
   // Nobody is given a message that another worker holds, or that has had all its receives.
   claim if succeeds and result is :received(delivery) {
     (old state).message(delivery.handle.message) is some(was)
