@@ -60,30 +60,53 @@ A name has 1 to 128 letters, digits, `-`, `_` and `.`. A body is at most 1 MiB, 
 | `outcome_unknown` | The request may or may not have been saved, as when no reply comes. Repeating a `SEND` may add a second message |
 
 ## What's proved and what's tested
-These are **proved** of the queues' rules, in src/broker.stet:
-- Each message is in exactly one queue. Only a delete removes it, and its body never changes.
-- A handle deletes or extends a message exactly when it's that message's current handle, and it
-  affects no other message. Each receive replaces the current handle with one that the message has
-  never had.
-- A receive hides its message for the queue's whole timeout, and nothing shortens that time.
+These are **proved** of every command, from its time and action to its answer (`execute` in
+src/commands.stet, with the exact effects in src/effects.stet):
+- Each message is in exactly one queue. Only a send adds one, only a delete removes it, and its body
+  never changes. A send to a queue that exists is accepted.
+- A receive succeeds exactly when its queue has a visible message, and gets the oldest. It hides
+  that message for the queue's whole timeout. Until then nobody else is given it, and it isn't
+  moved. After that, the next command finds it visible again.
+- A handle deletes or extends a message exactly when it's that message's latest handle, and it
+  affects no other message. Once a handle is stale, it never works again. An extension hides the
+  message for as long as was asked, or for the time that it had left if that's longer.
+- A message is received at most N times during one stay in a queue. It moves to that queue's
+  dead-letter queue once it has had them all and its timeout has passed. The only other move is a
+  redrive, which takes each of a queue's visible dead letters back to where it was sent.
+- A refused command changes nothing, though timeouts that have passed still end.
+- No command stops the server by failing one of its own checks, unless a counter runs out, which
+  takes at least 2^48 messages or receives. Running out of memory isn't covered.
 
-These are **checked on every call**, and it's proved that no command gets around the checks. The
-server would stop before it broke one.
-- A hidden message isn't given to another worker, or moved.
-- A message is received at most N times during one stay in a queue.
+These are **proved** too:
+- The index has each message once and nothing else (src/store.stet). So `STATS` has the right counts
+  as of the latest command, and the watcher is told of each queue that has a visible message, and
+  of a time no later than the next timeout.
+- The shortcut that answers a poll without using the disk never refuses a receive that would have
+  found a message.
+- A snapshot's rows are all accepted by a restore, and give back the same queues, messages, handles,
+  counts and time (src/snapshot.stet).
 
-The rest is **only tested**: that the oldest visible message is the one found, that a message comes
-back or moves when its timeout passes, where it moves to, the order of waiting receivers, the clock,
-the protocol, and that everything survives a restart. The tests compare the commands with a plain
-model, race clients against each other, and simulate crashes, power failures and a failing disk.
-test/run.stet fills the built server's memory, kills it and gets every message back.
+The proofs go by the time that a command carries, up to the year 10000, where the broker's time
+stops. They don't say that a command finishes, and they end where a request or a row is read or
+written. A restore **checks at run time** that each message's queues exist, that it isn't there
+twice and that it has a receive left if it's visible, and the server stops if not.
+
+The rest is **only tested**: the order of waiting receivers and that they're woken, the clock, the
+protocol, which error a refusal gets, which settings are refused (such as a cycle of dead-letter
+queues), the count in a redrive's reply, and that commands and snapshots reach the disk and come
+back after a restart. The tests compare the commands and the lines of receivers with plain models,
+on drawn steps. They race clients that receive, extend, delete and redrive, through simulated
+crashes, power failures and a failing disk. test/run.stet fills the built server's memory, kills it
+and gets every message back.
 
 ## How it's built
 - **main.stet** starts the server, **talk.stet** handles a connection, and **protocol.stet** has the
   requests and replies.
 - **waiting.stet** keeps receivers in line, and **watcher.stet** wakes them and ends timeouts.
 - **engine.stet** saves and runs the **commands.stet**, and keeps the server's time.
-- **broker.stet** has the rules, over **messages.stet**, **queue_policy.stet** and **index.stet**.
+- **broker.stet** has the rules, over **messages.stet** and **queue_policy.stet**. Its parts are
+  **effects.stet**, which says what each change has to do, and **snapshot.stet**.
+- **store.stet** keeps the messages in step with their **index.stet**.
 
 Receivers that wait take turns, so one queue serves them at about one message for each disk sync.
 Other requests share their syncs.
