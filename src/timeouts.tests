@@ -1,6 +1,6 @@
 // A received message is hidden until its timeout passes, whatever happens meanwhile.
 import server/scenarios { kill, move_clock, power_loss, send_sigterm, start, wait }
-import ./client { ask, receive, with_held_message }
+import ./client { ask, receive, send, with_held_message, with_server }
 
 with scenarios
 
@@ -61,6 +61,23 @@ test "a date that was set back before a restart doesn't hold a message up" {
     start([])
     expect ask("bob", "RECEIVE jobs") == "EMPTY"
     wait(10s)
+    expect receive("bob", "jobs").receives == 2
+  })
+}
+
+test "a date that was corrected long before a restart isn't taken for time that it was down" {
+  with_server(() => {
+    expect ask("operator", "QUEUE jobs 10000") == "OK"
+    move_clock(each(1h, -1h))
+    wait(1m)
+    expect send("jobs", "paint") == "OK 1"
+    _ = receive("ann", "jobs")
+
+    send_sigterm()
+    wait(5s)
+    start([])
+    expect ask("bob", "RECEIVE jobs") == "EMPTY"
+    wait(5s)
     expect receive("bob", "jobs").receives == 2
   })
 }
