@@ -1,4 +1,6 @@
 // A received message is hidden until its timeout passes, whatever happens meanwhile.
+import random { Rng }
+import sim
 import server/scenarios { kill, move_clock, power_loss, send_sigterm, start, wait }
 import ./client { ask, receive, send, with_held_message, with_server }
 
@@ -38,14 +40,17 @@ test "a jump of the machine's date neither ends a timeout nor holds it up" {
 
 type Stop = shutdown | crash | power_failure
 
+fn stop(how: Stop) {
+  match how {
+    :shutdown => send_sigterm()
+    :crash => kill()
+    :power_failure => power_loss()
+  }
+}
+
 test "a timeout and a receive count outlast a restart, and the time that it's down counts" {
   with_held_message(_ => {
-    match each(Stop.all) {
-      :shutdown => send_sigterm()
-      :crash => kill()
-      :power_failure => power_loss()
-    }
-
+    stop(each(Stop.all))
     wait(5s)
     start([])
     expect ask("bob", "RECEIVE jobs") == "EMPTY"
@@ -78,6 +83,46 @@ test "a date that was corrected long before a restart isn't taken for time that 
     start([])
     expect ask("bob", "RECEIVE jobs") == "EMPTY"
     wait(5s)
+    expect receive("bob", "jobs").receives == 2
+  })
+}
+
+// From a quarter of a second to some years, forward or back.
+fn random_jump(edit rng: Rng) -> Duration {
+  250ms * (1 << rng.below(30)) * if rng.below(2) == 0 { 1 } else { -1 }
+}
+
+// Changes the date and restarts the server a few times, in less than a minute.
+fn disturb(edit rng: Rng, may_jump_while_down: Bool) {
+  for _ in 0..rng.below(6) {
+    if rng.below(2) == 0 {
+      move_clock(random_jump(edit rng))
+      wait(1100ms)  // The server has a second to notice.
+    } else {
+      stop(Stop.all[rng.below(Stop.all.size)])
+      if may_jump_while_down and rng.below(2) == 0 { move_clock(random_jump(edit rng)) }
+      wait(1ms * rng.below(9000))
+      start([])
+    }
+  }
+}
+
+// The one thing left out is a jump while the server is down and the message is held, since no
+// program could tell that from a longer or shorter outage.
+test "a timeout lasts as long as it should, in any mix of jumps and restarts" (seed: u32) {
+  with_server(() => {
+    var rng = random.new(seed)
+    expect ask("operator", "QUEUE jobs 60000") == "OK"
+    expect send("jobs", "paint") == "OK 1"
+    disturb(edit rng, may_jump_while_down: true)
+
+    received_at = Sim.now()  // The simulator's clock never jumps.
+    _ = receive("ann", "jobs")
+    disturb(edit rng, may_jump_while_down: false)
+
+    wait(1ms * (received_at + 59_950 - Sim.now()))
+    expect ask("bob", "RECEIVE jobs") == "EMPTY"
+    expect Sim.now() < received_at + 60_100
     expect receive("bob", "jobs").receives == 2
   })
 }
