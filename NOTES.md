@@ -32,9 +32,11 @@
   waiting receivers with `EMPTY`, and their places don't outlast it.
 - A receiver whose wait is over gives those ahead of it at most a second more. So behind a long line,
   it may get `EMPTY` though the queue has messages.
-- A change to the machine's date doesn't affect a running server. The time that the server is down
-  counts toward timeouts, and is measured by that date, so a date that was set forward can end them
-  early at the next start.
+- A change to the machine's date while the server runs doesn't affect timeouts, even after a restart,
+  once the server has had a second to save it.
+- The time that the server is down counts toward timeouts, and is measured by the date. If that was
+  set forward meanwhile, they end early. If it was set back, they end late, though never by more
+  than starting them again would.
 - When memory is full, `SEND` and `QUEUE` are refused and the other requests go on. When the disk is
   full, every change is refused, including a receive.
 - A client may be silent for 15 minutes between requests, and has 60 seconds to send one.

@@ -102,7 +102,8 @@ and gets every message back.
 ## How it's built
 - **main.stet** starts the server, **talk.stet** handles a connection, and **protocol.stet** has the
   requests and replies.
-- **waiting.stet** keeps receivers in line, and **watcher.stet** wakes them and ends timeouts.
+- **waiting.stet** keeps receivers in line, and **watcher.stet** wakes them, ends timeouts and
+  saves jumps of the date.
 - **engine.stet** saves and runs the **commands.stet**, and keeps the server's time.
 - **broker.stet** has the rules, over **messages.stet** and **queue_policy.stet**. Its parts are
   **effects.stet**, which says what each change has to do, and **snapshot.stet**.

@@ -25,6 +25,7 @@ pub type Broker {
   store: Store = Store.new(),
   pub readonly last_id: MessageId = MessageId(0),
   pub readonly now: Moment = Moment.epoch(),  // The time of the latest command. It never goes back.
+  pub readonly date_offset: Duration = 0s,    // How far ahead of that the machine's date was.
   body_being_restored: List<u8> = [],
 }
   // **One queue.** Each message is stored once, under its own id, and is in a queue that exists.
@@ -161,6 +162,9 @@ pub fn Broker.advance_to(edit self, now: Moment) {
   }
 }
 
+// No rule goes by the date. It's only kept so that a restart can tell how long the server was down.
+pub fn Broker.note_date_offset(edit self, offset: Duration) { @date_offset = offset }
+
 // Offers a message that nobody holds to its queue's workers, or to the dead-letter queue's if it
 // has had all its receives.
 fn release(edit store: Store, id: MessageId, policies: Policies, now: Moment) {
@@ -190,13 +194,19 @@ fn dead_letter_queue_is_missing() -> never { panic("a dead-letter queue is check
 pub fn Broker.has_timeout_due(self, now: Moment) -> Bool { @store.first_timed_out(now) is not none }
 
 // What the server has to watch for between commands.
-pub data Outlook { now: Moment, next_timeout: Moment?, stocked_queues: List<QueueName> }
+pub data Outlook {
+  now: Moment,
+  date_offset: Duration,
+  next_timeout: Moment?,
+  stocked_queues: List<QueueName>,
+}
 
 pub fn Broker.outlook(self) -> Outlook {
   claim @has_outlook(result)
 
   Outlook {
     now: @now,
+    date_offset: @date_offset,
     next_timeout: @store.next_timeout().map(((until, _)) => until),
     stocked_queues: @store.stocked_queues().map(queue => @policies.key_at(Int(queue))),
   }

@@ -7,7 +7,11 @@ import ./messages { Body, Handle, Message, MessageId }
 import ./queue_policy { Policy, QueueName, Timeout }
 
 // A command carries its time and its random numbers, so that it does the same after a restart.
-pub data Command { now: Moment, action: Action }
+pub data Command {
+  now: Moment,
+  date_offset: Duration = 0s,  // How far the machine's date is ahead of `now`.
+  action: Action,
+}
 
 pub Command is Bytes
 
@@ -33,7 +37,7 @@ pub type QueryResult = stats(Stats?) | outlook(Outlook)
 pub fn execute(edit state: Broker, command: Command) -> Answer {
   // First the timeouts that have passed end. Then the action does just what effects.stet says, or
   // else it's refused and does nothing.
-  spec before = advanced(old state, command.now)
+  spec before = advanced(old state, command)
   claim broker.is_advance(old state, before, command.now)
   claim if succeeds {
     is_outcome(before, state, command.action, result)
@@ -56,6 +60,9 @@ pub fn execute(edit state: Broker, command: Command) -> Answer {
       state.message(id) is none or (command.action is :send(_, _) and id > (old state).last_id)
     }
   }
+
+  // Even a refused command leaves its date for the next start.
+  claim state.date_offset == command.date_offset
 
   // A deleted message's id is never given to another.
   claim state.last_id >= (old state).last_id
@@ -84,6 +91,7 @@ pub fn execute(edit state: Broker, command: Command) -> Answer {
   claim if broker.is_whole((old state).policies) { broker.is_whole(state.policies) }
 
   state.advance_to(command.now)
+  state.note_date_offset(command.date_offset)
   match command.action {
     :configure(queue, policy) => {
       state.configure(queue, policy)
@@ -101,9 +109,10 @@ pub fn execute(edit state: Broker, command: Command) -> Answer {
   }
 }
 
-fn advanced(state: Broker, now: Moment) -> Broker {
+fn advanced(state: Broker, command: Command) -> Broker {
   var later = copy state
-  later.advance_to(now)
+  later.advance_to(command.now)
+  later.note_date_offset(command.date_offset)
   later
 }
 

@@ -169,6 +169,7 @@ pub spec fn Broker.has_stats(self, name: QueueName, stats: Stats?) -> Bool {
 // The watcher is told of each queue that has a visible message, and of the next timeout to pass.
 pub spec fn Broker.has_outlook(self, outlook: Outlook) -> Bool {
   outlook.now == @now
+    and outlook.date_offset == @date_offset
     and every name: QueueName { outlook.stocked_queues.has(name) == @has_visible(name) }
     and (outlook.next_timeout is none or outlook.next_timeout is some(first) and first > @now)
     and every _, message in @store.messages {

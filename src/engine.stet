@@ -23,7 +23,8 @@ pub fn run(folder: Path, serve: concurrent fn() fails error.Error) {
 }
 
 pub fn execute(take action: Action) -> Answer {
-  state_machine.execute(Engine, Command { now: ServerClock.now(), action })
+  command = Command { now: ServerClock.now(), date_offset: ServerClock.date_offset(), action }
+  state_machine.execute(Engine, command)
 }
 
 pub fn stats(queue: QueueName) -> Stats {
@@ -38,16 +39,25 @@ pub fn outlook() -> Outlook {
 
 // ## The server's time
 
-// Timeouts are saved as dates, so that they outlast a restart. But the machine's date can jump, so
-// the server reads it only as it starts, and counts on from there by the steady clock.
-pub shared port ServerClock = SteadyDate { now }
+// The machine's date can jump, so timeouts go by a time of the server's own, which counts on by the
+// steady clock. Each command saves how far the date is from it, and only a start uses the date, to
+// measure the time since the last command.
+pub shared port ServerClock = SteadyDate { now, date_offset }
 
 pub type SteadyDate { start: Moment, started_at: MonotonicTime }
 
 // It starts no earlier than the last saved command, in case the date was set back since then.
 pub fn start_clock() -> SteadyDate {
-  last_command = outlook().now
-  SteadyDate { start: max(Clock.now(), last_command), started_at: Clock.monotonic() }
+  last_command = outlook()
+  start = max(Clock.now() - last_command.date_offset, last_command.now)
+  SteadyDate { start, started_at: Clock.monotonic() }
 }
 
 pub fn SteadyDate.now(self) -> Moment { @start + (Clock.monotonic() - @started_at) }
+
+// How far the machine's date is ahead of the server's time. It's in whole milliseconds, so that
+// it stays 0 until the date jumps.
+pub fn SteadyDate.date_offset(self) -> Duration {
+  now = @now()  // This is read first, so that a delay between the two can only lengthen a timeout.
+  1ms * ((Clock.now() - now) / 1ms)
+}

@@ -7,6 +7,7 @@ const max_piece_size = 64 << 10
 
 pub type Row =
   | header(last_id: MessageId, now: Moment)
+  | date_offset(Duration)  // It's left out if it's 0, as builds without this row can't skip it.
   | queue(name: QueueName, policy: Policy)
   | message(Message)
   | body_piece(List<u8>)
@@ -17,6 +18,7 @@ pub Row is Bytes
 // How much of the broker the rows so far have covered.
 type Progress {
   has_header: Bool = false,
+  date_offset: Duration = 0s,
   queues: Size = 0,
   messages: Size = 0,
   body_bytes: Size = 0,
@@ -26,6 +28,11 @@ fn Broker.row_after(self, edit saved: Progress) -> Row? {
   if not saved.has_header {
     saved.has_header = true
     return :header(@last_id, @now)
+  }
+
+  if saved.date_offset != @date_offset {
+    saved.date_offset = @date_offset
+    return :date_offset(@date_offset)
   }
 
   if saved.queues < @policies.size {
@@ -63,6 +70,7 @@ pub Broker is state_machine.InRows {
         @last_id = last_id
         @now = now
       }
+      :date_offset(offset) => @date_offset = offset
       :queue(name, policy) => @policies[name] = policy
       :message(message) => @store.put(message, @now)
       :body_piece(piece) => @body_being_restored.extend(piece)
@@ -84,7 +92,7 @@ fn Broker.can_restore(self, row: Row) -> Bool {
       and is_known(message, @last_id, @policies.size)
       and (not message.is_visible(@now)
         or @policy_of(message.queue).allows_another_receive(message.receives))
-    :body_piece(_) => true
+    :date_offset(_) | :body_piece(_) => true
   }
 }
 
@@ -93,7 +101,7 @@ fn Broker.can_restore(self, row: Row) -> Bool {
 // Restores each row of a snapshot into a new broker, as a restart does. It's only here for its
 // claims: the restore accepts every row, and nothing is lost or changed.
 pub fn Broker.through_snapshot(self) -> Broker {
-  claim result.now == @now and result.last_id == @last_id
+  claim result.now == @now and result.date_offset == @date_offset and result.last_id == @last_id
   claim identical(result.policies.entry_list(), @policies.entry_list())
   claim identical(result.store.messages.entry_list(), @store.messages.entry_list())
   claim if is_whole(@policies) { is_whole(result.policies) }
@@ -105,6 +113,7 @@ pub fn Broker.through_snapshot(self) -> Broker {
     invariant is_restored_so_far(self, restored, saved)
     decreases (
       Int(not saved.has_header),
+      Int(saved.date_offset != @date_offset),
       @policies.size - saved.queues,
       @store.messages.size - saved.messages,
       (1 << 56) - saved.body_bytes,
@@ -122,6 +131,7 @@ spec fn is_restored_so_far(whole: Broker, part: Broker, saved: Progress) -> Bool
   all = whole.store.messages.entry_list()
   saved.queues <= queues.size
     and saved.messages <= all.size
+    and part.date_offset == saved.date_offset
     and (if saved.has_header {
       part.now == whole.now and part.last_id == whole.last_id
     } else {

@@ -1,12 +1,17 @@
 // The background task that wakes receivers when their queue has a message, and ends timeouts when
 // no client's command does. It looks after every command, so a message isn't overlooked even if the
-// client that brought it is cut off.
+// client that brought it is cut off. While a timeout runs, it also saves any jump of the date,
+// which the next start would otherwise take for time that the server was down.
 import tasks
 import server/state_machine
 import ./engine { ServerClock }
 import ./waiting { Lines }
 
 const retry_delay = 1s
+const date_check_interval = 1s
+
+// Two clocks are never read at quite the same time, so a smaller difference isn't taken for a jump.
+const min_date_jump = 10ms
 
 pub fn run() {
   while not tasks.is_canceled() {
@@ -29,7 +34,8 @@ fn step() -> Duration {
 
   next_timeout = outlook.next_timeout else return forever
   time_left = next_timeout - ServerClock.now()
-  if time_left > 0s { return time_left }
+  has_date_jumped = (ServerClock.date_offset() - outlook.date_offset).abs() >= min_date_jump
+  if time_left > 0s and not has_date_jumped { return min(time_left, date_check_interval) }
   _ = engine.execute(:pass_time)
   0s
 }
