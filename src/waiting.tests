@@ -170,3 +170,19 @@ test "a shutdown ends a wait" {
     expect listen("ann") == "EMPTY"
   })
 }
+
+test "polls of an empty queue don't hold each other up, even while the disk is busy" {
+  with_empty_queue(() => {
+    expect ask("operator", "QUEUE other 1000") == "OK"
+    if each(false, true) { begin_waiting("ann") }
+    set_disk_fault(:slow(10ms))
+    _ = tasks.map_index(200, i => {
+      wait(3ms * i)
+      if i % 2 == 0 {
+        expect ask("producer {i}", "SEND other 1\nx").starts_with("OK")
+      } else {
+        expect write_bytes("poller {i}", "RECEIVE jobs\n", 100ms).bytes() == "EMPTY\n"
+      }
+    })
+  })
+}
