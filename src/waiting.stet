@@ -1,7 +1,8 @@
 // Receivers wait in line for a queue, and only the first in line may ask the engine for a message.
 //
-// The messages belong to the engine, so a line can't count them. It takes its queue to be worth a
-// try until a try finds nothing, and again after each `nudge`.
+// The messages belong to the engine, so a line can't count them. A receiver takes its queue to be
+// empty once a try has found nothing, if that try began after it arrived and after the last
+// `nudge`.
 import error
 import tasks
 import uuid
@@ -12,36 +13,57 @@ import ./engine
 import ./queue_policy { QueueName }
 import ./refusal { Refusal }
 
-pub shared port Lines = Lobby { nudge, begin_try, end_try, is_first, answer_waiter }
+pub shared port Lines = Lobby { nudge, arrive, begin_try, end_try, is_first, answer_waiter }
 
+// Tries are numbered from 1 as they begin.
 pub type TryId = distinct Int
 
-type Knowledge = being_tried(TryId) | empty
+// The tries of a queue since its last nudge.
+data Tries {
+  first: TryId,
+  needed: TryId,  // The latest receiver to arrive needs the answer of this one or a later one.
+  last_empty: TryId = TryId(0),
+}
 
 pub type Lobby {
   waiters: Waiters = Waiters.new(),
-  known: Map<QueueName, Knowledge> = Map(),
-  try_count: Int = 0,
+  tries: Map<QueueName, Tries> = Map(),
+  next_try: TryId = TryId(1),
 }
 
 pub fn new() -> Lobby { Lobby {} }
 
 // Has the first in line try the queue, since it may have a message.
 pub fn Lobby.nudge(edit self, queue: QueueName) {
-  @known.swap_remove(queue)
+  @tries.swap_remove(queue)
   @waiters.wake(queue, 1)
 }
 
-pub fn Lobby.begin_try(edit self, queue: QueueName) -> TryId {
-  @try_count += 1
-  @known[queue] = :being_tried(TryId(@try_count))
-  TryId(@try_count)
+// Returns the first try whose answer will do for a new receiver. An earlier one may have missed a
+// message that the watcher hasn't seen yet, but it still does for those who came before it.
+pub fn Lobby.arrive(edit self, queue: QueueName) -> TryId {
+  if edit @tries.get(queue) is some(tries) { tries.needed = @next_try }
+  @waiters.wake(queue, 1)
+  @next_try
 }
 
-// A nudge that came during the try still stands, since the try may have missed its message.
+pub fn Lobby.begin_try(edit self, queue: QueueName) -> TryId {
+  id = @next_try
+  @next_try = TryId(Int(id) + 1)
+  if not @tries.has(queue) { @tries[queue] = Tries { first: id, needed: id } }
+  id
+}
+
 pub fn Lobby.end_try(edit self, queue: QueueName, id: TryId, was_empty: Bool) {
-  if @known.get(queue) != :being_tried(id) { return }
-  if was_empty { @known[queue] = :empty } else { @known.swap_remove(queue) }
+  if not was_empty { return @nudge(queue) }
+
+  // A nudge that came during the try still stands, since the try may have missed its message.
+  edit tries = @tries.get(queue) else return
+  if id >= tries.first { tries.last_empty = max(tries.last_empty, id) }
+}
+
+fn Lobby.was_found_empty(self, queue: QueueName, since: TryId) -> Bool {
+  @tries.get(queue) is some(tries) and tries.last_empty >= since
 }
 
 pub fn Lobby.is_first(self, queue: QueueName, session: tasks.UnitId) -> Bool {
@@ -49,8 +71,16 @@ pub fn Lobby.is_first(self, queue: QueueName, session: tasks.UnitId) -> Bool {
 }
 
 // Only one waiter has a turn at a time, so that the first in line gets the first message.
-pub fn Lobby.answer_waiter(edit self, queue: QueueName, query: waiters.Query) -> waiters.Reply {
-  turns: Size = if @known.get(queue) is some(:empty) { 0 } else { 1 }
+pub fn Lobby.answer_waiter(
+  edit self,
+  queue: QueueName,
+  needed: TryId,
+  query: waiters.Query,
+) -> waiters.Reply {
+  // The first in line also tries for those behind it.
+  is_first = @is_first(queue, tasks.current_unit())
+  since = if is_first and @tries.get(queue) is some(tries) { tries.needed } else { needed }
+  turns: Size = if @was_found_empty(queue, since) { 0 } else { 1 }
   @waiters.answer(query, _ => turns)
 }
 
@@ -64,13 +94,13 @@ pub fn receive(
   queue: QueueName,
   patience: Duration,
 ) -> Answer {
-  Lines.nudge(queue)  // A message may have come that the watcher hasn't seen yet.
+  needed = Lines.arrive(queue)
   outcome = waiters.wait_in_queue(
     edit connection,
     [queue],
     patience,
     waiters.WaitOptions {},
-    query => Lines.answer_waiter(queue, query),
+    query => Lines.answer_waiter(queue, needed, query),
     _ => take_turn(queue, will_wait: patience > 0s),
   ) else fail Refusal.empty
 

@@ -186,3 +186,33 @@ test "polls of an empty queue don't hold each other up, even while the disk is b
     })
   })
 }
+
+type LobbyStep = nudge | arrive | begin_try | end_try(which: u8, was_empty: Bool)
+
+test "a receiver goes by just the tries that began after it came and after the last nudge" (
+  steps: List<LobbyStep>,
+) {
+  var lobby = new(), arrivals = List<(Int, TryId)>(), running = List<(Int, TryId)>()
+  var nudged_at = -1, empty_tries_began_at = List<Int>()
+  for now, step in steps {
+    match step {
+      :nudge => {
+        lobby.nudge("jobs")
+        nudged_at = now
+      }
+      :arrive => arrivals.push((now, lobby.arrive("jobs")))
+      :begin_try => running.push((now, lobby.begin_try("jobs")))
+      :end_try(which, was_empty) => {
+        if running.is_empty() { continue }
+        (began_at, id) = running.remove(Int(which) % running.size)
+        lobby.end_try("jobs", id, was_empty)
+        if was_empty { empty_tries_began_at.push(began_at) } else { nudged_at = now }
+      }
+    }
+
+    for (arrived_at, needed) in arrivals {
+      expect lobby.was_found_empty("jobs", needed)
+        == empty_tries_began_at.any(began_at => began_at > max(arrived_at, nudged_at))
+    }
+  }
+}
