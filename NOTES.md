@@ -1,6 +1,24 @@
 # Notes
 
 ## Open questions about the spec
+- **When does a timeout start?** Here it starts when the server takes the receive, before that's
+  saved, so a slow disk uses up some of it. If the disk stalls for longer than the timeout, two
+  workers can be handed the message together, of whom only the later has a handle that works, and it
+  can become a dead letter before anyone has worked on it. The reply could give the time that's left
+  instead of the whole timeout, so that a worker would know.
+- **Should the time that the server is down count toward timeouts?** Here it does, and it's measured
+  by the machine's date. So a date that's set forward while the server is down ends timeouts early,
+  and an outage can use up a worker's last receive. If it didn't count, neither could happen, but
+  messages would come back later after each restart.
+- **May a receiver get `EMPTY` from a queue that has messages?** Here it may. A line is served at
+  one message for each disk sync, and a receiver whose wait is over, or that has none, gives those
+  ahead of it at most a second more. With a sync of 20 ms, that's a line of about 50. It could
+  instead stay for as long as its turn takes, or get `ERR unavailable`.
+- **Is a receiver still there once it has closed its sending side?** The server can't tell that from
+  a disconnect. Here a `RECEIVE` with a wait may then get no reply even if the queue has a message,
+  as with `nc -N`. Serving it would spend receives on workers that have gone.
+- **Should workers be able to empty a full disk?** Here they can't, since a receive and a delete
+  have to be saved. Someone has to make room first. The server could keep some in reserve instead.
 - **May a late worker still use its handle?** The spec refuses a handle after a redelivery, and is
   silent about the time between the timeout and the redelivery. Here the handle still deletes and
   extends in that time, since nobody else has the message. It stops working when the message moves
@@ -30,13 +48,12 @@
 - A receive counts once it's saved, even if its reply never reaches the worker.
 - A waiting receiver that disconnects, or closes its sending side, loses its place. A shutdown answers
   waiting receivers with `EMPTY`, and their places don't outlast it.
-- A receiver whose wait is over gives those ahead of it at most a second more. So behind a long line,
-  it may get `EMPTY` though the queue has messages.
 - A change to the machine's date while the server runs doesn't affect timeouts, even after a restart,
   once the server has had a second to save it.
-- The time that the server is down counts toward timeouts, and is measured by the date. If that was
-  set forward meanwhile, they end early. If it was set back, they end late, though never by more
-  than starting them again would.
-- When memory is full, `SEND` and `QUEUE` are refused and the other requests go on. When the disk is
-  full, every change is refused, including a receive.
+- If the date is set back while the server is down, timeouts end late, though no later than if they
+  had started again.
+- When memory is full, `SEND` and `QUEUE` are refused and the other requests go on. Connections take
+  memory too, so a full server with very many of them may reset some.
+- When the disk is full, every change is refused, including a receive, and `STATS` goes on counting
+  a message as hidden after its timeout.
 - A client may be silent for 15 minutes between requests, and has 60 seconds to send one.

@@ -87,17 +87,19 @@ These are **proved** too:
   counts and time (src/snapshot.stet).
 
 The proofs go by the time that a command carries, up to the year 10000, where the broker's time
-stops. They don't say that a command finishes, and they end where a request or a row is read or
-written. A restore **checks at run time** that each message's queues exist, that it isn't there
+stops. That time is taken before the command is saved, so a slow reply uses up some of a worker's
+timeout. The proofs don't say that a command finishes, and they end where a request or a row is read
+or written. A restore **checks at run time** that each message's queues exist, that it isn't there
 twice and that it has a receive left if it's visible, and the server stops if not.
 
-The rest is **only tested**: the order of waiting receivers and that they're woken, the clock, the
-protocol, which error a refusal gets, which settings are refused (such as a cycle of dead-letter
-queues), the count in a redrive's reply, and that commands and snapshots reach the disk and come
-back after a restart. The tests compare the commands and the lines of receivers with plain models,
-on drawn steps. They race clients that receive, extend, delete and redrive, through simulated
-crashes, power failures and a failing disk. test/run.stet fills the built server's memory, kills it
-and gets every message back.
+The rest is **only tested**: the order of waiting receivers, that they're woken and when they're
+told `EMPTY`, the clock and how it carries on after a restart or a jump of the date, the protocol,
+which error a refusal gets, which settings are refused (such as a cycle of dead-letter queues), the
+count in a redrive's reply, and that commands and snapshots reach the disk and come back after a
+restart. The tests compare the commands and the lines of receivers with plain models, on drawn
+steps. They race clients that receive, extend, delete and redrive, through simulated crashes, power
+failures and a failing disk. test/run.stet fills the built server's memory, kills it and gets every
+message back.
 
 ## How it's built
 - **main.stet** starts the server, **talk.stet** handles a connection, and **protocol.stet** has the
@@ -110,4 +112,4 @@ and gets every message back.
 - **store.stet** keeps the messages in step with their **index.stet**.
 
 Receivers that wait take turns, so one queue serves them at about one message for each disk sync.
-Other requests share their syncs.
+While they do, a receiver that won't wait is in that line too. Other requests share their syncs.
