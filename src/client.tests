@@ -1,4 +1,5 @@
 // A client for the tests that run the real main on a simulated network, disk and clock.
+import sim
 import server/scenarios { write_bytes }
 import ./main
 
@@ -10,6 +11,21 @@ pub fn with_server(scenario: fn()) {
 // newline, or "" if none comes within five seconds.
 pub fn ask(connection: Str, request: Str) -> Text {
   write_bytes(connection, "{request}\n", 5s).bytes().utf8_lossy().trim_suffix("\n")
+}
+
+// A reply, with when its request was sent and when it came, by the simulator's clock.
+pub data Timed { reply: Text, asked_at: Int, answered_at: Int }
+
+pub fn Timed.took_ms(self) -> Int { @answered_at - @asked_at }
+
+// `write_bytes` returns this long after the reply.
+const listening_ms = 100
+
+// Like `ask`, but it waits up to a minute.
+pub fn ask_timed(connection: Str, request: Str) -> Timed {
+  asked_at = Sim.now()
+  reply = write_bytes(connection, "{request}\n", 60s).bytes().utf8_lossy().trim_suffix("\n")
+  Timed { reply, asked_at, answered_at: Sim.now() - listening_ms }
 }
 
 pub fn send(queue: Str, body: Str) -> Text { ask("producer", "SEND {queue} {body.size}\n{body}") }
