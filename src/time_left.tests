@@ -1,5 +1,7 @@
 // The time in a reply is what's left as the server writes it, however long the disk took.
-import server/scenarios { set_disk_fault }
+import random { Rng }
+import tasks
+import server/scenarios { set_disk_fault, wait }
 import ./client {
   Received, Timed, ask, ask_timed, parse_message, send, with_held_message, with_server,
 }
@@ -56,5 +58,70 @@ test "a receive that took longer than the timeout to save is told 0, and still c
     held = message_in(ask_timed("ann", "RECEIVE jobs"))
     expect (held.timeout_ms, held.receives) == (0, 1)
     expect ask_timed("ann", "DELETE {held.handle}").reply == "OK"
+  })
+}
+
+// ## Drawn workers on a disk whose speed changes
+
+// A reply that gave a worker time on a message. A message's receives are counted from 1.
+data Promise { message: Int, receives: Int, asked_ms: Int, given_ms: Int, call: Timed }
+
+fn random_ms(edit rng: Rng) -> Int { 1 + rng.below([20, 700, 3000][rng.below(3)]) }
+
+// Receives and extends a few times, and abandons each message.
+fn work(worker: Str, timeout_ms: Int, edit rng: Rng) -> List<Promise> {
+  var promises = List<Promise>()
+  for _ in 0..4 {
+    wait(1ms * random_ms(edit rng))
+    receipt = ask_timed(worker, "RECEIVE jobs {rng.below(2) * 5000}")
+    Received { id, handle, timeout_ms: given_ms, receives, .. } =
+      parse_message(receipt.reply) else continue
+    promises.push(Promise { message: id, receives, asked_ms: timeout_ms, given_ms, call: receipt })
+    for _ in 0..rng.below(3) {
+      asked_ms = random_ms(edit rng)
+      call = ask_timed(worker, "EXTEND {handle} {asked_ms}")
+      if call.reply == "ERR stale_handle" { break }
+      ms_left = call.reply.strip_prefix("OK ")?.to_int() else panic("an extension got {call.reply}")
+      promises.push(Promise { message: id, receives, asked_ms, given_ms: ms_left, call })
+    }
+  }
+
+  promises
+}
+
+fn vary_disk_speed(edit rng: Rng) {
+  for _ in 0..5 {
+    set_disk_fault(:slow(1ms * random_ms(edit rng)), optional: true)
+    wait(2s)
+  }
+}
+
+test "for as long as a reply says that I have, nobody else is given my message" (seed: u32) {
+  var rng = random.new(seed)
+  timeout_ms = random_ms(edit rng)
+  var disk_rng = random.new(rng.below(1 << 32))
+  worker_seeds = List.filled_by(4, _ => rng.below(1 << 32))
+  with_one_message(timeout_ms, () => {
+    expect send("jobs", "again") == "OK 2"
+    (_, shifts) = tasks.all(
+      () => vary_disk_speed(edit disk_rng),
+      () => tasks.map_index(4, i => {
+        var worker_rng = random.new(worker_seeds[i])
+        work("worker {i}", timeout_ms, edit worker_rng)
+      }),
+    )
+
+    promises = shifts.flat_map(shift => shift)
+    expect not promises.is_empty()
+    for mine in promises {
+      for other in promises {
+        if other.message == mine.message and other.receives > mine.receives {
+          expect other.call.answered_at >= mine.call.answered_at + mine.given_ms
+        }
+      }
+
+      // Nor am I told less than I have.
+      expect mine.given_ms >= max(mine.asked_ms - mine.call.took_ms(), 0)
+    }
   })
 }
