@@ -1,11 +1,6 @@
 # Notes
 
 ## Open questions about the spec
-- **When does a timeout start?** Here it starts when the server takes the receive, before that's
-  saved, so a slow disk uses up some of it. If the disk stalls for longer than the timeout, two
-  workers can be handed the message together, of whom only the later has a handle that works, and it
-  can become a dead letter before anyone has worked on it. The reply could give the time that's left
-  instead of the whole timeout, so that a worker would know.
 - **Should the time that the server is down count toward timeouts?** Here it does, and it's measured
   by the machine's date. So a date that's set forward while the server is down ends timeouts early,
   and an outage can use up a worker's last receive. If it didn't count, neither could happen, but
@@ -35,6 +30,8 @@
 4. A message is received at most N times in a queue, and then it moves to the dead-letter queue.
 5. Nobody who began waiting after me is served before me.
 6. Whatever the server has confirmed is still true after a restart, a crash or a power failure.
+7. For as long as a reply says that I have, counted from when it's written, nobody else is given my
+   message.
 
 ## Other rules
 - A message moves to the dead-letter queue when the timeout of its Nth receive passes. Until then its
@@ -45,7 +42,8 @@
   have reached it, and the hidden ones when their timeouts pass.
 - A dead-letter queue may have its own, and several queues may share one. A queue is never removed.
 - A handle works on any connection. A worker that disconnects keeps its message until the timeout.
-- A receive counts once it's saved, even if its reply never reaches the worker.
+- A receive counts once it's saved, even if its reply never reaches the worker. So on a disk that's
+  slower than a queue's timeout, a message can become a dead letter before anyone has worked on it.
 - A waiting receiver that disconnects, or closes its sending side, loses its place. A shutdown answers
   waiting receivers with `EMPTY`, and their places don't outlast it.
 - A change to the machine's date while the server runs doesn't affect timeouts, even after a restart,

@@ -12,7 +12,7 @@ memory, which the environment variable `STET_MEMORY` limits, as in `STET_MEMORY=
 with SIGTERM before you upgrade it, since a new build won't start on the log that a crash left.
 
 This is a session, as you could type it into `nc 127.0.0.1 7000`. The replies are indented, and your
-handle will differ.
+handle and times will differ.
 
     QUEUE dead 60000
         OK
@@ -22,10 +22,10 @@ handle will differ.
     hello
         OK 1
     RECEIVE jobs 20000
-        MESSAGE 1 1.1.7d444840-9dc0-41d2-b245-5ffdce74fad2 30000 1 5
+        MESSAGE 1 1.1.7d444840-9dc0-41d2-b245-5ffdce74fad2 29996 1 5
         hello
     EXTEND 1.1.7d444840-9dc0-41d2-b245-5ffdce74fad2 60000
-        OK 60000
+        OK 59996
     DELETE 1.1.7d444840-9dc0-41d2-b245-5ffdce74fad2
         OK
     STATS jobs
@@ -39,11 +39,18 @@ A request is a line of words that ends in LF or CR LF. Times are in milliseconds
 |-|-|-|
 | `QUEUE name timeout [max_receives dead_letter_queue]` | `OK` | Creates a queue, or replaces its settings. Create its dead-letter queue first |
 | `SEND queue size`, and a body | `OK id` | Adds a message |
-| `RECEIVE queue [wait]` | `MESSAGE id handle timeout receives size` and a body, or `EMPTY` | Takes the oldest visible message, and waits up to `wait` for one |
+| `RECEIVE queue [wait]` | `MESSAGE id handle time_left receives size` and a body, or `EMPTY` | Takes the oldest visible message, and waits up to `wait` for one |
 | `DELETE handle` | `OK` | Removes the message |
 | `EXTEND handle timeout` | `OK time_left` | Hides the message for at least `timeout` from now |
 | `REDRIVE queue` | `OK count` | Moves the queue's visible dead letters back to the queues that they were sent to |
 | `STATS queue` | `OK visible hidden timeout [max_receives dead_letter_queue]` | Shows a queue's counts and settings |
+
+A timeout starts when the server takes the request, and saving that request uses up some of it.
+`time_left` is what remains as the server writes the reply, rounded down, or 0 if nothing does.
+**A worker should go by `time_left`,** and not by the timeout that it asked for or that `STATS`
+shows, less any time that the reply spent on its way or unread. **Don't start on a message that came
+with 0,** since another worker may already have it. That receive still counts, and its handle works
+until the message is received again or moves.
 
 A name has 1 to 128 letters, digits, `-`, `_` and `.`. A body is at most 1 MiB, a timeout is from
 1 ms to 365 days, and there can be 10,000 queues. Any request may get `ERR` and one of these words:
@@ -69,7 +76,8 @@ src/commands.stet, with the exact effects in src/effects.stet):
   moved. After that, the next command finds it visible again.
 - A handle deletes or extends a message exactly when it's that message's latest handle, and it
   affects no other message. Once a handle is stale, it never works again. An extension hides the
-  message for as long as was asked, or for the time that it had left if that's longer.
+  message for as long as was asked, or for the time that it had left if that's longer. The
+  answer to a receive or an extension has the very moment at which the message will be visible.
 - A message is received at most N times during one stay in a queue. It moves to that queue's
   dead-letter queue once it has had them all and its timeout has passed. The only other move is a
   redrive, which takes each of a queue's visible dead letters back to where it was sent.
@@ -81,15 +89,17 @@ These are **proved** too:
 - The index has each message once and nothing else (src/store.stet). So `STATS` has the right counts
   as of the latest command, and the watcher is told of each queue that has a visible message, and
   of a time no later than the next timeout.
+- The sum that turns that moment into `time_left` never gives more than remains, and gives less than
+  a millisecond too little (`ms_left` in src/protocol.stet). That it's given the time at which the
+  reply is written is only tested.
 - The shortcut that answers a poll without using the disk never refuses a receive that would have
   found a message.
 - A snapshot's rows are all accepted by a restore, and give back the same queues, messages, handles,
   counts and time (src/snapshot.stet).
 
 The proofs go by the time that a command carries, up to the year 10000, where the broker's time
-stops. That time is taken before the command is saved, so a slow reply uses up some of a worker's
-timeout. The proofs don't say that a command finishes, and they end where a request or a row is read
-or written. A restore **checks at run time** that each message's queues exist, that it isn't there
+stops. They don't say that a command finishes, and they end where a request or a row is read or
+written. A restore **checks at run time** that each message's queues exist, that it isn't there
 twice and that it has a receive left if it's visible, and the server stops if not.
 
 The rest is **only tested**: the order of waiting receivers, that they're woken and when they're

@@ -230,7 +230,7 @@ pub fn Broker.send(edit self, name: QueueName, body: Body) -> MessageId {
 
 // ## Workers
 
-pub data Delivery { handle: Handle, timeout: Timeout, receives: Size, body: Body }
+pub data Delivery { handle: Handle, hidden_until: Moment, receives: Size, body: Body }
 
 pub fn Broker.oldest_visible(self, name: QueueName) -> MessageId {
   @store.oldest_offered(@queue_named(name)) else fail Refusal.empty
@@ -254,7 +254,12 @@ pub fn Broker.receive(edit self, name: QueueName, secret: Uuid) -> Delivery {
   var message = @store.messages[id]
   handle = message.receive(policy, @now, secret)
   @store.put(message, @now)
-  Delivery { handle, timeout: policy.timeout, receives: message.receives, body: message.body }
+  Delivery {
+    handle,
+    hidden_until: message.visible_at,
+    receives: message.receives,
+    body: message.body,
+  }
 }
 
 fn Broker.check_handle(self, handle: Handle) {
@@ -271,8 +276,8 @@ pub fn Broker.delete(edit self, handle: Handle) {
   @store.remove(handle.message)
 }
 
-// Returns how long the message will now stay hidden.
-pub fn Broker.extend(edit self, handle: Handle, timeout: Timeout) -> Duration {
+// Returns when the message will now be visible again.
+pub fn Broker.extend(edit self, handle: Handle, timeout: Timeout) -> Moment {
   // **Handles.** The latest one extends its own message, and any other changes nothing.
   claim succeeds == (old self).is_latest(handle)
   claim if succeeds {
@@ -285,7 +290,7 @@ pub fn Broker.extend(edit self, handle: Handle, timeout: Timeout) -> Duration {
   var message = @store.messages[handle.message]
   message.extend(timeout, @now)
   @store.put(message, @now)
-  message.visible_at - @now
+  message.visible_at
 }
 
 // ## Operators

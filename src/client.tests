@@ -30,21 +30,25 @@ pub fn ask_timed(connection: Str, request: Str) -> Timed {
 
 pub fn send(queue: Str, body: Str) -> Text { ask("producer", "SEND {queue} {body.size}\n{body}") }
 
-pub data Received { id: Int, handle: Text, timeout_ms: Int, receives: Int, body: Text }
+pub data Received { id: Int, handle: Text, ms_left: Int, receives: Int, body: Text }
 
 // Returns none if the reply isn't a whole message.
 pub fn parse_message(reply: Str) -> Received? {
   (heading, rest) = reply.cut('\n')
   body = try rest
-  ["MESSAGE", id, handle, timeout_ms, receives, size] = heading.split(' ').list() else return none
+  ["MESSAGE", id, handle, ms_left, receives, size] = heading.split(' ').list() else return none
   if size != "{body.size}" { return none }
   Received {
     id: try id.to_int(),
     handle,
-    timeout_ms: try timeout_ms.to_int(),
+    ms_left: try ms_left.to_int(),
     receives: try receives.to_int(),
     body,
   }
+}
+
+pub fn message_in(call: Timed) -> Received {
+  parse_message(call.reply) else panic("expected a message, but got {call.reply}")
 }
 
 // Fails the test unless the queue has a message to give at once.
@@ -53,13 +57,26 @@ pub fn receive(connection: Str, queue: Str) -> Received {
   parse_message(reply) else panic("expected a message, but got {reply}")
 }
 
+// Fails the test unless the worker gets a message, for `timeout_ms` less what the request took.
+pub fn receive_for(connection: Str, queue: Str, timeout_ms: Int) -> Received {
+  call = ask_timed(connection, "RECEIVE {queue}")
+  held = message_in(call)
+  expect timeout_ms - call.took_ms() <= held.ms_left <= timeout_ms
+  held
+}
+
+// Fails the test unless the worker then has `timeout_ms`, less what the request took.
+pub fn extend(connection: Str, held: Received, timeout_ms: Int) {
+  call = ask_timed(connection, "EXTEND {held.handle} {timeout_ms}")
+  expect call.reply.strip_prefix("OK ")?.to_int() is some(ms_left)
+    and timeout_ms - call.took_ms() <= ms_left <= timeout_ms
+}
+
 // Runs a scenario in which Ann has just received the only message, for ten seconds.
 pub fn with_held_message(scenario: fn(Received)) {
   with_server(() => {
     expect ask("operator", "QUEUE jobs 10000") == "OK"
     expect send("jobs", "paint") == "OK 1"
-    held = receive("ann", "jobs")
-    expect held.timeout_ms == 10_000
-    scenario(held)
+    scenario(receive_for("ann", "jobs", 10_000))
   })
 }

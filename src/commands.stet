@@ -28,7 +28,7 @@ pub type Answer =
   | done
   | sent(MessageId)
   | received(Delivery)
-  | extended(time_left: Duration)
+  | extended(hidden_until: Moment)
   | moved(count: Size)
 
 pub type Query = stats(queue: QueueName) | outlook
@@ -147,8 +147,8 @@ spec fn is_outcome(before: Broker, after: Broker, action: Action, answer: Answer
     :receive(queue, secret) =>
       answer is :received(delivery) and broker.is_receive(before, after, queue, secret, delivery)
     :delete(handle) => answer is :done and broker.is_delete(before, after, handle)
-    :extend(handle, timeout) => answer is :extended(time_left)
-      and broker.is_extension(before, after, handle, timeout, time_left)
+    :extend(handle, timeout) => answer is :extended(hidden_until)
+      and broker.is_extension(before, after, handle, timeout, hidden_until)
     :redrive(queue) => answer is :moved(_) and broker.is_redrive(before, after, queue)
     :pass_time => answer is :done and identical(after, before)
   }

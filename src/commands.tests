@@ -45,8 +45,8 @@ fn request_line(step: Step) -> Text {
   }
 }
 
-// Handles a step as the server does, but with no connection or disk.
-fn reply_to(edit state: Broker, step: Step, now: Moment) -> protocol.Reply {
+// Handles a step as the server does, but with no connection or disk. Its reply takes `delay`.
+fn reply_to(edit state: Broker, step: Step, now: Moment, delay: Duration) -> protocol.Reply {
   action: Action = match protocol.parse(request_line(step)) else panic("each step is well formed") {
     :configure(queue, policy) => :configure(queue, policy)
     :send(queue, _) => {
@@ -64,7 +64,7 @@ fn reply_to(edit state: Broker, step: Step, now: Moment) -> protocol.Reply {
   }
 
   precheck(state, Command { now, action })
-  protocol.answer_reply(execute(edit state, Command { now, action }))
+  protocol.answer_reply(execute(edit state, Command { now, action }), now + delay)
 }
 
 fn through_snapshot(state: Broker) -> Broker {
@@ -82,12 +82,13 @@ test "the commands agree with the model, with or without snapshots between them"
     expected.now += rng.below(2)
     if rng.below(20) == 0 { state = through_snapshot(state) }
     step = random_step(edit rng, expected)
-    reply = reply_to(edit state, step, Moment.from_ms(expected.now)) catch e {
+    delay = rng.below(2) * rng.below(8)
+    reply = reply_to(edit state, step, Moment.from_ms(expected.now), 1ms * delay) catch e {
       protocol.refusal_reply(e)
     }
 
     text = if reply.body is some(body) { "{reply.line}{body.utf8_lossy()}\n" } else { reply.line }
-    expect text == "{expected.run(step)}\n"
+    expect text == "{expected.run(step, delay)}\n"
   }
 }
 

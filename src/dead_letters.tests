@@ -1,6 +1,6 @@
 // A message that's received too often moves to its queue's dead-letter queue.
 import server/scenarios { power_loss, start, wait }
-import ./client { Received, ask, receive, send, with_server }
+import ./client { Received, ask, extend, receive, receive_for, send, with_server }
 
 with scenarios
 
@@ -17,7 +17,7 @@ fn with_limited_queue(scenario: fn()) {
 // Receives a message this many times, and lets each timeout pass. Returns the last delivery.
 fn abandon(queue: Str, times: Int) -> Received {
   received = receive("worker", queue)
-  wait(Duration.from_ms(received.timeout_ms))
+  wait(Duration.from_ms(received.ms_left))
   if times == 1 { received } else { abandon(queue, times - 1) }
 }
 
@@ -32,8 +32,8 @@ test "a message moves when the timeout of its last receive passes, and not befor
     expect ask("operator", "STATS jobs") == "OK 0 0 1000 2 dead"
     expect ask("operator", "STATS dead") == "OK 1 0 5000"
     expect ask("worker", "RECEIVE jobs") == "EMPTY"
-    letter = receive("operator", "dead")
-    expect (letter.id, letter.timeout_ms, letter.receives, letter.body) == (1, 5000, 1, "poison")
+    letter = receive_for("operator", "dead", 5000)
+    expect (letter.id, letter.receives, letter.body) == (1, 1, "poison")
   })
 }
 
@@ -41,7 +41,7 @@ test "the last worker can still extend and delete the message" {
   with_limited_queue(() => {
     _ = abandon("jobs", 1)
     last = receive("worker", "jobs")
-    expect ask("worker", "EXTEND {last.handle} 9000") == "OK 9000"
+    extend("worker", last, 9000)
     wait(8s)
     expect ask("worker", "DELETE {last.handle}") == "OK"
     wait(8s)
@@ -74,7 +74,7 @@ test "a lower limit moves a visible message at once, and a hidden one when its t
   with_limited_queue(() => {
     expect send("jobs", "also poison") == "OK 2"
     held = receive("slow worker", "jobs")
-    expect ask("slow worker", "EXTEND {held.handle} 9000") == "OK 9000"
+    extend("slow worker", held, 9000)
     _ = abandon("jobs", 1)
     expect send("jobs", "fresh") == "OK 3"
 

@@ -98,8 +98,8 @@ pub spec fn is_receive(
     and message.handle == delivery.handle
     and delivery.handle.serial > was.handles_issued
     and delivery.handle.secret == secret
-    and before.policies.get(name)?.timeout == delivery.timeout
-    and message.visible_at - before.now == delivery.timeout
+    and before.policies.get(name)?.timeout == message.visible_at - before.now
+    and delivery.hidden_until == message.visible_at
     and message.receives == was.receives + 1
     and delivery.receives == message.receives
 }
@@ -114,14 +114,13 @@ pub spec fn is_extension(
   after: Broker,
   handle: Handle,
   timeout: Timeout,
-  time_left: Duration,
+  hidden_until: Moment,
 ) -> Bool {
   changes_only(before, after, handle.message)
     and before.message(handle.message) is some(was)
     and after.message(handle.message) is some(message)
-    and message == was.hidden_until(message.visible_at)
-    and message.visible_at - before.now == time_left
-    and time_left == max(timeout, was.visible_at - before.now)
+    and message == was.hidden_until(hidden_until)
+    and hidden_until - before.now == max(timeout, was.visible_at - before.now)
 }
 
 // The queue gets its policy and keeps its id, and visible messages that have reached its limit

@@ -1,6 +1,6 @@
 // Only a message's latest handle deletes or extends it.
 import server/scenarios { power_loss, start, wait }
-import ./client { ask, receive, with_held_message }
+import ./client { ask, extend, receive, with_held_message }
 
 with scenarios
 
@@ -38,7 +38,7 @@ test "a handle can't be made up from an older one" {
 test "an extension counts from the time of its request" {
   with_held_message(held => {
     wait(8s)
-    expect ask("ann", "EXTEND {held.handle} 20000") == "OK 20000"
+    extend("ann", held, 20_000)
     wait(19s)
     expect ask("bob", "RECEIVE jobs") == "EMPTY"
     wait(1s)
@@ -58,7 +58,7 @@ test "an extension never shortens a timeout" {
 test "a late worker's handle works until someone else receives the message" {
   with_held_message(held => {
     wait(11s)
-    expect ask("ann", "EXTEND {held.handle} 5000") == "OK 5000"
+    extend("ann", held, 5000)
     expect ask("bob", "RECEIVE jobs") == "EMPTY"
     wait(6s)
     expect ask("ann", "DELETE {held.handle}") == "OK"
@@ -70,7 +70,7 @@ test "a restart keeps the latest handle and its extension, and still refuses the
   with_held_message(held => {
     wait(10s)
     again = receive("bob", "jobs")
-    expect ask("bob", "EXTEND {again.handle} 60000") == "OK 60000"
+    extend("bob", again, 60_000)
     if each(true, false) { power_loss() }
     start([])
     wait(30s)

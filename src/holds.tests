@@ -68,7 +68,7 @@ type Act = extend | delete | outstay_timeout
 fn work(worker: Str, queue: Str, acts: [Act]) {
   asked_at = Sim.now()
   received = parse_message(ask_once(worker, "RECEIVE {queue} 2000")) else return
-  var hold = Hold { queue, received, until: asked_at + received.timeout_ms }
+  var hold = Hold { queue, received, until: asked_at + timeout.ms() }
   Told.add_hold(hold)
   for act in acts {
     match act {

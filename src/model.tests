@@ -32,8 +32,8 @@ pub data Model {
   sent: Int = 0,
 }
 
-// Returns the reply, without its last newline.
-pub fn Model.run(edit self, step: Step) -> Text {
+// Returns the reply, without its last newline, as it's written `delay` after the step was taken.
+pub fn Model.run(edit self, step: Step, delay: Int = 0) -> Text {
   @move_dead_letters()
   if step is :send(queue, _) | :receive(queue) | :redrive(queue) | :stats(queue) {
     if not @queues.has(queue) { return "ERR no_queue" }
@@ -46,7 +46,7 @@ pub fn Model.run(edit self, step: Step) -> Text {
       @items.push(Item { id: @sent, body, path: [queue] })
       "OK {@sent}"
     }
-    :receive(queue) => @receive(queue)
+    :receive(queue) => @receive(queue, delay)
     :delete(id, serial) => {
       if @handle_error(id, serial) is some(reply) { return reply }
       @items.retain(item => item.id != id)
@@ -56,7 +56,7 @@ pub fn Model.run(edit self, step: Step) -> Text {
       if @handle_error(id, serial) is some(reply) { return reply }
       edit item = @items.first_where(other => other.id == id) else panic("it was just found")
       item.hidden_until = max(item.hidden_until, @now + timeout)
-      "OK {item.hidden_until - @now}"
+      "OK {max(item.hidden_until - (@now + delay), 0)}"
     }
     :redrive(queue) => @redrive(queue)
     :stats(queue) => @stats(queue)
@@ -86,7 +86,7 @@ fn Model.configure(edit self, queue: Str, rules: Rules) -> Text {
   "OK"
 }
 
-fn Model.receive(edit self, queue: Str) -> Text {
+fn Model.receive(edit self, queue: Str, delay: Int) -> Text {
   (now, timeout) = (@now, @queues[queue].timeout)
   edit item = @items.first_where(other => other.queue() == queue and other.hidden_until <= now)
     else return "EMPTY"
@@ -94,7 +94,8 @@ fn Model.receive(edit self, queue: Str) -> Text {
   item.receives += 1
   item.serial += 1
   handle = "{item.id}.{item.serial}.{model_secret}"
-  "MESSAGE {item.id} {handle} {timeout} {item.receives} {item.body.size}\n{item.body}"
+  time_left = max(timeout - delay, 0)
+  "MESSAGE {item.id} {handle} {time_left} {item.receives} {item.body.size}\n{item.body}"
 }
 
 fn Model.handle_error(self, id: Int, serial: Int) -> Text? {

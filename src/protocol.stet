@@ -70,21 +70,30 @@ pub data Reply { line: Text, body: Body? = none }
 pub const bad_request_reply = "ERR bad_request\n"
 pub const unavailable_reply = "ERR unavailable\n"
 
-pub fn answer_reply(answer: Answer) -> Reply {
+// The reply gives the time that's left at `now`, so send it without waiting for anything else.
+pub fn answer_reply(answer: Answer, now: Moment) -> Reply {
   match answer {
     :done => reply_line("OK")
     :sent(id) => reply_line("OK {Int(id)}")
-    :received(delivery) => delivery_reply(delivery)
-    :extended(time_left) => reply_line("OK {time_left.ms()}")
+    :received(delivery) => delivery_reply(delivery, now)
+    :extended(hidden_until) => reply_line("OK {ms_left(hidden_until, now)}")
     :moved(count) => reply_line("OK {count}")
   }
 }
 
-fn delivery_reply(delivery: Delivery) -> Reply {
-  Delivery { handle, timeout, receives, body } = delivery
+fn delivery_reply(delivery: Delivery, now: Moment) -> Reply {
+  Delivery { handle, hidden_until, receives, body } = delivery
   id = Int(handle.message)
-  line = "MESSAGE {id} {handle_text(handle)} {timeout.ms()} {receives} {body.size}\n"
+  line = "MESSAGE {id} {handle_text(handle)} {ms_left(hidden_until, now)} {receives} {body.size}\n"
   Reply { line, body }
+}
+
+fn ms_left(hidden_until: Moment, now: Moment) -> Int {
+  // A worker is promised no time that it doesn't have, and loses less than a millisecond.
+  claim result == 0 or (result > 0 and now.micros() + 1000 * result <= hidden_until.micros())
+  claim now.micros() + 1000 * (result + 1) > hidden_until.micros()
+
+  max(hidden_until - now, 0s).ms()
 }
 
 fn handle_text(handle: Handle) -> Text { "{Int(handle.message)}.{handle.serial}.{handle.secret}" }

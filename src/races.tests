@@ -55,7 +55,10 @@ test "sends, receives and a late worker's delete behave as if they came one at a
     last = record("operator", :stats("jobs"), "STATS jobs")
     calls = concurrency_check.merge(histories + [[last]])
     violation = concurrency_check.find_violation(first, calls, (expected, call) => {
-      expected.run(call.request) == call.result.map(reply => with_model_secret(reply))
+      reply = call.result else panic("these callers never give up")
+      delay = parse_message(reply).map(held => 600_000 - held.ms_left) else 0
+      0 <= delay <= call.end_ms - call.start_ms
+        and expected.run(call.request, delay) == with_model_secret(reply)
     })
 
     expect violation is none
@@ -87,10 +90,10 @@ fn ask_once(caller: Str, request: Str) -> Text {
   reply
 }
 
-fn take_and_abandon(worker: Str) {
+fn take_and_abandon(worker: Str, timeout_ms: Int) {
   asked_at = Sim.now()
   held = parse_message(ask_once(worker, "RECEIVE jobs 500")) else return
-  Holds.add(Hold { message: held.id, until: asked_at + held.timeout_ms })
+  Holds.add(Hold { message: held.id, until: asked_at + timeout_ms })
 }
 
 test "whatever fails, a message is never with two workers, or received too often"
@@ -102,7 +105,7 @@ test "whatever fails, a message is never with two workers, or received too often
 
     always(is_each_message_with_one_worker, () => simulate(() => {
       _ = tasks.map_index(3, i => {
-        for _ in 0..6 { take_and_abandon("worker {i}") }
+        for _ in 0..6 { take_and_abandon("worker {i}", timeout_ms: 1500) }
       })
     }))
 

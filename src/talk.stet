@@ -3,8 +3,8 @@ import error
 import net
 import server/config
 import server/listener
-import ./commands { Action }
-import ./engine
+import ./commands { Action, Answer }
+import ./engine { ServerClock }
 import ./messages { Body }
 import ./protocol { Reply }
 import ./refusal { Refusal }
@@ -55,8 +55,7 @@ fn answer_next_request(edit connection: listener.Connection) -> Reply {
     :stats(queue) => protocol.stats_reply(engine.stats(queue))
     :redrive(queue) => execute(:redrive(queue))
     :send(queue, size) => execute(:send(queue, read_body(edit connection, size)))
-    :receive(queue, patience) =>
-      protocol.answer_reply(waiting.receive(edit connection, queue, patience))
+    :receive(queue, patience) => reply_now(waiting.receive(edit connection, queue, patience))
     :delete(handle) => execute(:delete(handle))
     :extend(handle, timeout) => execute(:extend(handle, timeout))
   }
@@ -71,7 +70,10 @@ fn read_body(edit connection: listener.Connection, size: protocol.BodySize) -> B
   Frozen.of(body)
 }
 
-fn execute(take action: Action) -> Reply { protocol.answer_reply(engine.execute(action)) }
+fn execute(take action: Action) -> Reply { reply_now(engine.execute(action)) }
+
+// The clock is read once the answer has been saved, since that uses up some of a timeout.
+fn reply_now(answer: Answer) -> Reply { protocol.answer_reply(answer, ServerClock.now()) }
 
 // The listener calls this whenever a connection ends, unless handle_connection returned normally.
 pub fn send_goodbye(socket: net.Conn, reason: listener.EndReason) {

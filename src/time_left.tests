@@ -3,7 +3,8 @@ import random { Rng }
 import tasks
 import server/scenarios { set_disk_fault, wait }
 import ./client {
-  Received, Timed, ask, ask_timed, parse_message, send, with_held_message, with_server,
+  Received, Timed, ask, ask_timed, message_in, parse_message, receive_for, send, with_held_message,
+  with_server,
 }
 
 with scenarios
@@ -16,16 +17,10 @@ fn with_one_message(timeout_ms: Int, scenario: fn()) {
   })
 }
 
-fn message_in(call: Timed) -> Received {
-  parse_message(call.reply) else panic("expected a message, but got {call.reply}")
-}
-
 test "on a quick disk a receive has nearly the whole timeout, and STATS shows all of it" {
   with_one_message(30_000, () => {
-    call = ask_timed("ann", "RECEIVE jobs")
-    held = message_in(call)
+    held = receive_for("ann", "jobs", 30_000)
     expect (held.id, held.receives, held.body) == (1, 1, "hello")
-    expect 30_000 - call.took_ms() <= held.timeout_ms <= 30_000
     expect ask("operator", "STATS jobs") == "OK 0 1 30000"
   })
 }
@@ -43,7 +38,7 @@ test "a receive's reply leaves out the time that it took to save, and the rest i
   with_one_message(1000, () => {
     set_disk_fault(:slow(600ms))
     first = ask_timed("ann", "RECEIVE jobs")
-    ms_left = message_in(first).timeout_ms
+    ms_left = message_in(first).ms_left
     expect 1000 - first.took_ms() <= ms_left <= 400
 
     second = ask_timed("bob", "RECEIVE jobs 20000")
@@ -56,7 +51,7 @@ test "a receive that took longer than the timeout to save is told 0, and still c
   with_one_message(1000, () => {
     set_disk_fault(:slow(1500ms))
     held = message_in(ask_timed("ann", "RECEIVE jobs"))
-    expect (held.timeout_ms, held.receives) == (0, 1)
+    expect (held.ms_left, held.receives) == (0, 1)
     expect ask_timed("ann", "DELETE {held.handle}").reply == "OK"
   })
 }
@@ -74,7 +69,7 @@ fn work(worker: Str, timeout_ms: Int, edit rng: Rng) -> List<Promise> {
   for _ in 0..4 {
     wait(1ms * random_ms(edit rng))
     receipt = ask_timed(worker, "RECEIVE jobs {rng.below(2) * 5000}")
-    Received { id, handle, timeout_ms: given_ms, receives, .. } =
+    Received { id, handle, ms_left: given_ms, receives, .. } =
       parse_message(receipt.reply) else continue
     promises.push(Promise { message: id, receives, asked_ms: timeout_ms, given_ms, call: receipt })
     for _ in 0..rng.below(3) {

@@ -2,7 +2,7 @@
 import random { Rng }
 import sim
 import server/scenarios { kill, move_clock, power_loss, send_sigterm, start, wait }
-import ./client { ask, receive, send, with_held_message, with_server }
+import ./client { ask, receive, receive_for, send, with_held_message, with_server }
 
 with scenarios
 
@@ -24,7 +24,7 @@ test "a shorter timeout for the queue doesn't cut short one that was already giv
     wait(9s)
     expect ask("bob", "RECEIVE jobs") == "EMPTY"
     wait(1s)
-    expect receive("bob", "jobs").timeout_ms == 1
+    _ = receive_for("bob", "jobs", 1)
   })
 }
 
