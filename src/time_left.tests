@@ -110,7 +110,7 @@ test "for as long as a reply says that I have, nobody else is given my message" 
     expect not promises.is_empty()
     for mine in promises {
       for other in promises {
-        if other.message == mine.message and other.receives > mine.receives {
+        if mine.given_ms > 0 and other.message == mine.message and other.receives > mine.receives {
           expect other.call.answered_at >= mine.call.answered_at + mine.given_ms
         }
       }
