@@ -18,14 +18,16 @@ pub data Timed { reply: Text, asked_at: Int, answered_at: Int }
 
 pub fn Timed.took_ms(self) -> Int { @answered_at - @asked_at }
 
-// `write_bytes` returns this long after the reply.
+// `write_bytes` returns this long after the reply, but at once if the connection is closed or refused.
 const listening_ms = 100
 
 // Like `ask`, but it waits up to a minute.
 pub fn ask_timed(connection: Str, request: Str) -> Timed {
   asked_at = Sim.now()
-  reply = write_bytes(connection, "{request}\n", 60s).bytes().utf8_lossy().trim_suffix("\n")
-  Timed { reply, asked_at, answered_at: Sim.now() - listening_ms }
+  reply = write_bytes(connection, "{request}\n", 60s)
+  has_listened = not reply.is_closed() and not reply.bytes().is_empty()
+  answered_at = if has_listened { Sim.now() - listening_ms } else { Sim.now() }
+  Timed { reply: reply.bytes().utf8_lossy().trim_suffix("\n"), asked_at, answered_at }
 }
 
 pub fn send(queue: Str, body: Str) -> Text { ask("producer", "SEND {queue} {body.size}\n{body}") }

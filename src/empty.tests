@@ -1,7 +1,9 @@
 // A receiver is told EMPTY only if its queue had no visible message at some moment while it asked.
+import random { Rng }
+import sim
 import tasks
 import server/scenarios { send_sigterm, set_disk_fault, wait, write_bytes }
-import ./client { ask, ask_timed, parse_message, receive, send, with_server }
+import ./client { Timed, ask, ask_timed, parse_message, receive, send, with_server }
 
 with scenarios
 
@@ -92,5 +94,84 @@ test "a receiver that waited on an empty queue is told EMPTY, even if messages h
 
     for reply in replies { expect parse_message(reply) is not none or reply == "EMPTY" }
     expect replies.has("EMPTY")
+  })
+}
+
+// ## Drawn crowds, judged only by what the clients were told, and when
+
+const timeout_ms = 600_000
+
+// Once its wait is over, a receiver gives those ahead of it this much longer.
+const grace_ms = 1000
+
+type Request = receive(patience_ms: Int) | send
+
+// Returns each request, with when to make it.
+fn random_crowd(edit rng: Rng) -> List<(Duration, Request)> {
+  var crowd = List<(Duration, Request)>()
+  for _ in 0..rng.below(2) * rng.below(20) { crowd.push((1ms * rng.below(2000), :send)) }
+  for _ in 0..1 + rng.below(40) {
+    patience_ms = [0, 0, 1, 500, 20_000][rng.below(5)]
+    crowd.push((1ms * rng.below(2000), :receive(patience_ms)))
+  }
+
+  crowd
+}
+
+// Whether this request may have taken a message by then. A reply's time says when its timeout
+// began.
+fn may_have_received_by(call: Timed, ms: Int) -> Bool {
+  held = parse_message(call.reply)
+    else return call.reply is "" | "ERR outcome_unknown" and call.asked_at <= ms
+
+  call.answered_at + held.ms_left - timeout_ms <= ms
+}
+
+test "I'm told EMPTY only if my queue had no visible message while I was asking" (seed: u32) {
+  var rng = random.new(seed)
+  backlog = rng.below(2) * rng.below(40)
+  sync_time = [20ms, 100ms, 400ms, 1500ms][rng.below(4)]
+  stop_after = if rng.below(3) == 0 { 1ms * rng.below(3000) } else { 1m }
+  crowd = random_crowd(edit rng)
+  with_server(() => {
+    expect ask("operator", "QUEUE jobs {timeout_ms}") == "OK"
+    for id in 1..=backlog { expect send("jobs", "x") == "OK {id}" }
+    set_disk_fault(:slow(sync_time), optional: true)
+    stops_at = Sim.now() + stop_after.ms()
+    (calls, _) = tasks.all(
+      () => tasks.map_index(crowd.size, i => {
+        (delay, request) = crowd[i]
+        wait(delay)
+        (
+          request,
+          ask_timed("client {i}", match request {
+            :receive(patience_ms) => "RECEIVE jobs {patience_ms}"
+            :send => "SEND jobs 1\nx"
+          }),
+        )
+      }),
+      () => {
+        wait(stop_after)
+        send_sigterm()
+      },
+    )
+
+    sends = calls.filter(((request, _)) => request is :send).map(((_, call)) => call)
+    receives = calls.filter(((request, _)) => request is not :send).map(((_, call)) => call)
+    for (request, call) in calls {
+      :receive(patience_ms) = request else continue
+      if call.reply == "EMPTY" {
+        // Each message that was confirmed before I asked had been taken by the time that I was
+        // told.
+        sent =
+          sends.count(other => other.reply.starts_with("OK") and other.answered_at <= call.asked_at)
+        expect receives.count(other => may_have_received_by(other, call.answered_at))
+          >= backlog + sent
+      } else if parse_message(call.reply) is none and call.answered_at < stops_at {
+        // Nor am I turned away before my time, or from a queue that nothing was ever sent to.
+        expect call.reply == "ERR unavailable" and call.took_ms() >= patience_ms + grace_ms
+        expect backlog + sends.size > 0
+      }
+    }
   })
 }
