@@ -5,10 +5,6 @@
   by the machine's date. So a date that's set forward while the server is down ends timeouts early,
   and an outage can use up a worker's last receive. If it didn't count, neither could happen, but
   messages would come back later after each restart.
-- **May a receiver get `EMPTY` from a queue that has messages?** Here it may. A line is served at
-  one message for each disk sync, and a receiver whose wait is over, or that has none, gives those
-  ahead of it at most a second more. With a sync of 20 ms, that's a line of about 50. It could
-  instead stay for as long as its turn takes, or get `ERR unavailable`.
 - **Is a receiver still there once it has closed its sending side?** The server can't tell that from
   a disconnect. Here a `RECEIVE` with a wait may then get no reply even if the queue has a message,
   as with `nc -N`. Serving it would spend receives on workers that have gone.
@@ -32,6 +28,7 @@
 6. Whatever the server has confirmed is still true after a restart, a crash or a power failure.
 7. For as long as a reply says that I have, counted from when it's written, nobody else is given my
    message.
+8. I'm told `EMPTY` only if my queue had no visible message at some moment while I was asking.
 
 ## Other rules
 - A message moves to the dead-letter queue when the timeout of its Nth receive passes. Until then its
@@ -44,8 +41,10 @@
 - A handle works on any connection. A worker that disconnects keeps its message until the timeout.
 - A receive counts once it's saved, even if its reply never reaches the worker. So on a disk that's
   slower than a queue's timeout, a message can become a dead letter before anyone has worked on it.
-- A waiting receiver that disconnects, or closes its sending side, loses its place. A shutdown answers
-  waiting receivers with `EMPTY`, and their places don't outlast it.
+- A waiting receiver that disconnects, or closes its sending side, loses its place. No place outlasts a
+  shutdown.
+- A receiver that leaves the line gets `EMPTY` if the server saw its queue empty at any time since it
+  asked, even if messages have since come for those ahead of it.
 - A change to the machine's date while the server runs doesn't affect timeouts, even after a restart,
   once the server has had a second to save it.
 - If the date is set back while the server is down, timeouts end late, though no later than if they

@@ -52,6 +52,11 @@ shows, less any time that the reply spent on its way or unread. **Don't start on
 with 0,** since another worker may already have it. That receive still counts, and its handle works
 until the message is received again or moves.
 
+`EMPTY` means that the queue had no visible message at some moment between the request and the
+reply. Receivers stand in line, and once a receiver's wait is over, or the server is stopping, it
+gives those ahead of it up to a second more. If it has to leave before the server has seen the queue
+empty, it gets `ERR unavailable`. It has received nothing, and can ask again on the same connection.
+
 A name has 1 to 128 letters, digits, `-`, `_` and `.`. A body is at most 1 MiB, a timeout is from
 1 ms to 365 days, and there can be 10,000 queues. Any request may get `ERR` and one of these words:
 
@@ -103,13 +108,13 @@ written. A restore **checks at run time** that each message's queues exist, that
 twice and that it has a receive left if it's visible, and the server stops if not.
 
 The rest is **only tested**: the order of waiting receivers, that they're woken and when they're
-told `EMPTY`, the clock and how it carries on after a restart or a jump of the date, the protocol,
-which error a refusal gets, which settings are refused (such as a cycle of dead-letter queues), the
-count in a redrive's reply, and that commands and snapshots reach the disk and come back after a
-restart. The tests compare the commands and the lines of receivers with plain models, on drawn
-steps. They race clients that receive, extend, delete and redrive, through simulated crashes, power
-failures and a failing disk. test/run.stet fills the built server's memory, kills it and gets every
-message back.
+told `EMPTY` or `ERR unavailable`, the clock and how it carries on after a restart or a jump of the
+date, the protocol, which error a refusal gets, which settings are refused (such as a cycle of
+dead-letter queues), the count in a redrive's reply, and that commands and snapshots reach the disk
+and come back after a restart. The tests compare the commands and the lines of receivers with plain
+models, on drawn steps. They race clients that receive, extend, delete and redrive, through
+simulated crashes, power failures and a failing disk. They check times and `EMPTY` in drawn crowds
+on a slow disk. test/run.stet fills the built server's memory, kills it and gets every message back.
 
 ## How it's built
 - **main.stet** starts the server, **talk.stet** handles a connection, and **protocol.stet** has the

@@ -18,7 +18,8 @@ pub data Timed { reply: Text, asked_at: Int, answered_at: Int }
 
 pub fn Timed.took_ms(self) -> Int { @answered_at - @asked_at }
 
-// `write_bytes` returns this long after the reply, but at once if the connection is closed or refused.
+// `write_bytes` returns this long after the reply, but at once if the connection is closed or
+// refused.
 const listening_ms = 100
 
 // Like `ask`, but it waits up to a minute.

@@ -8,3 +8,4 @@ pub type Refusal =
   | no_message            // The handle's message has been deleted, or never existed.
   | stale_handle          // The handle isn't the message's latest.
   | full                  // The server has no room for another message.
+  | unavailable           // The receiver had to leave the line before its turn came.

@@ -1,8 +1,8 @@
 // Receivers wait in line for a queue, and only the first in line may ask the engine for a message.
 //
-// The messages belong to the engine, so a line can't count them. A receiver takes its queue to be
-// empty once a try has found nothing, if that try began after it arrived and after the last
-// `nudge`.
+// The messages belong to the engine, so a line can't count them. A receiver knows that its queue
+// has been empty once a try that began after it arrived has found nothing. It takes the queue to be
+// empty still if that try also began after the last `nudge`.
 import error
 import tasks
 import uuid
@@ -13,7 +13,15 @@ import ./engine
 import ./queue_policy { QueueName }
 import ./refusal { Refusal }
 
-pub shared port Lines = Lobby { nudge, arrive, begin_try, end_try, is_first, answer_waiter }
+pub shared port Lines = Lobby {
+  nudge,
+  arrive,
+  begin_try,
+  end_try,
+  has_been_empty,
+  is_first,
+  answer_waiter,
+}
 
 // Tries are numbered from 1 as they begin.
 pub type TryId = distinct Int
@@ -22,12 +30,12 @@ pub type TryId = distinct Int
 data Tries {
   first: TryId,
   needed: TryId,  // The latest receiver to arrive needs the answer of this one or a later one.
-  last_empty: TryId = TryId(0),
 }
 
 pub type Lobby {
   waiters: Waiters = Waiters.new(),
   tries: Map<QueueName, Tries> = Map(),
+  last_empty: Map<QueueName, TryId> = Map(),  // Each queue's latest try that found nothing.
   next_try: TryId = TryId(1),
 }
 
@@ -56,14 +64,16 @@ pub fn Lobby.begin_try(edit self, queue: QueueName) -> TryId {
 
 pub fn Lobby.end_try(edit self, queue: QueueName, id: TryId, was_empty: Bool) {
   if not was_empty { return @nudge(queue) }
-
-  // A nudge that came during the try still stands, since the try may have missed its message.
-  edit tries = @tries.get(queue) else return
-  if id >= tries.first { tries.last_empty = max(tries.last_empty, id) }
+  if not @has_been_empty(queue, since: id) { @last_empty[queue] = id }
 }
 
-fn Lobby.was_found_empty(self, queue: QueueName, since: TryId) -> Bool {
-  @tries.get(queue) is some(tries) and tries.last_empty >= since
+pub fn Lobby.has_been_empty(self, queue: QueueName, since: TryId) -> Bool {
+  @last_empty.get(queue) is some(id) and id >= since
+}
+
+// A nudge that came during a try still stands, since the try may have missed its message.
+fn Lobby.is_still_empty(self, queue: QueueName, since: TryId) -> Bool {
+  @tries.get(queue) is some(tries) and @has_been_empty(queue, max(since, tries.first))
 }
 
 pub fn Lobby.is_first(self, queue: QueueName, session: tasks.UnitId) -> Bool {
@@ -80,15 +90,16 @@ pub fn Lobby.answer_waiter(
   // The first in line also tries for those behind it.
   is_first = @is_first(queue, tasks.current_unit())
   since = if is_first and @tries.get(queue) is some(tries) { tries.needed } else { needed }
-  turns: Size = if @was_found_empty(queue, since) { 0 } else { 1 }
+  turns: Size = if @is_still_empty(queue, since) { 0 } else { 1 }
   @waiters.answer(query, _ => turns)
 }
 
 // `wait_in_queue` can't pass a failure on, so a try returns one of these.
 type Outcome = answered(Answer) | refused(Refusal) | failed(error.Error)
 
-// Receives a message, after those who are already waiting. Fails with `Refusal.empty` if none has
-// come after `patience`.
+// Receives a message, after those who are already waiting. If none has come after `patience`, or
+// the server is stopping, it fails with `Refusal.empty` if the queue is known to have been empty
+// meanwhile, and otherwise with `Refusal.unavailable`.
 pub fn receive(
   edit connection: listener.Connection,
   queue: QueueName,
@@ -102,7 +113,13 @@ pub fn receive(
     waiters.WaitOptions {},
     query => Lines.answer_waiter(queue, needed, query),
     _ => take_turn(queue, will_wait: patience > 0s),
-  ) else fail Refusal.empty
+  ) else {
+    fail if Lines.has_been_empty(queue, since: needed) {
+      Refusal.empty
+    } else {
+      Refusal.unavailable
+    }
+  }
 
   match take outcome {
     :answered(answer) => answer

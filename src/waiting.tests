@@ -211,7 +211,9 @@ test "a receiver goes by just the tries that began after it came and after the l
     }
 
     for (arrived_at, needed) in arrivals {
-      expect lobby.was_found_empty("jobs", needed)
+      expect lobby.has_been_empty("jobs", needed)
+        == empty_tries_began_at.any(began_at => began_at > arrived_at)
+      expect lobby.is_still_empty("jobs", needed)
         == empty_tries_began_at.any(began_at => began_at > max(arrived_at, nudged_at))
     }
   }
