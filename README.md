@@ -11,6 +11,9 @@ There's no sign-in, so listen only where every client is trusted. The messages a
 memory, which the environment variable `STET_MEMORY` limits, as in `STET_MEMORY=2G`. Stop the server
 with SIGTERM before you upgrade it, since a new build won't start on the log that a crash left.
 
+A full disk refuses every change until someone makes room on it. That includes receives and deletes,
+so workers can't make the room.
+
 This is a session, as you could type it into `nc 127.0.0.1 7000`. The replies are indented, and your
 handle and times will differ.
 
@@ -56,6 +59,9 @@ until the message is received again or moves.
 reply. Receivers stand in line, and once a receiver's wait is over, or the server is stopping, it
 gives those ahead of it up to a second more. If it has to leave before the server has seen the queue
 empty, it gets `ERR unavailable`. It has received nothing, and can ask again on the same connection.
+
+A receiver that waits must keep its sending side open. The server can't tell a closed one, as from
+`nc -N`, from a disconnect, so it may send no reply. A `RECEIVE` with no wait has no such limit.
 
 A name has 1 to 128 letters, digits, `-`, `_` and `.`. A body is at most 1 MiB, a timeout is from
 1 ms to 365 days, and there can be 10,000 queues. Any request may get `ERR` and one of these words:
