@@ -51,14 +51,14 @@ A request is a line of words that ends in LF or CR LF. Times are in milliseconds
 A timeout starts when the server takes the request, and saving that request uses up some of it.
 `time_left` is what remains as the server writes the reply, rounded down, or 0 if nothing does.
 **A worker should go by `time_left`,** and not by the timeout that it asked for or that `STATS`
-shows, less any time that the reply spent on its way or unread. **Don't start on a message that came
-with 0,** since another worker may already have it. That receive still counts, and its handle works
-until the message is received again or moves.
+shows. It keeps running while the reply is on its way or unread. **Don't start on a message that
+came with 0,** since another worker may already have it. That receive still counts, and its handle
+works until the message is received again or moves.
 
 `EMPTY` means that the queue had no visible message at some moment between the request and the
-reply. Receivers stand in line, and once a receiver's wait is over, or the server is stopping, it
-gives those ahead of it up to a second more. If it has to leave before the server has seen the queue
-empty, it gets `ERR unavailable`. It has received nothing, and can ask again on the same connection.
+reply. Receivers stand in line, and one whose wait is over gives those ahead of it up to a second
+more. A shutdown ends a wait too. If a receiver has to leave before the server has seen the queue
+empty, it gets `ERR unavailable`. It has received nothing, and its connection stays open.
 
 A receiver that waits must keep its sending side open. The server can't tell a closed one, as from
 `nc -N`, from a disconnect, so it may send no reply. A `RECEIVE` with no wait has no such limit.
@@ -100,9 +100,9 @@ These are **proved** too:
 - The index has each message once and nothing else (src/store.stet). So `STATS` has the right counts
   as of the latest command, and the watcher is told of each queue that has a visible message, and
   of a time no later than the next timeout.
-- The sum that turns that moment into `time_left` never gives more than remains, and gives less than
-  a millisecond too little (`ms_left` in src/protocol.stet). That it's given the time at which the
-  reply is written is only tested.
+- `ms_left` in src/protocol.stet, which works out `time_left`, never gives more than remains at the
+  time that it's passed, and is short by less than a millisecond. That a reply passes it the
+  answer's moment and the time of writing is only tested.
 - The shortcut that answers a poll without using the disk never refuses a receive that would have
   found a message.
 - A snapshot's rows are all accepted by a restore, and give back the same queues, messages, handles,
