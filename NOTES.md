@@ -5,29 +5,35 @@ None.
 
 ## Rules that must always hold
 1. A message that I sent is in exactly one queue until a worker deletes it.
-2. Until my timeout passes, nobody else is given my message. After that, it comes back.
-3. A handle deletes or extends a message only while it's the latest one for that message.
-4. A message is received at most N times in a queue, and then it moves to the dead-letter queue.
+2. Until my timeout passes or I release it, nobody else is given my message. After the timeout, it
+   comes back.
+3. A handle deletes, extends or releases a message only while it's the latest one for that message.
+4. A message is received at most N times in a queue, however often it's released, and then it moves
+   to the dead-letter queue.
 5. Nobody who began waiting after me is served before me.
 6. Whatever the server has confirmed is still true after a restart, a crash or a power failure.
 7. For as long as a reply says that I have, counted from when it's written, nobody else is given my
-   message.
+   message, unless I release it.
 8. I'm told `EMPTY` only if my queue had no visible message at some moment while I was asking.
+9. Nobody is given a delayed message before its delay ends, even after a crash. After that, it's
+   visible.
+10. Once I've released a message, my handle never works again.
 
 ## Other rules
-- A message moves to the dead-letter queue when the timeout of its Nth receive passes. Until then its
-  last worker can delete or extend it.
-- A message keeps its id when it moves, and its count of receives starts again from 0.
+- A message moves to the dead-letter queue when the timeout of its Nth receive passes, or when its
+  last worker releases it. Until then that worker can delete or extend it.
+- A message keeps its id when it moves, and its count of receives starts again from 0. So its
+  back-off starts again too, by the settings of the queue that it's now in.
 - Messages are delivered in the order of their ids, so one that comes back goes ahead of newer ones.
 - A new timeout applies from the next receive. A lower maximum at once moves the visible messages that
-  have reached it, and the hidden ones when their timeouts pass.
+  have reached it, and the hidden ones when their timeouts or delays end.
 - A dead-letter queue is an ordinary queue. It may have its own, and several queues may share one. A
   queue is never removed.
 - A queue has a maximum of receives only with a dead-letter queue, since otherwise a message would
   have nowhere to go.
 - There's no sign-in. Anyone who can connect can send, receive and change a queue's settings.
-- A timed-out handle still deletes and extends, until its message is received again or moves to
-  another queue.
+- A timed-out handle still deletes, extends and releases, until its message is received again, is
+  released or moves to another queue.
 - A handle works on any connection. A worker that disconnects keeps its message until the timeout.
 - A receive counts once it's saved, even if its reply never reaches the worker. So on a disk that's
   slower than a queue's timeout, a message can become a dead letter before anyone has worked on it.
@@ -42,8 +48,12 @@ None.
   down ends timeouts early, and rules 2 and 7 go by that date.
 - If the date is set back while the server is down, timeouts end late, though no later than if they
   had started again.
-- When memory is full, `SEND` and `QUEUE` are refused and the other requests go on. Connections take
-  memory too, so a full server with very many of them may reset some.
-- A full disk refuses every change, including a receive and a delete, until someone makes room.
-  Meanwhile `STATS` goes on counting a message as hidden after its timeout.
+- A delay goes through restarts and changes of the date as a timeout does, so rule 9 goes by that
+  date too. A send's delay starts once its whole body has arrived.
+- When memory is full, `SEND` and `QUEUE` are refused and the other requests go on, including
+  `RELEASE` and `BACKOFF`. Connections take memory too, so a full server with very many of them may
+  reset some.
+- A full disk refuses every change, including a receive, a release and a delete, until someone makes
+  room. Meanwhile `STATS` goes on counting a message as hidden after its timeout or delay, and
+  `DELAYED` goes on counting it too, with 0 for the time.
 - A client may be silent for 15 minutes between requests, and has 60 seconds to send one.
