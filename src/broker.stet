@@ -158,7 +158,7 @@ pub fn Broker.advance_to(edit self, now: Moment) {
 
     invariant offers_none_spent(@store, @policies)
 
-    release(edit @store, due, @policies, @now)
+    offer(edit @store, due, @policies, @now)
   }
 }
 
@@ -167,7 +167,7 @@ pub fn Broker.note_date_offset(edit self, offset: Duration) { @date_offset = off
 
 // Offers a message that nobody holds to its queue's workers, or to the dead-letter queue's if it
 // has had all its receives.
-fn release(edit store: Store, id: MessageId, policies: Policies, now: Moment) {
+fn offer(edit store: Store, id: MessageId, policies: Policies, now: Moment) {
   proved require store.messages.get(id) is some(due)
     and due.visible_at <= now
     and 0 <= Int(due.queue) < policies.size
@@ -324,7 +324,7 @@ pub fn Broker.configure(edit self, name: QueueName, policy: Policy) {
           }
       }
 
-      release(edit @store, next, @policies, @now)
+      offer(edit @store, next, @policies, @now)
     }
   }
 }
