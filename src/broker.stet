@@ -7,7 +7,7 @@ import sorted
 import uuid { Uuid }
 import server/state_machine
 import ./messages { Body, Handle, Message, MessageId, QueueId }
-import ./queue_policy { Policy, QueueName, ReceiveLimit, Timeout }
+import ./queue_policy { Delay, Policy, QueueName, ReceiveLimit, Timeout }
 import ./refusal { Refusal }
 import ./store { Store, keeps_others }
 
@@ -33,7 +33,7 @@ pub type Broker {
     message.id == id and is_known(message, @last_id, @policies.size)
   }
 
-  // **Timeouts.** A message is on offer exactly when its timeout has passed.
+  // **Timeouts.** A message is on offer exactly when its timeout or its delay has passed.
   claim every id, message in @store.messages {
     @store.is_offered(id) == (message.visible_at <= @now)
   }
@@ -141,7 +141,7 @@ fn Broker.policy_of(self, queue: QueueId) -> Policy { @policies.value_at(Int(que
 
 // ## Time
 
-// Ends the timeouts that have passed. Call it before each command.
+// Ends the timeouts and delays that have passed. Call it before each command.
 pub fn Broker.advance_to(edit self, now: Moment) {
   claim is_advance(old self, self, now)
 
@@ -214,17 +214,17 @@ pub fn Broker.outlook(self) -> Outlook {
 
 // ## Producers
 
-pub fn Broker.send(edit self, name: QueueName, body: Body) -> MessageId {
+pub fn Broker.send(edit self, name: QueueName, body: Body, delay: Delay = 0s) -> MessageId {
   claim succeeds == old @policies.has(name)
   claim if succeeds {
-    is_send(old self, self, name, body, result)
+    is_send(old self, self, name, body, delay, result)
   } else {
     identical(self, old self)
   }
 
   queue = @queue_named(name)
   @last_id = messages.next_id(@last_id)
-  @store.put(Message(@last_id, body, queue, @now), @now)
+  @store.put(Message(@last_id, body, queue, visible_at: @now + delay), @now)
   @last_id
 }
 

@@ -33,6 +33,10 @@ pub fn ask_timed(connection: Str, request: Str) -> Timed {
 
 pub fn send(queue: Str, body: Str) -> Text { ask("producer", "SEND {queue} {body.size}\n{body}") }
 
+pub fn send_later(queue: Str, body: Str, delay_ms: Int) -> Text {
+  ask("producer", "SEND {queue} {body.size} {delay_ms}\n{body}")
+}
+
 pub data Received { id: Int, handle: Text, ms_left: Int, receives: Int, body: Text }
 
 // Returns none if the reply isn't a whole message.

@@ -4,7 +4,7 @@ import sorted
 import uuid { Uuid }
 import ./broker { Broker, Delivery, Outlook, Stats }
 import ./messages { Body, Handle, Message, MessageId }
-import ./queue_policy { Policy, QueueName, Timeout }
+import ./queue_policy { Delay, Policy, QueueName, Timeout }
 
 // A command carries its time and its random numbers, so that it does the same after a restart.
 pub data Command {
@@ -17,12 +17,13 @@ pub Command is Bytes
 
 pub type Action =
   | configure(queue: QueueName, policy: Policy)
-  | send(queue: QueueName, body: Body)
+  | send(queue: QueueName, body: Body)  // Only builds that had no delays log this.
   | receive(queue: QueueName, secret: Uuid)
   | delete(handle: Handle)
   | extend(handle: Handle, timeout: Timeout)
   | redrive(queue: QueueName)
   | pass_time
+  | send_after(queue: QueueName, body: Body, delay: Delay)
 
 pub type Answer =
   | done
@@ -57,7 +58,15 @@ pub fn execute(edit state: Broker, command: Command) -> Answer {
         command.action is :delete(handle) and was.handle == handle
       }
     } else {
-      state.message(id) is none or (command.action is :send(_, _) and id > (old state).last_id)
+      state.message(id) is none
+        or (command.action is :send(_, _) | :send_after(_, _, _) and id > (old state).last_id)
+    }
+  }
+
+  // **Delays.** Until its delay ends, no command touches a delayed message.
+  claim every id: MessageId {
+    if (old state).message(id) is some(was) and was.handle is none and was.visible_at > state.now {
+      state.message(id) == was
     }
   }
 
@@ -98,6 +107,7 @@ pub fn execute(edit state: Broker, command: Command) -> Answer {
       :done
     }
     :send(queue, body) => :sent(state.send(queue, body))
+    :send_after(queue, body, delay) => :sent(state.send(queue, body, delay))
     :receive(queue, secret) => :received(state.receive(queue, secret))
     :delete(handle) => {
       state.delete(handle)
@@ -132,7 +142,7 @@ spec fn is_fair_change(was: Message, message: Message, now: Moment) -> Bool {
 spec fn must_accept(state: Broker, action: Action) -> Bool? {
   match action {
     :configure(_, _) => none
-    :send(queue, _) | :redrive(queue) => state.policies.has(queue)
+    :send(queue, _) | :send_after(queue, _, _) | :redrive(queue) => state.policies.has(queue)
     :receive(queue, _) => state.has_visible(queue)
     :delete(handle) | :extend(handle, _) => state.is_latest(handle)
     :pass_time => true
@@ -143,7 +153,9 @@ spec fn is_outcome(before: Broker, after: Broker, action: Action, answer: Answer
   match action {
     :configure(queue, policy) =>
       answer is :done and broker.is_configuration(before, after, queue, policy)
-    :send(queue, body) => answer is :sent(id) and broker.is_send(before, after, queue, body, id)
+    :send(queue, body) => answer is :sent(id) and broker.is_send(before, after, queue, body, 0s, id)
+    :send_after(queue, body, delay) =>
+      answer is :sent(id) and broker.is_send(before, after, queue, body, delay, id)
     :receive(queue, secret) =>
       answer is :received(delivery) and broker.is_receive(before, after, queue, secret, delivery)
     :delete(handle) => answer is :done and broker.is_delete(before, after, handle)
@@ -173,7 +185,7 @@ pub fn precheck(state: Broker, command: Command) {
 // When memory is short, these are refused and the others go on, so that workers can free some.
 pub fn may_grow(command: Command) -> Bool {
   match command.action {
-    :configure(_, _) | :send(_, _) => true
+    :configure(_, _) | :send(_, _) | :send_after(_, _, _) => true
     :receive(_, _) | :delete(_) | :extend(_, _) | :redrive(_) | :pass_time => false
   }
 }

@@ -15,6 +15,10 @@ fn random_handle(edit rng: Rng, expected: Model) -> (Int, Int) {
   (item.id, if rng.below(3) == 0 { rng.below(item.serial + 2) } else { item.serial })
 }
 
+fn random_delay(edit rng: Rng) -> Int? {
+  if rng.below(2) == 0 { none } else { rng.below(8) }
+}
+
 fn random_step(edit rng: Rng, expected: Model) -> Step {
   (queue, timeout) = (random_queue(edit rng), 1 + rng.below(6))
   (id, serial) = random_handle(edit rng, expected)
@@ -24,7 +28,7 @@ fn random_step(edit rng: Rng, expected: Model) -> Step {
       max_receives = 1 + rng.below(3)
       :configure(queue, Rules { timeout, max_receives, dead_letter_queue: random_queue(edit rng) })
     }
-    4..=6 => :send(queue, "body {expected.sent}")
+    4..=6 => :send(queue, "body {expected.sent}", random_delay(edit rng))
     7..=8 => :delete(id, serial)
     9..=10 => :extend(id, serial, timeout)
     11 => :redrive(queue)
@@ -33,10 +37,12 @@ fn random_step(edit rng: Rng, expected: Model) -> Step {
   }
 }
 
+fn optional_word(number: Int?) -> Text { number.map(given => " {given}") else "" }
+
 fn request_line(step: Step) -> Text {
   match step {
     :configure(queue, rules) => "QUEUE {queue} {rules_text(rules)}"
-    :send(queue, body) => "SEND {queue} {body.size}"
+    :send(queue, body, delay) => "SEND {queue} {body.size}{optional_word(delay)}"
     :receive(queue) => "RECEIVE {queue}"
     :delete(id, serial) => "DELETE {id}.{serial}.{model_secret}"
     :extend(id, serial, timeout) => "EXTEND {id}.{serial}.{model_secret} {timeout}"
@@ -45,13 +51,13 @@ fn request_line(step: Step) -> Text {
   }
 }
 
-// Handles a step as the server does, but with no connection or disk. Its reply takes `delay`.
-fn reply_to(edit state: Broker, step: Step, now: Moment, delay: Duration) -> protocol.Reply {
+// Handles a step as the server does, but with no connection or disk. Its reply takes `lag`.
+fn reply_to(edit state: Broker, step: Step, now: Moment, lag: Duration) -> protocol.Reply {
   action: Action = match protocol.parse(request_line(step)) else panic("each step is well formed") {
     :configure(queue, policy) => :configure(queue, policy)
-    :send(queue, _) => {
-      :send(_, body) = step else panic("only a send is parsed as one")
-      :send(queue, Frozen.of(copy body.bytes))
+    :send(queue, _, delay) => {
+      :send(_, body, _) = step else panic("only a send is parsed as one")
+      :send_after(queue, Frozen.of(copy body.bytes), delay)
     }
     :receive(queue, _) => :receive(queue, uuid.nil)
     :delete(handle) => :delete(handle)
@@ -64,7 +70,7 @@ fn reply_to(edit state: Broker, step: Step, now: Moment, delay: Duration) -> pro
   }
 
   precheck(state, Command { now, action })
-  protocol.answer_reply(execute(edit state, Command { now, action }), now + delay)
+  protocol.answer_reply(execute(edit state, Command { now, action }), now + lag)
 }
 
 fn through_snapshot(state: Broker) -> Broker {
@@ -82,13 +88,13 @@ test "the commands agree with the model, with or without snapshots between them"
     expected.now += rng.below(2)
     if rng.below(20) == 0 { state = through_snapshot(state) }
     step = random_step(edit rng, expected)
-    delay = rng.below(2) * rng.below(8)
-    reply = reply_to(edit state, step, Moment.from_ms(expected.now), 1ms * delay) catch e {
+    lag = rng.below(2) * rng.below(8)
+    reply = reply_to(edit state, step, Moment.from_ms(expected.now), 1ms * lag) catch e {
       protocol.refusal_reply(e)
     }
 
     text = if reply.body is some(body) { "{reply.line}{body.utf8_lossy()}\n" } else { reply.line }
-    expect text == "{expected.run(step, delay)}\n"
+    expect text == "{expected.run(step, lag)}\n"
   }
 }
 

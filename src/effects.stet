@@ -58,19 +58,21 @@ pub spec fn is_advance(before: Broker, after: Broker, now: Moment) -> Bool {
     and only_settles(before, after)
 }
 
-// The queue takes the message, under a new id, and it can be received at once.
+// The queue takes the message, under a new id, and it can be received once its delay has passed.
 pub spec fn is_send(
   before: Broker,
   after: Broker,
   name: QueueName,
   body: Body,
+  delay: Delay,
   id: MessageId,
 ) -> Bool {
   id > before.last_id
     and changes_only(before, after, id)
     and after.message(id) is some(sent)
     and sent.body == body
-    and after.is_visible_in(sent, name)
+    and after.is_in(sent, name)
+    and sent.visible_at - before.now == delay
     and sent.home == sent.queue
     and sent.receives == 0
     and sent.handle is none

@@ -39,8 +39,8 @@ pub type Message {
 
 pub Message is Bytes
 
-pub fn Message.new(id: MessageId, take body: Body, queue: QueueId, now: Moment) -> Message {
-  Message { id, body, home: queue, queue, visible_at: now }
+pub fn Message.new(id: MessageId, take body: Body, queue: QueueId, visible_at: Moment) -> Message {
+  Message { id, body, home: queue, queue, visible_at }
 }
 
 // For a snapshot, which saves a large body apart from its message.

@@ -7,7 +7,7 @@ pub data Rules { timeout: Int, max_receives: Int = 0, dead_letter_queue: Text? =
 
 pub type Step =
   | configure(queue: Text, rules: Rules)
-  | send(queue: Text, body: Text)
+  | send(queue: Text, body: Text, delay: Int?)
   | receive(queue: Text)
   | delete(id: Int, serial: Int)
   | extend(id: Int, serial: Int, timeout: Int)
@@ -32,21 +32,21 @@ pub data Model {
   sent: Int = 0,
 }
 
-// Returns the reply, without its last newline, as it's written `delay` after the step was taken.
-pub fn Model.run(edit self, step: Step, delay: Int = 0) -> Text {
+// Returns the reply, without its last newline, as it's written `lag` after the step was taken.
+pub fn Model.run(edit self, step: Step, lag: Int = 0) -> Text {
   @move_dead_letters()
-  if step is :send(queue, _) | :receive(queue) | :redrive(queue) | :stats(queue) {
+  if step is :send(queue, _, _) | :receive(queue) | :redrive(queue) | :stats(queue) {
     if not @queues.has(queue) { return "ERR no_queue" }
   }
 
   match step {
     :configure(queue, rules) => @configure(queue, rules)
-    :send(queue, body) => {
+    :send(queue, body, delay) => {
       @sent += 1
-      @items.push(Item { id: @sent, body, path: [queue] })
+      @items.push(Item { id: @sent, body, path: [queue], hidden_until: @now + (delay else 0) })
       "OK {@sent}"
     }
-    :receive(queue) => @receive(queue, delay)
+    :receive(queue) => @receive(queue, lag)
     :delete(id, serial) => {
       if @handle_error(id, serial) is some(reply) { return reply }
       @items.retain(item => item.id != id)
@@ -56,7 +56,7 @@ pub fn Model.run(edit self, step: Step, delay: Int = 0) -> Text {
       if @handle_error(id, serial) is some(reply) { return reply }
       edit item = @items.first_where(other => other.id == id) else panic("it was just found")
       item.hidden_until = max(item.hidden_until, @now + timeout)
-      "OK {max(item.hidden_until - (@now + delay), 0)}"
+      "OK {max(item.hidden_until - (@now + lag), 0)}"
     }
     :redrive(queue) => @redrive(queue)
     :stats(queue) => @stats(queue)
@@ -86,7 +86,7 @@ fn Model.configure(edit self, queue: Str, rules: Rules) -> Text {
   "OK"
 }
 
-fn Model.receive(edit self, queue: Str, delay: Int) -> Text {
+fn Model.receive(edit self, queue: Str, lag: Int) -> Text {
   (now, timeout) = (@now, @queues[queue].timeout)
   edit item = @items.first_where(other => other.queue() == queue and other.hidden_until <= now)
     else return "EMPTY"
@@ -94,7 +94,7 @@ fn Model.receive(edit self, queue: Str, delay: Int) -> Text {
   item.receives += 1
   item.serial += 1
   handle = "{item.id}.{item.serial}.{model_secret}"
-  time_left = max(timeout - delay, 0)
+  time_left = max(timeout - lag, 0)
   "MESSAGE {item.id} {handle} {time_left} {item.receives} {item.body.size}\n{item.body}"
 }
 

@@ -4,7 +4,7 @@ import uuid
 import ./broker { Delivery, Stats }
 import ./commands { Answer }
 import ./messages { Body, Handle, MessageId }
-import ./queue_policy { MaxReceives, Policy, QueueName, ReceiveLimit, Timeout }
+import ./queue_policy { Delay, MaxReceives, Policy, QueueName, ReceiveLimit, Timeout }
 import ./refusal { Refusal }
 
 pub const max_line_size = 512
@@ -16,7 +16,7 @@ pub type Request =
   | configure(queue: QueueName, policy: Policy)
   | stats(queue: QueueName)
   | redrive(queue: QueueName)
-  | send(queue: QueueName, size: BodySize)
+  | send(queue: QueueName, size: BodySize, delay: Delay)
   | receive(queue: QueueName, patience: Duration)
   | delete(handle: Handle)
   | extend(handle: Handle, timeout: Timeout)
@@ -32,8 +32,9 @@ pub fn parse(line: [u8]) -> Request? {
     }
     ["STATS", queue] => :stats(try QueueName.of(queue))
     ["REDRIVE", queue] => :redrive(try QueueName.of(queue))
-    ["SEND", queue, size] =>
-      :send(try QueueName.of(queue), try BodySize.of(try size.parse_digits(10)))
+    ["SEND", queue, size] => :send(try QueueName.of(queue), try parse_size(size), 0s)
+    ["SEND", queue, size, delay] =>
+      :send(try QueueName.of(queue), try parse_size(size), try parse_delay(delay))
     ["RECEIVE", queue] => :receive(try QueueName.of(queue), 0s)
     ["RECEIVE", queue, patience] => :receive(try QueueName.of(queue), try parse_duration(patience))
     ["DELETE", handle] => :delete(try parse_handle(handle))
@@ -42,9 +43,13 @@ pub fn parse(line: [u8]) -> Request? {
   }
 }
 
+fn parse_size(word: Str) -> BodySize? { BodySize.of(try word.parse_digits(10)) }
+
 fn parse_duration(word: Str) -> Duration? { Duration.from_ms(try word.parse_digits(10)) }
 
 fn parse_timeout(word: Str) -> Timeout? { Timeout.of(try parse_duration(word)) }
+
+fn parse_delay(word: Str) -> Delay? { Delay.of(try parse_duration(word)) }
 
 fn parse_limit(max_receives: Str, dead_letter_queue: Str) -> ReceiveLimit? {
   ReceiveLimit {

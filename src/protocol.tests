@@ -5,6 +5,8 @@ test "values are accepted up to their limits" {
     "QUEUE a.B-c_9 1 1 dead",
     "SEND jobs 0",
     "SEND jobs 1048576",
+    "SEND jobs 1 0",
+    "SEND jobs 1048576 31536000000",
     "RECEIVE jobs 0",
     "RECEIVE jobs 9223372036854775807",
   ] {
@@ -24,6 +26,9 @@ test "a line with a wrong word or a value out of range isn't a request" {
     "QUEUE jobs 1 0 dead",
     "SEND jobs -1",
     "SEND jobs 1048577",
+    "SEND jobs 1 -1",
+    "SEND jobs 1 1.5",
+    "SEND jobs 1 31536000001",
     "RECEIVE jobs -1",
     "RECEIVE jobs 9223372036854775808",
     "DELETE 1.1",

@@ -3,9 +3,11 @@
 
 const max_name_size = 128
 const max_timeout = 24h * 365
+const max_delay = 24h * 365
 
 pub type QueueName = Text where is_queue_name(it)
 pub type Timeout = Duration where 1ms <= it <= max_timeout
+pub type Delay = Duration where 0s <= it <= max_delay
 pub type MaxReceives = Int where it >= 1
 
 // A message that's been received `max_receives` times moves on, when its last timeout passes.

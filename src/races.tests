@@ -40,14 +40,14 @@ test "sends, receives and a late worker's delete behave as if they came one at a
 
     var first = Model {}
     _ = first.run(:configure("jobs", Rules { timeout: 1000 }))
-    _ = first.run(:send("jobs", "old"))
+    _ = first.run(:send("jobs", "old", none))
     _ = first.run(:receive("jobs"))
     _ = first.run(:configure("jobs", Rules { timeout: 600_000 }))
     first.now += 1000
 
     histories = simulate(only: [], () => tasks.map_index(5, i => match i {
       0 => [record("late", :delete(1, 1), "DELETE {late.handle}")]
-      1 => [record("producer", :send("jobs", "new"), "SEND jobs 3\nnew")]
+      1 => [record("producer", :send("jobs", "new", none), "SEND jobs 3\nnew")]
       2 => receive_and_delete("waiting worker", 2000)
       else => receive_and_delete("worker {i}", 0)
     }))

@@ -54,7 +54,8 @@ fn answer_next_request(edit connection: listener.Connection) -> Reply {
     :configure(queue, policy) => execute(:configure(queue, policy))
     :stats(queue) => protocol.stats_reply(engine.stats(queue))
     :redrive(queue) => execute(:redrive(queue))
-    :send(queue, size) => execute(:send(queue, read_body(edit connection, size)))
+    :send(queue, size, delay) =>
+      execute(:send_after(queue, read_body(edit connection, size), delay))
     :receive(queue, patience) => reply_now(waiting.receive(edit connection, queue, patience))
     :delete(handle) => execute(:delete(handle))
     :extend(handle, timeout) => execute(:extend(handle, timeout))

@@ -2,7 +2,7 @@
 import random { Rng }
 import sim
 import server/scenarios { kill, move_clock, power_loss, send_sigterm, start, wait }
-import ./client { ask, receive, receive_for, send, with_held_message, with_server }
+import ./client { ask, receive, receive_for, send, send_later, with_held_message, with_server }
 
 with scenarios
 
@@ -124,5 +124,22 @@ test "a timeout lasts as long as it should, in any mix of jumps and restarts" (s
     expect ask("bob", "RECEIVE jobs") == "EMPTY"
     expect Sim.now() < received_at + 60_100
     expect receive("bob", "jobs").receives == 2
+  })
+}
+
+test "a delay lasts as long as it should, in any mix of jumps and restarts" (seed: u32) {
+  with_server(() => {
+    var rng = random.new(seed)
+    expect ask("operator", "QUEUE jobs 1000") == "OK"
+    disturb(edit rng, may_jump_while_down: true)
+
+    delayed_at = Sim.now()
+    expect send_later("jobs", "paint", 60_000) == "OK 1"
+    disturb(edit rng, may_jump_while_down: false)
+
+    wait(1ms * (delayed_at + 59_950 - Sim.now()))
+    expect ask("bob", "RECEIVE jobs") == "EMPTY"
+    expect Sim.now() < delayed_at + 60_100
+    expect receive("bob", "jobs").body == "paint"
   })
 }

@@ -57,10 +57,10 @@ fn Expected.serve_in_order(edit self) {
 fn Expected.run_second(edit self, step: Step, name: Str) {
   match step {
     :receive(queue, patience_ms) => @join(name, queue, patience_ms)
-    :send(count) => for _ in 0..count { _ = @queues.run(:send("jobs", "x")) }
+    :send(count) => for _ in 0..count { _ = @queues.run(:send("jobs", "x", none)) }
     :send_beside_newcomer(patience_ms) => {
       @join(name, "jobs", patience_ms)
-      _ = @queues.run(:send("jobs", "x"))
+      _ = @queues.run(:send("jobs", "x", none))
     }
     :hang_up(receiver) => @line.retain(waiter => waiter.name != receiver)
     :redrive => _ = @queues.run(:redrive("dead"))

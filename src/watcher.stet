@@ -1,7 +1,8 @@
 // The background task that wakes receivers when their queue has a message, and ends timeouts when
 // no client's command does. It looks after every command, so a message isn't overlooked even if the
 // client that brought it is cut off. While a timeout runs, it also saves any jump of the date,
-// which the next start would otherwise take for time that the server was down.
+// which the next start would otherwise take for time that the server was down. To the watcher, a
+// delay is just another timeout.
 import tasks
 import server/state_machine
 import ./engine { ServerClock }
