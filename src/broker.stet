@@ -393,3 +393,15 @@ pub fn Broker.stats(self, name: QueueName) -> Stats? {
   visible = @store.offered_count(queue)
   Stats { visible, hidden: @store.size_of(queue) - visible, policy }
 }
+
+pub data Delays { count: Size, soonest_end: Moment? }
+
+pub fn Broker.delays(self, name: QueueName) -> Delays? {
+  claim @has_delays(name, result)
+
+  queue = try @find_queue(name)
+  Delays {
+    count: @store.delayed_count(queue),
+    soonest_end: @store.first_delayed(queue).map(((until, _)) => until),
+  }
+}

@@ -79,6 +79,15 @@ pub fn extend(connection: Str, held: Received, timeout_ms: Int) {
     and timeout_ms - call.took_ms() <= ms_left <= timeout_ms
 }
 
+// Fails the test unless the queue has `count` delayed messages, and the soonest is due `delay_ms`
+// after the server took the request of `cause`.
+pub fn expect_delayed(queue: Str, count: Int, delay_ms: Int, cause: Timed) {
+  call = ask_timed("auditor {Sim.now()}", "DELAYED {queue}")
+  expect call.reply.strip_prefix("OK {count} ")?.to_int() is some(next_ms)
+    and delay_ms - (call.answered_at - cause.asked_at) <= next_ms
+    and next_ms <= delay_ms - (call.asked_at - cause.answered_at)
+}
+
 // Runs a scenario in which Ann has just received the only message, for ten seconds.
 pub fn with_held_message(scenario: fn(Received)) {
   with_server(() => {

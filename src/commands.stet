@@ -2,7 +2,7 @@
 import bytes { Bytes }
 import sorted
 import uuid { Uuid }
-import ./broker { Broker, Delivery, Outlook, Stats }
+import ./broker { Broker, Delays, Delivery, Outlook, Stats }
 import ./messages { Body, Handle, Message, MessageId }
 import ./queue_policy { Delay, Policy, QueueName, Timeout }
 
@@ -32,8 +32,8 @@ pub type Answer =
   | extended(hidden_until: Moment)
   | moved(count: Size)
 
-pub type Query = stats(queue: QueueName) | outlook
-pub type QueryResult = stats(Stats?) | outlook(Outlook)
+pub type Query = stats(queue: QueueName) | delays(queue: QueueName) | outlook
+pub type QueryResult = stats(Stats?) | delays(Delays?) | outlook(Outlook)
 
 pub fn execute(edit state: Broker, command: Command) -> Answer {
   // First the timeouts that have passed end. Then the action does just what effects.stet says, or
@@ -194,11 +194,13 @@ pub fn look_up(state: Broker, query: Query) -> QueryResult {
   claim never panics
   claim match query {
     :stats(queue) => result is :stats(stats) and state.has_stats(queue, stats)
+    :delays(queue) => result is :delays(delays) and state.has_delays(queue, delays)
     :outlook => result is :outlook(outlook) and state.has_outlook(outlook)
   }
 
   match query {
     :stats(queue) => :stats(state.stats(queue))
+    :delays(queue) => :delays(state.delays(queue))
     :outlook => :outlook(state.outlook())
   }
 }

@@ -22,7 +22,7 @@ fn random_delay(edit rng: Rng) -> Int? {
 fn random_step(edit rng: Rng, expected: Model) -> Step {
   (queue, timeout) = (random_queue(edit rng), 1 + rng.below(6))
   (id, serial) = random_handle(edit rng, expected)
-  match rng.below(20) {
+  match rng.below(22) {
     0 => :configure(queue, Rules { timeout })
     1..=3 => {
       max_receives = 1 + rng.below(3)
@@ -33,6 +33,7 @@ fn random_step(edit rng: Rng, expected: Model) -> Step {
     9..=10 => :extend(id, serial, timeout)
     11 => :redrive(queue)
     12 => :stats(queue)
+    13..=14 => :delayed(queue)
     else => :receive(queue)
   }
 }
@@ -48,6 +49,7 @@ fn request_line(step: Step) -> Text {
     :extend(id, serial, timeout) => "EXTEND {id}.{serial}.{model_secret} {timeout}"
     :redrive(queue) => "REDRIVE {queue}"
     :stats(queue) => "STATS {queue}"
+    :delayed(queue) => "DELAYED {queue}"
   }
 }
 
@@ -66,6 +68,11 @@ fn reply_to(edit state: Broker, step: Step, now: Moment, lag: Duration) -> proto
     :stats(queue) => {
       _ = execute(edit state, Command { now, action: :pass_time })
       return protocol.stats_reply(state.stats(queue) else fail refusal.Refusal.no_queue)
+    }
+    :delays(queue) => {
+      _ = execute(edit state, Command { now, action: :pass_time })
+      delays = state.delays(queue) else fail refusal.Refusal.no_queue
+      return protocol.delays_reply(delays, now + lag)
     }
   }
 

@@ -12,6 +12,10 @@ pub spec fn Broker.is_visible_in(self, message: Message, name: QueueName) -> Boo
   @is_in(message, name) and message.visible_at <= @now
 }
 
+spec fn Broker.is_delayed_in(self, message: Message, name: QueueName) -> Bool {
+  @is_in(message, name) and message.visible_at > @now and message.handle is none
+}
+
 pub spec fn Broker.has_visible(self, name: QueueName) -> Bool {
   any _, message in @store.messages { @is_visible_in(message, name) }
 }
@@ -165,6 +169,20 @@ pub spec fn Broker.has_stats(self, name: QueueName, stats: Stats?) -> Bool {
   @policies.get(name) == found.policy
     and found.visible == all.count(message => @is_visible_in(message, name))
     and found.visible + found.hidden == all.count(message => @is_in(message, name))
+}
+
+// The count is of the queue's own delayed messages, and the time is when the first of them is due.
+pub spec fn Broker.has_delays(self, name: QueueName, delays: Delays?) -> Bool {
+  found = delays else return not @policies.has(name)
+  @policies.has(name)
+    and found.count == @store.messages.values().count(message => @is_delayed_in(message, name))
+    and (found.soonest_end is none or any _, message in @store.messages {
+      @is_delayed_in(message, name) and found.soonest_end == message.visible_at
+    })
+    and every _, message in @store.messages {
+      not @is_delayed_in(message, name)
+        or (found.soonest_end is some(soonest) and soonest <= message.visible_at)
+    }
 }
 
 // The watcher is told of each queue that has a visible message, and of the next timeout to pass.

@@ -1,7 +1,7 @@
 // Runs the broker as a state machine, which saves each command before its caller gets the answer.
 import error
 import server/state_machine
-import ./broker { Broker, Outlook, Stats }
+import ./broker { Broker, Delays, Outlook, Stats }
 import ./commands { Action, Answer, Command, Query, QueryResult }
 import ./queue_policy { QueueName }
 import ./refusal { Refusal }
@@ -29,6 +29,12 @@ pub fn execute(take action: Action) -> Answer {
 
 pub fn stats(queue: QueueName) -> Stats {
   :stats(found) = state_machine.look_up(Engine, :stats(queue)) else panic("it answers what's asked")
+  found else fail Refusal.no_queue
+}
+
+pub fn delays(queue: QueueName) -> Delays {
+  :delays(found) =
+    state_machine.look_up(Engine, :delays(queue)) else panic("it answers what's asked")
   found else fail Refusal.no_queue
 }
 

@@ -1,5 +1,6 @@
-// Finds the next message to deliver and the next to time out. It only holds what can be worked out
-// from the messages, so it isn't saved. Remove a message from it before a change, and add it after.
+// Finds the next message to deliver, the next to time out and each queue's delayed ones. It only
+// holds what can be worked out from the messages, so it isn't saved. Remove a message from it
+// before a change, and add it after.
 import sorted { SortedMap }
 import ./messages { Message, MessageId, QueueId }
 
@@ -7,10 +8,12 @@ import ./messages { Message, MessageId, QueueId }
 pub type Index {
   visible: Map<QueueId, SortedMap<MessageId, ()>> = Map(),
   hidden: SortedMap<(Moment, MessageId), ()> = SortedMap.new(),
+  delayed: Map<QueueId, SortedMap<(Moment, MessageId), ()>> = Map(),  // These are in `hidden` too.
   sizes: Map<QueueId, Size> = Map(),
 }
   claim @hidden.is_valid()
   claim every _, ids in @visible { ids.is_valid() and ids.size > 0 }
+  claim every _, delays in @delayed { delays.is_valid() }
 
 pub spec fn Index.has_visible(self, queue: QueueId, id: MessageId) -> Bool {
   @visible.get(queue) is some(ids) and ids.has(id)
@@ -20,9 +23,17 @@ pub spec fn Index.has_hidden(self, until: Moment, id: MessageId) -> Bool {
   @hidden.has((until, id))
 }
 
+pub spec fn Index.has_delayed(self, queue: QueueId, until: Moment, id: MessageId) -> Bool {
+  @delayed.get(queue) is some(delays) and delays.has((until, id))
+}
+
 pub fn Index.new() -> Index {
   claim every queue: QueueId, id: MessageId { not result.has_visible(queue, id) }
   claim every until: Moment, id: MessageId { not result.has_hidden(until, id) }
+  claim every queue: QueueId, until: Moment, id: MessageId {
+    not result.has_delayed(queue, until, id)
+  }
+
   claim every queue: QueueId { result.size_of(queue) == 0 }
 
   Index {}
@@ -39,6 +50,12 @@ pub fn Index.add(edit self, message: Message, now: Moment) {
     @has_hidden(until, id) == ((old self).has_hidden(until, id) or is_added)
   }
 
+  claim every queue: QueueId, until: Moment, id: MessageId {
+    is_added = message.is_delayed(now)
+      and (queue, until, id) == (message.queue, message.visible_at, message.id)
+    @has_delayed(queue, until, id) == ((old self).has_delayed(queue, until, id) or is_added)
+  }
+
   claim every queue: QueueId {
     @size_of(queue) == (old self).size_of(queue) + Int(queue == message.queue)
   }
@@ -48,6 +65,11 @@ pub fn Index.add(edit self, message: Message, now: Moment) {
     _ = @visible.get_or_insert(message.queue, SortedMap.new()).put(message.id, ())
   } else {
     _ = @hidden.put((message.visible_at, message.id), ())
+  }
+
+  if message.is_delayed(now) {
+    edit delays = @delayed.get_or_insert(message.queue, SortedMap.new())
+    _ = delays.put((message.visible_at, message.id), ())
   }
 }
 
@@ -64,11 +86,21 @@ pub fn Index.remove(edit self, message: Message) {
     @has_hidden(until, id) == ((old self).has_hidden(until, id) and not is_removed)
   }
 
+  claim every queue: QueueId, until: Moment, id: MessageId {
+    is_removed = (queue, until, id) == (message.queue, message.visible_at, message.id)
+    @has_delayed(queue, until, id) == ((old self).has_delayed(queue, until, id) and not is_removed)
+  }
+
   claim every queue: QueueId {
     @size_of(queue) == (old self).size_of(queue) - Int(queue == message.queue)
   }
 
   @sizes[message.queue] -= 1
+  if edit @delayed.get(message.queue) is some(delays) {
+    _ = delays.remove((message.visible_at, message.id))
+    if delays.is_empty() { @delayed.swap_remove(message.queue) }
+  }
+
   if @hidden.remove((message.visible_at, message.id)) is not none { return }
 
   edit ids = @visible[message.queue]
@@ -115,6 +147,29 @@ pub fn Index.first_hidden(self) -> (Moment, MessageId)? {
 
   @hidden.first()?.key
 }
+
+// When the queue's soonest delay ends, and whose it is.
+pub fn Index.first_delayed(self, queue: QueueId) -> (Moment, MessageId)? {
+  claim if result is some((until, id)) { @has_delayed(queue, until, id) }
+  claim every until: Moment, id: MessageId {
+    if @has_delayed(queue, until, id) { result is some((first, _)) and first <= until }
+  }
+
+  @delayed.get(queue)?.first()?.key
+}
+
+pub spec fn Index.delays(self, queue: QueueId) -> [(Moment, MessageId)] {
+  claim every until: Moment, id: MessageId {
+    result.has((until, id)) == @has_delayed(queue, until, id)
+  }
+
+  claim result.all_distinct(delay => delay) and result.size == @delayed_count(queue)
+
+  delays = @delayed.get(queue) else return []
+  delays.entries().map(entry => entry.key)
+}
+
+pub fn Index.delayed_count(self, queue: QueueId) -> Size { @delayed.get(queue)?.size else 0 }
 
 pub fn Index.visible_count(self, queue: QueueId) -> Size { @visible.get(queue)?.size else 0 }
 

@@ -50,6 +50,9 @@ pub fn Message.with_body(self, take body: List<u8>) -> Message {
 
 pub fn Message.is_visible(self, now: Moment) -> Bool { @visible_at <= now }
 
+// A hidden message that no worker holds is waiting for a delay to end.
+pub fn Message.is_delayed(self, now: Moment) -> Bool { @visible_at > now and @handle is none }
+
 // Hides the message for the queue's timeout, and returns a handle that replaces the last one.
 pub fn Message.receive(edit self, policy: Policy, now: Moment, secret: Uuid) -> Handle {
   require @is_visible(now), policy.allows_another_receive(@receives)

@@ -13,17 +13,21 @@ pub type Step =
   | extend(id: Int, serial: Int, timeout: Int)
   | redrive(queue: Text)
   | stats(queue: Text)
+  | delayed(queue: Text)
 
 pub data Item {
   id: Int,
   body: Text,
   path: List<Text>,  // The queue that it was sent to, and then each that it moved on to.
   hidden_until: Int = 0,
+  delayed_until: Int = 0,
   receives: Int = 0,
   serial: Int = 0,
 }
 
 fn Item.queue(self) -> Str { @path[@path.size - 1] }
+
+fn Item.is_visible(self, now: Int) -> Bool { @hidden_until <= now and @delayed_until <= now }
 
 pub data Model {
   now: Int = 0,
@@ -35,7 +39,11 @@ pub data Model {
 // Returns the reply, without its last newline, as it's written `lag` after the step was taken.
 pub fn Model.run(edit self, step: Step, lag: Int = 0) -> Text {
   @move_dead_letters()
-  if step is :send(queue, _, _) | :receive(queue) | :redrive(queue) | :stats(queue) {
+  if step is :send(queue, _, _)
+      | :receive(queue)
+      | :redrive(queue)
+      | :stats(queue)
+      | :delayed(queue) {
     if not @queues.has(queue) { return "ERR no_queue" }
   }
 
@@ -43,7 +51,7 @@ pub fn Model.run(edit self, step: Step, lag: Int = 0) -> Text {
     :configure(queue, rules) => @configure(queue, rules)
     :send(queue, body, delay) => {
       @sent += 1
-      @items.push(Item { id: @sent, body, path: [queue], hidden_until: @now + (delay else 0) })
+      @items.push(Item { id: @sent, body, path: [queue], delayed_until: @now + (delay else 0) })
       "OK {@sent}"
     }
     :receive(queue) => @receive(queue, lag)
@@ -60,6 +68,7 @@ pub fn Model.run(edit self, step: Step, lag: Int = 0) -> Text {
     }
     :redrive(queue) => @redrive(queue)
     :stats(queue) => @stats(queue)
+    :delayed(queue) => @delayed(queue, lag)
   }
 }
 
@@ -67,7 +76,7 @@ fn Model.move_dead_letters(edit self) {
   for edit item in @items {
     rules = @queues[item.queue()]
     dead_letter_queue = rules.dead_letter_queue else continue
-    if item.hidden_until <= @now and item.receives >= rules.max_receives {
+    if item.is_visible(@now) and item.receives >= rules.max_receives {
       item.path.push(dead_letter_queue)
       item.receives = 0
     }
@@ -88,7 +97,7 @@ fn Model.configure(edit self, queue: Str, rules: Rules) -> Text {
 
 fn Model.receive(edit self, queue: Str, lag: Int) -> Text {
   (now, timeout) = (@now, @queues[queue].timeout)
-  edit item = @items.first_where(other => other.queue() == queue and other.hidden_until <= now)
+  edit item = @items.first_where(other => other.queue() == queue and other.is_visible(now))
     else return "EMPTY"
   item.hidden_until = now + timeout
   item.receives += 1
@@ -106,7 +115,7 @@ fn Model.handle_error(self, id: Int, serial: Int) -> Text? {
 fn Model.redrive(edit self, queue: Str) -> Text {
   var count = 0
   for edit item in @items {
-    if item.queue() == queue and item.path[0] != queue and item.hidden_until <= @now {
+    if item.queue() == queue and item.path[0] != queue and item.is_visible(@now) {
       item.path.truncate(1)
       item.receives = 0
       count += 1
@@ -118,8 +127,14 @@ fn Model.redrive(edit self, queue: Str) -> Text {
 
 fn Model.stats(self, queue: Str) -> Text {
   items = @items.filter(item => item.queue() == queue)
-  hidden = items.count(item => item.hidden_until > @now)
+  hidden = items.count(item => not item.is_visible(@now))
   "OK {items.size - hidden} {hidden} {rules_text(@queues[queue])}"
+}
+
+fn Model.delayed(self, queue: Str, lag: Int) -> Text {
+  items = @items.filter(item => item.queue() == queue and item.delayed_until > @now)
+  soonest = items.map(item => item.delayed_until).min() else return "OK 0 0"
+  "OK {items.size} {max(soonest - (@now + lag), 0)}"
 }
 
 pub fn rules_text(rules: Rules) -> Text {

@@ -1,7 +1,7 @@
 // Parses requests and words the replies. README.md describes both.
 import error
 import uuid
-import ./broker { Delivery, Stats }
+import ./broker { Delays, Delivery, Stats }
 import ./commands { Answer }
 import ./messages { Body, Handle, MessageId }
 import ./queue_policy { Delay, MaxReceives, Policy, QueueName, ReceiveLimit, Timeout }
@@ -15,6 +15,7 @@ pub type BodySize = Int where 0 <= it <= max_body_size
 pub type Request =
   | configure(queue: QueueName, policy: Policy)
   | stats(queue: QueueName)
+  | delays(queue: QueueName)
   | redrive(queue: QueueName)
   | send(queue: QueueName, size: BodySize, delay: Delay)
   | receive(queue: QueueName, patience: Duration)
@@ -31,6 +32,7 @@ pub fn parse(line: [u8]) -> Request? {
       :configure(try QueueName.of(queue), Policy { timeout: try parse_timeout(timeout), limit })
     }
     ["STATS", queue] => :stats(try QueueName.of(queue))
+    ["DELAYED", queue] => :delays(try QueueName.of(queue))
     ["REDRIVE", queue] => :redrive(try QueueName.of(queue))
     ["SEND", queue, size] => :send(try QueueName.of(queue), try parse_size(size), 0s)
     ["SEND", queue, size, delay] =>
@@ -107,6 +109,11 @@ pub fn stats_reply(stats: Stats) -> Reply {
   var text = "OK {stats.visible} {stats.hidden} {stats.policy.timeout.ms()}"
   if stats.policy.limit is some(limit) { text += " {limit.max_receives} {limit.dead_letter_queue}" }
   reply_line(text)
+}
+
+pub fn delays_reply(delays: Delays, now: Moment) -> Reply {
+  soonest_end = delays.soonest_end else return reply_line("OK 0 0")
+  reply_line("OK {delays.count} {ms_left(soonest_end, now)}")
 }
 
 pub fn refusal_reply(refusal: Refusal) -> Reply {

@@ -14,6 +14,12 @@ pub type Store {
       and @index.has_visible(message.queue, id) != @index.has_hidden(message.visible_at, id)
   }
 
+  // One that waits with no handle is also among its queue's delayed messages.
+  claim every id, message in @messages {
+    @index.has_delayed(message.queue, message.visible_at, id)
+      == (@index.has_hidden(message.visible_at, id) and message.handle is none)
+  }
+
   // The index has nothing else, and it counts each queue's messages.
   claim every queue: QueueId, id: MessageId {
     if @index.has_visible(queue, id) { @messages.get(id)?.queue == queue }
@@ -21,6 +27,12 @@ pub type Store {
 
   claim every until: Moment, id: MessageId {
     if @index.has_hidden(until, id) { @messages.get(id)?.visible_at == until }
+  }
+
+  claim every queue: QueueId, until: Moment, id: MessageId {
+    if @index.has_delayed(queue, until, id) {
+      @messages.get(id) is some(message) and message.queue == queue and message.visible_at == until
+    }
   }
 
   claim every queue: QueueId {
@@ -34,6 +46,10 @@ pub spec fn Store.is_offered(self, id: MessageId) -> Bool {
 
 pub spec fn Store.is_offered_in(self, queue: QueueId, id: MessageId) -> Bool {
   @is_offered(id) and @messages[id].queue == queue
+}
+
+pub spec fn Store.is_delayed_in(self, queue: QueueId, message: Message) -> Bool {
+  message.queue == queue and message.handle is none and not @is_offered(message.id)
 }
 
 pub spec fn keeps_others(before: Store, after: Store, id: MessageId) -> Bool {
@@ -129,6 +145,27 @@ pub fn Store.offered_count(self, queue: QueueId) -> Size {
   prove ids.size == @index.visible_count(queue)
   prove offered.size == @messages.values().count(message => @is_offered_in(queue, message.id))
   @index.visible_count(queue)
+}
+
+pub fn Store.delayed_count(self, queue: QueueId) -> Size {
+  claim result == @messages.values().count(message => @is_delayed_in(queue, message))
+
+  @index.delayed_count(queue)
+}
+
+// When the queue's soonest delay ends, and whose it is.
+pub fn Store.first_delayed(self, queue: QueueId) -> (Moment, MessageId)? {
+  claim if result is some((until, id)) {
+    @messages.get(id) is some(message)
+      and @is_delayed_in(queue, message)
+      and message.visible_at == until
+  }
+
+  claim every _, message in @messages {
+    if @is_delayed_in(queue, message) { result is some((until, _)) and until <= message.visible_at }
+  }
+
+  @index.first_delayed(queue)
 }
 
 pub fn Store.size_of(self, queue: QueueId) -> Size {

@@ -53,6 +53,7 @@ fn answer_next_request(edit connection: listener.Connection) -> Reply {
   match request {
     :configure(queue, policy) => execute(:configure(queue, policy))
     :stats(queue) => protocol.stats_reply(engine.stats(queue))
+    :delays(queue) => protocol.delays_reply(engine.delays(queue), ServerClock.now())
     :redrive(queue) => execute(:redrive(queue))
     :send(queue, size, delay) =>
       execute(:send_after(queue, read_body(edit connection, size), delay))
