@@ -51,9 +51,15 @@ pub type Broker {
     if is_whole(old @policies) { is_whole(@policies) }
   }
 
-  // **Nothing is lost.** Only a delete removes a message, and nothing takes one from its worker.
+  // **Nothing is lost.** Only a delete removes a message, and each receive stays counted.
   claim every method except [delete, restore] {
-    keeps_messages(old @store.messages, @store.messages, @now)
+    keeps_messages(old @store.messages, @store.messages)
+  }
+
+  // **Nothing ends early.** Only a release takes a message from its worker, and no delay is cut
+  // short.
+  claim every method except [release, restore] {
+    keeps_hidden(old @store.messages, @store.messages, @now)
   }
 
   // **Nothing is made up.** Only a send adds a message, and no id is used twice.
@@ -97,17 +103,11 @@ spec fn offers_none_spent(store: Store, policies: Policies) -> Bool {
   }
 }
 
-spec fn keeps_messages(
-  before: Map<MessageId, Message>,
-  after: Map<MessageId, Message>,
-  now: Moment,
-) -> Bool {
-  every id, was in before {
-    after.get(id) is some(message) and may_become(was, message, now)
-  }
+spec fn keeps_messages(before: Map<MessageId, Message>, after: Map<MessageId, Message>) -> Bool {
+  every id, was in before { after.get(id) is some(message) and may_become(was, message) }
 }
 
-spec fn may_become(was: Message, message: Message, now: Moment) -> Bool {
+spec fn may_become(was: Message, message: Message) -> Bool {
   is_still_held = message.handle == was.handle and message.queue == was.queue
   is_new_handle = message.handle is none or message.handles_issued > was.handles_issued
   new_receives = message.handles_issued - was.handles_issued
@@ -120,9 +120,21 @@ spec fn may_become(was: Message, message: Message, now: Moment) -> Bool {
   is_counted
     and message.body == was.body
     and message.home == was.home
-    and message.visible_at >= was.visible_at
     and message.handles_issued >= was.handles_issued
-    and (is_still_held or (was.visible_at <= now and is_new_handle))
+    and (is_still_held or is_new_handle)
+}
+
+spec fn keeps_hidden(
+  before: Map<MessageId, Message>,
+  after: Map<MessageId, Message>,
+  now: Moment,
+) -> Bool {
+  every id, was in before {
+    if after.get(id) is some(message) {
+      message.visible_at >= was.visible_at
+        and (was.visible_at <= now or (message.handle == was.handle and message.queue == was.queue))
+    }
+  }
 }
 
 pub fn Broker.new() -> Broker {
@@ -291,6 +303,24 @@ pub fn Broker.extend(edit self, handle: Handle, timeout: Timeout) -> Moment {
   message.extend(timeout, @now)
   @store.put(message, @now)
   message.visible_at
+}
+
+// Gives a message back, to be received again after `delay`.
+pub fn Broker.release(edit self, handle: Handle, delay: Delay?) {
+  // **Handles.** The latest one releases its own message, and any other changes nothing.
+  claim succeeds == (old self).is_latest(handle)
+  claim if succeeds { is_release(old self, self, handle, delay) } else { identical(self, old self) }
+
+  @check_handle(handle)
+  var message = @store.messages[handle.message]
+  if dead_letter_queue_for(message, @policies) is some(queue) {
+    message.release(0s, @now)  // A delay is for a retry, and there won't be one.
+    message.move_to(queue, @now)
+  } else {
+    message.release(delay else 0s, @now)
+  }
+
+  @store.put(message, @now)
 }
 
 // ## Operators

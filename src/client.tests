@@ -79,6 +79,14 @@ pub fn extend(connection: Str, held: Received, timeout_ms: Int) {
     and timeout_ms - call.took_ms() <= ms_left <= timeout_ms
 }
 
+// Fails the test unless the message is given back.
+pub fn release(connection: Str, held: Received, delay_ms: Int? = none) -> Timed {
+  request = delay_ms.map(ms => "RELEASE {held.handle} {ms}") else "RELEASE {held.handle}"
+  call = ask_timed(connection, request)
+  expect call.reply == "OK"
+  call
+}
+
 // Fails the test unless the queue has `count` delayed messages, and the soonest is due `delay_ms`
 // after the server took the request of `cause`.
 pub fn expect_delayed(queue: Str, count: Int, delay_ms: Int, cause: Timed) {

@@ -24,6 +24,7 @@ pub type Action =
   | redrive(queue: QueueName)
   | pass_time
   | send_after(queue: QueueName, body: Body, delay: Delay)
+  | release(handle: Handle, delay: Delay?)
 
 pub type Answer =
   | done
@@ -49,11 +50,14 @@ pub fn execute(edit state: Broker, command: Command) -> Answer {
   claim if must_accept(before, command.action) is some(is_valid) { succeeds == is_valid }
 
   // **Harm.** Whatever the command, a message is only removed by its latest handle and only added
-  // by a send. It isn't taken from its worker early, and a stale handle never works again.
+  // by a send. It isn't taken from its worker early unless its latest handle releases it, and a
+  // stale handle never works again.
   claim every id: MessageId {
     if (old state).message(id) is some(was) {
       if state.message(id) is some(message) {
-        is_fair_change(was, message, state.now)
+        is_fair_change(was, message)
+          and (is_on_time(was, message, state.now)
+            or (command.action is :release(handle, _) and was.handle == handle))
       } else {
         command.action is :delete(handle) and was.handle == handle
       }
@@ -68,6 +72,11 @@ pub fn execute(edit state: Broker, command: Command) -> Answer {
     if (old state).message(id) is some(was) and was.handle is none and was.visible_at > state.now {
       state.message(id) == was
     }
+  }
+
+  // **Releases.** Once I've released a message, it's still there and no handle works on it.
+  claim if succeeds and command.action is :release(handle, _) {
+    state.message(handle.message) is some(message) and message.handle is none
   }
 
   // Even a refused command leaves its date for the next start.
@@ -114,6 +123,10 @@ pub fn execute(edit state: Broker, command: Command) -> Answer {
       :done
     }
     :extend(handle, timeout) => :extended(state.extend(handle, timeout))
+    :release(handle, delay) => {
+      state.release(handle, delay)
+      :done
+    }
     :redrive(queue) => :moved(state.redrive(queue))
     :pass_time => :done
   }
@@ -126,13 +139,15 @@ fn advanced(state: Broker, command: Command) -> Broker {
   later
 }
 
-spec fn is_fair_change(was: Message, message: Message, now: Moment) -> Bool {
+spec fn is_on_time(was: Message, message: Message, now: Moment) -> Bool {
   is_still_held =
     (message.handle, message.queue, message.receives) == (was.handle, was.queue, was.receives)
+  message.visible_at >= was.visible_at and (is_still_held or was.visible_at <= now)
+}
+
+spec fn is_fair_change(was: Message, message: Message) -> Bool {
   message.body == was.body
-    and message.visible_at >= was.visible_at
     and message.handles_issued >= was.handles_issued
-    and (is_still_held or was.visible_at <= now)
     and (message.handle is none
       or message.handle == was.handle
       or message.handles_issued > was.handles_issued)
@@ -144,7 +159,7 @@ spec fn must_accept(state: Broker, action: Action) -> Bool? {
     :configure(_, _) => none
     :send(queue, _) | :send_after(queue, _, _) | :redrive(queue) => state.policies.has(queue)
     :receive(queue, _) => state.has_visible(queue)
-    :delete(handle) | :extend(handle, _) => state.is_latest(handle)
+    :delete(handle) | :extend(handle, _) | :release(handle, _) => state.is_latest(handle)
     :pass_time => true
   }
 }
@@ -161,6 +176,7 @@ spec fn is_outcome(before: Broker, after: Broker, action: Action, answer: Answer
     :delete(handle) => answer is :done and broker.is_delete(before, after, handle)
     :extend(handle, timeout) => answer is :extended(hidden_until)
       and broker.is_extension(before, after, handle, timeout, hidden_until)
+    :release(handle, delay) => answer is :done and broker.is_release(before, after, handle, delay)
     :redrive(queue) => answer is :moved(_) and broker.is_redrive(before, after, queue)
     :pass_time => answer is :done and identical(after, before)
   }
@@ -186,7 +202,7 @@ pub fn precheck(state: Broker, command: Command) {
 pub fn may_grow(command: Command) -> Bool {
   match command.action {
     :configure(_, _) | :send(_, _) | :send_after(_, _, _) => true
-    :receive(_, _) | :delete(_) | :extend(_, _) | :redrive(_) | :pass_time => false
+    :receive(_, _) | :delete(_) | :extend(_, _) | :release(_, _) | :redrive(_) | :pass_time => false
   }
 }
 

@@ -22,7 +22,7 @@ fn random_delay(edit rng: Rng) -> Int? {
 fn random_step(edit rng: Rng, expected: Model) -> Step {
   (queue, timeout) = (random_queue(edit rng), 1 + rng.below(6))
   (id, serial) = random_handle(edit rng, expected)
-  match rng.below(22) {
+  match rng.below(28) {
     0 => :configure(queue, Rules { timeout })
     1..=3 => {
       max_receives = 1 + rng.below(3)
@@ -34,6 +34,7 @@ fn random_step(edit rng: Rng, expected: Model) -> Step {
     11 => :redrive(queue)
     12 => :stats(queue)
     13..=14 => :delayed(queue)
+    15..=18 => :release(id, serial, random_delay(edit rng))
     else => :receive(queue)
   }
 }
@@ -47,6 +48,7 @@ fn request_line(step: Step) -> Text {
     :receive(queue) => "RECEIVE {queue}"
     :delete(id, serial) => "DELETE {id}.{serial}.{model_secret}"
     :extend(id, serial, timeout) => "EXTEND {id}.{serial}.{model_secret} {timeout}"
+    :release(id, serial, delay) => "RELEASE {id}.{serial}.{model_secret}{optional_word(delay)}"
     :redrive(queue) => "REDRIVE {queue}"
     :stats(queue) => "STATS {queue}"
     :delayed(queue) => "DELAYED {queue}"
@@ -64,6 +66,7 @@ fn reply_to(edit state: Broker, step: Step, now: Moment, lag: Duration) -> proto
     :receive(queue, _) => :receive(queue, uuid.nil)
     :delete(handle) => :delete(handle)
     :extend(handle, timeout) => :extend(handle, timeout)
+    :release(handle, delay) => :release(handle, delay)
     :redrive(queue) => :redrive(queue)
     :stats(queue) => {
       _ = execute(edit state, Command { now, action: :pass_time })

@@ -129,6 +129,21 @@ pub spec fn is_extension(
     and hidden_until - before.now == max(timeout, was.visible_at - before.now)
 }
 
+// Nobody holds the message, and it's hidden for just the delay. If it has had all its receives,
+// it's visible in the dead-letter queue instead.
+pub spec fn is_release(before: Broker, after: Broker, handle: Handle, delay: Delay?) -> Bool {
+  changes_only(before, after, handle.message)
+    and before.message(handle.message) is some(was)
+    and after.message(handle.message) is some(message)
+    and if limit_reached(was, before.policies) is some(limit) {
+      after.is_in(message, limit.dead_letter_queue)
+        and message == was.released_until(before.now).moved_to(message.queue)
+    } else {
+      message == was.released_until(message.visible_at)
+        and message.visible_at - before.now == (delay else 0s)
+    }
+}
+
 // The queue gets its policy and keeps its id, and visible messages that have reached its limit
 // move.
 pub spec fn is_configuration(

@@ -1,7 +1,7 @@
 // One message, and the rules for changing it. Other modules can't write its fields.
 import bytes { Bytes }
 import uuid { Uuid }
-import ./queue_policy { Policy, Timeout }
+import ./queue_policy { Delay, Policy, Timeout }
 
 // Ids count from 1, so a lower one belongs to an older message.
 pub type MessageId = distinct Int
@@ -74,6 +74,17 @@ pub spec fn Message.hidden_until(self, visible_at: Moment) -> Message {
 // Keeps the message hidden for at least `timeout` from now.
 pub fn Message.extend(edit self, timeout: Timeout, now: Moment) {
   @visible_at = max(@visible_at, now + timeout)
+}
+
+// The message as it is once it's been given back: no worker holds it, and its receive still counts.
+pub spec fn Message.released_until(self, visible_at: Moment) -> Message {
+  Message { ..self, visible_at, handle: none }
+}
+
+// Ends the worker's time, however much was left, and hides the message for `delay` from now.
+pub fn Message.release(edit self, delay: Delay, now: Moment) {
+  @visible_at = now + delay
+  @handle = none
 }
 
 pub fn Message.is_dead_letter(self) -> Bool { @queue != @home }

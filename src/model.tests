@@ -11,6 +11,7 @@ pub type Step =
   | receive(queue: Text)
   | delete(id: Int, serial: Int)
   | extend(id: Int, serial: Int, timeout: Int)
+  | release(id: Int, serial: Int, delay: Int?)
   | redrive(queue: Text)
   | stats(queue: Text)
   | delayed(queue: Text)
@@ -23,6 +24,7 @@ pub data Item {
   delayed_until: Int = 0,
   receives: Int = 0,
   serial: Int = 0,
+  is_released: Bool = false,  // Since its last receive.
 }
 
 fn Item.queue(self) -> Str { @path[@path.size - 1] }
@@ -66,6 +68,7 @@ pub fn Model.run(edit self, step: Step, lag: Int = 0) -> Text {
       item.hidden_until = max(item.hidden_until, @now + timeout)
       "OK {max(item.hidden_until - (@now + lag), 0)}"
     }
+    :release(id, serial, delay) => @handle_error(id, serial) else @release(id, delay)
     :redrive(queue) => @redrive(queue)
     :stats(queue) => @stats(queue)
     :delayed(queue) => @delayed(queue, lag)
@@ -102,6 +105,7 @@ fn Model.receive(edit self, queue: Str, lag: Int) -> Text {
   item.hidden_until = now + timeout
   item.receives += 1
   item.serial += 1
+  item.is_released = false
   handle = "{item.id}.{item.serial}.{model_secret}"
   time_left = max(timeout - lag, 0)
   "MESSAGE {item.id} {handle} {time_left} {item.receives} {item.body.size}\n{item.body}"
@@ -109,7 +113,18 @@ fn Model.receive(edit self, queue: Str, lag: Int) -> Text {
 
 fn Model.handle_error(self, id: Int, serial: Int) -> Text? {
   item = @items.first_where(other => other.id == id) else return "ERR no_message"
-  if item.serial == serial and item.receives > 0 { none } else { "ERR stale_handle" }
+  is_latest = item.serial == serial and item.receives > 0 and not item.is_released
+  if is_latest { none } else { "ERR stale_handle" }
+}
+
+fn Model.release(edit self, id: Int, delay: Int?) -> Text {
+  edit item = @items.first_where(other => other.id == id) else panic("its handle was checked")
+  rules = @queues[item.queue()]
+  is_last_receive = rules.dead_letter_queue is not none and item.receives >= rules.max_receives
+  item.is_released = true
+  item.hidden_until = @now
+  if not is_last_receive { item.delayed_until = @now + (delay else 0) }
+  "OK"
 }
 
 fn Model.redrive(edit self, queue: Str) -> Text {

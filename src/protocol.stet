@@ -21,6 +21,7 @@ pub type Request =
   | receive(queue: QueueName, patience: Duration)
   | delete(handle: Handle)
   | extend(handle: Handle, timeout: Timeout)
+  | release(handle: Handle, delay: Delay?)
 
 // Returns none if the line isn't a request, or if one of its values is out of range.
 pub fn parse(line: [u8]) -> Request? {
@@ -41,6 +42,8 @@ pub fn parse(line: [u8]) -> Request? {
     ["RECEIVE", queue, patience] => :receive(try QueueName.of(queue), try parse_duration(patience))
     ["DELETE", handle] => :delete(try parse_handle(handle))
     ["EXTEND", handle, timeout] => :extend(try parse_handle(handle), try parse_timeout(timeout))
+    ["RELEASE", handle] => :release(try parse_handle(handle), none)
+    ["RELEASE", handle, delay] => :release(try parse_handle(handle), try parse_delay(delay))
     else => none
   }
 }

@@ -7,6 +7,8 @@ test "values are accepted up to their limits" {
     "SEND jobs 1048576",
     "SEND jobs 1 0",
     "SEND jobs 1048576 31536000000",
+    "RELEASE 1.1.{uuid.nil} 0",
+    "RELEASE 1.1.{uuid.nil} 31536000000",
     "RECEIVE jobs 0",
     "RECEIVE jobs 9223372036854775807",
   ] {
@@ -34,6 +36,9 @@ test "a line with a wrong word or a value out of range isn't a request" {
     "DELETE 1.1",
     "DELETE 1.1.secret",
     "EXTEND 1.1.{uuid.nil} 0",
+    "RELEASE 1.1",
+    "RELEASE 1.1.{uuid.nil} -1",
+    "RELEASE 1.1.{uuid.nil} 31536000001",
   ] {
     expect parse(line) is none
   }
@@ -45,5 +50,5 @@ test "a handle is read back as it was written" (id: u32, serial: Size, secret: u
 }
 
 test "no line makes the parser panic" (word: Text, rest: List<u8>) {
-  _ = parse(concat([each("QUEUE", "SEND", "RECEIVE", "EXTEND", ""), " {word} ", rest]))
+  _ = parse(concat([each("QUEUE", "SEND", "RECEIVE", "EXTEND", "RELEASE", ""), " {word} ", rest]))
 }

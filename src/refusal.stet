@@ -6,6 +6,6 @@ pub type Refusal =
   | dead_letter_cycle     // The queue's dead letters would come back to it.
   | empty                 // The queue has no visible message.
   | no_message            // The handle's message has been deleted, or never existed.
-  | stale_handle          // The handle isn't the message's latest.
+  | stale_handle          // The handle isn't the message's latest, or it has released it.
   | full                  // The server has no room for another message.
   | unavailable           // The receiver had to leave the line before its turn came.

@@ -60,6 +60,7 @@ fn answer_next_request(edit connection: listener.Connection) -> Reply {
     :receive(queue, patience) => reply_now(waiting.receive(edit connection, queue, patience))
     :delete(handle) => execute(:delete(handle))
     :extend(handle, timeout) => execute(:extend(handle, timeout))
+    :release(handle, delay) => execute(:release(handle, delay))
   }
 }
 
