@@ -7,7 +7,7 @@ import sorted
 import uuid { Uuid }
 import server/state_machine
 import ./messages { Body, Handle, Message, MessageId, QueueId }
-import ./queue_policy { Delay, Policy, QueueName, ReceiveLimit, Timeout }
+import ./queue_policy { Backoff, Delay, Policy, QueueName, ReceiveLimit, Timeout, no_backoff }
 import ./refusal { Refusal }
 import ./store { Store, keeps_others }
 
@@ -22,6 +22,7 @@ pub type Policies = Map<QueueName, Policy>
 
 pub type Broker {
   pub readonly policies: Policies = Map(),
+  backoffs: Map<QueueId, Backoff> = Map(),  // A queue is only here once it's been given one.
   store: Store = Store.new(),
   pub readonly last_id: MessageId = MessageId(0),
   pub readonly now: Moment = Moment.epoch(),  // The time of the latest command. It never goes back.
@@ -32,6 +33,9 @@ pub type Broker {
   claim every id, message in @store.messages {
     message.id == id and is_known(message, @last_id, @policies.size)
   }
+
+  // Only a queue that exists has a back-off, so a new one begins with none.
+  claim every queue, _ in @backoffs { 0 <= Int(queue) < @policies.size }
 
   // **Timeouts.** A message is on offer exactly when its timeout or its delay has passed.
   claim every id, message in @store.messages {
@@ -76,6 +80,9 @@ pub type Broker {
       }
     }
   }
+
+  // Nothing else changes a back-off, not even a new policy for its queue.
+  claim every method except [set_backoff, restore] { identical(@backoffs, old @backoffs) }
 
   // Only `advance_to` moves the time that those rules go by.
   claim every method except [advance_to, restore] { @now == old @now }
@@ -138,7 +145,9 @@ spec fn keeps_hidden(
 }
 
 pub fn Broker.new() -> Broker {
-  claim result.policies.is_empty() and result.store.messages.is_empty()
+  claim result.policies.is_empty()
+    and result.backoffs.is_empty()
+    and result.store.messages.is_empty()
 
   Broker {}
 }
@@ -150,6 +159,8 @@ fn Broker.queue_named(self, name: QueueName) -> QueueId {
 }
 
 fn Broker.policy_of(self, queue: QueueId) -> Policy { @policies.value_at(Int(queue)) }
+
+fn Broker.backoff_of(self, queue: QueueId) -> Backoff { @backoffs.get(queue) else no_backoff }
 
 // ## Time
 
@@ -305,7 +316,7 @@ pub fn Broker.extend(edit self, handle: Handle, timeout: Timeout) -> Moment {
   message.visible_at
 }
 
-// Gives a message back, to be received again after `delay`.
+// Gives a message back, to be received again after `delay`, or else after its queue's back-off.
 pub fn Broker.release(edit self, handle: Handle, delay: Delay?) {
   // **Handles.** The latest one releases its own message, and any other changes nothing.
   claim succeeds == (old self).is_latest(handle)
@@ -317,7 +328,7 @@ pub fn Broker.release(edit self, handle: Handle, delay: Delay?) {
     message.release(0s, @now)  // A delay is for a retry, and there won't be one.
     message.move_to(queue, @now)
   } else {
-    message.release(delay else 0s, @now)
+    message.release(delay else @backoff_of(message.queue).after(message.receives), @now)
   }
 
   @store.put(message, @now)
@@ -376,6 +387,23 @@ fn Broker.check_dead_letter_queue(self, queue: QueueName, dead_letter_queue: Que
   }
 
   fail Refusal.dead_letter_cycle
+}
+
+pub fn Broker.set_backoff(edit self, name: QueueName, backoff: Backoff) {
+  claim succeeds == old @policies.has(name)
+  claim if succeeds {
+    is_backoff_change(old self, self, name, backoff)
+  } else {
+    identical(self, old self)
+  }
+
+  @backoffs[@queue_named(name)] = backoff
+}
+
+pub fn Broker.backoff(self, name: QueueName) -> Backoff? {
+  claim @has_backoff(name, result)
+
+  @backoff_of(try @find_queue(name))
 }
 
 // Moves a queue's dead letters back to where they were sent, and returns how many moved. One that's

@@ -4,7 +4,7 @@ import sorted
 import uuid { Uuid }
 import ./broker { Broker, Delays, Delivery, Outlook, Stats }
 import ./messages { Body, Handle, Message, MessageId }
-import ./queue_policy { Delay, Policy, QueueName, Timeout }
+import ./queue_policy { Backoff, Delay, Policy, QueueName, Timeout }
 
 // A command carries its time and its random numbers, so that it does the same after a restart.
 pub data Command {
@@ -25,6 +25,7 @@ pub type Action =
   | pass_time
   | send_after(queue: QueueName, body: Body, delay: Delay)
   | release(handle: Handle, delay: Delay?)
+  | set_backoff(queue: QueueName, backoff: Backoff)
 
 pub type Answer =
   | done
@@ -33,8 +34,13 @@ pub type Answer =
   | extended(hidden_until: Moment)
   | moved(count: Size)
 
-pub type Query = stats(queue: QueueName) | delays(queue: QueueName) | outlook
-pub type QueryResult = stats(Stats?) | delays(Delays?) | outlook(Outlook)
+pub type Query =
+  | stats(queue: QueueName)
+  | delays(queue: QueueName)
+  | backoff(queue: QueueName)
+  | outlook
+
+pub type QueryResult = stats(Stats?) | delays(Delays?) | backoff(Backoff?) | outlook(Outlook)
 
 pub fn execute(edit state: Broker, command: Command) -> Answer {
   // First the timeouts that have passed end. Then the action does just what effects.stet says, or
@@ -127,6 +133,10 @@ pub fn execute(edit state: Broker, command: Command) -> Answer {
       state.release(handle, delay)
       :done
     }
+    :set_backoff(queue, backoff) => {
+      state.set_backoff(queue, backoff)
+      :done
+    }
     :redrive(queue) => :moved(state.redrive(queue))
     :pass_time => :done
   }
@@ -157,7 +167,8 @@ spec fn is_fair_change(was: Message, message: Message) -> Bool {
 spec fn must_accept(state: Broker, action: Action) -> Bool? {
   match action {
     :configure(_, _) => none
-    :send(queue, _) | :send_after(queue, _, _) | :redrive(queue) => state.policies.has(queue)
+    :send(queue, _) | :send_after(queue, _, _) | :set_backoff(queue, _) | :redrive(queue) =>
+      state.policies.has(queue)
     :receive(queue, _) => state.has_visible(queue)
     :delete(handle) | :extend(handle, _) | :release(handle, _) => state.is_latest(handle)
     :pass_time => true
@@ -177,6 +188,8 @@ spec fn is_outcome(before: Broker, after: Broker, action: Action, answer: Answer
     :extend(handle, timeout) => answer is :extended(hidden_until)
       and broker.is_extension(before, after, handle, timeout, hidden_until)
     :release(handle, delay) => answer is :done and broker.is_release(before, after, handle, delay)
+    :set_backoff(queue, backoff) =>
+      answer is :done and broker.is_backoff_change(before, after, queue, backoff)
     :redrive(queue) => answer is :moved(_) and broker.is_redrive(before, after, queue)
     :pass_time => answer is :done and identical(after, before)
   }
@@ -203,6 +216,7 @@ pub fn may_grow(command: Command) -> Bool {
   match command.action {
     :configure(_, _) | :send(_, _) | :send_after(_, _, _) => true
     :receive(_, _) | :delete(_) | :extend(_, _) | :release(_, _) | :redrive(_) | :pass_time => false
+    :set_backoff(_, _) => false  // It takes a few bytes, once for each queue.
   }
 }
 
@@ -211,12 +225,14 @@ pub fn look_up(state: Broker, query: Query) -> QueryResult {
   claim match query {
     :stats(queue) => result is :stats(stats) and state.has_stats(queue, stats)
     :delays(queue) => result is :delays(delays) and state.has_delays(queue, delays)
+    :backoff(queue) => result is :backoff(backoff) and state.has_backoff(queue, backoff)
     :outlook => result is :outlook(outlook) and state.has_outlook(outlook)
   }
 
   match query {
     :stats(queue) => :stats(state.stats(queue))
     :delays(queue) => :delays(state.delays(queue))
+    :backoff(queue) => :backoff(state.backoff(queue))
     :outlook => :outlook(state.outlook())
   }
 }

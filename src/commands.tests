@@ -22,7 +22,7 @@ fn random_delay(edit rng: Rng) -> Int? {
 fn random_step(edit rng: Rng, expected: Model) -> Step {
   (queue, timeout) = (random_queue(edit rng), 1 + rng.below(6))
   (id, serial) = random_handle(edit rng, expected)
-  match rng.below(28) {
+  match rng.below(31) {
     0 => :configure(queue, Rules { timeout })
     1..=3 => {
       max_receives = 1 + rng.below(3)
@@ -35,6 +35,11 @@ fn random_step(edit rng: Rng, expected: Model) -> Step {
     12 => :stats(queue)
     13..=14 => :delayed(queue)
     15..=18 => :release(id, serial, random_delay(edit rng))
+    19..=20 => {
+      first = rng.below(3)
+      :set_backoff(queue, first, first + rng.below(8))
+    }
+    21 => :backoff(queue)
     else => :receive(queue)
   }
 }
@@ -44,6 +49,8 @@ fn optional_word(number: Int?) -> Text { number.map(given => " {given}") else ""
 fn request_line(step: Step) -> Text {
   match step {
     :configure(queue, rules) => "QUEUE {queue} {rules_text(rules)}"
+    :set_backoff(queue, first, longest) => "BACKOFF {queue} {first} {longest}"
+    :backoff(queue) => "BACKOFF {queue}"
     :send(queue, body, delay) => "SEND {queue} {body.size}{optional_word(delay)}"
     :receive(queue) => "RECEIVE {queue}"
     :delete(id, serial) => "DELETE {id}.{serial}.{model_secret}"
@@ -59,6 +66,9 @@ fn request_line(step: Step) -> Text {
 fn reply_to(edit state: Broker, step: Step, now: Moment, lag: Duration) -> protocol.Reply {
   action: Action = match protocol.parse(request_line(step)) else panic("each step is well formed") {
     :configure(queue, policy) => :configure(queue, policy)
+    :set_backoff(queue, backoff) => :set_backoff(queue, backoff)
+    :backoff(queue) =>
+      return protocol.backoff_reply(state.backoff(queue) else fail refusal.Refusal.no_queue)
     :send(queue, _, delay) => {
       :send(_, body, _) = step else panic("only a send is parsed as one")
       :send_after(queue, Frozen.of(copy body.bytes), delay)

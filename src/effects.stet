@@ -47,7 +47,9 @@ spec fn only_settles(before: Broker, after: Broker) -> Bool {
 }
 
 spec fn keeps_settings(before: Broker, after: Broker) -> Bool {
-  after.now == before.now and identical(after.policies, before.policies)
+  after.now == before.now
+    and identical(after.policies, before.policies)
+    and identical(after.backoffs, before.backoffs)
 }
 
 spec fn changes_only(before: Broker, after: Broker, id: MessageId) -> Bool {
@@ -59,6 +61,7 @@ spec fn changes_only(before: Broker, after: Broker, id: MessageId) -> Bool {
 pub spec fn is_advance(before: Broker, after: Broker, now: Moment) -> Bool {
   after.now == max(before.now, min(now, end_of_time))
     and identical(after.policies, before.policies)
+    and identical(after.backoffs, before.backoffs)
     and only_settles(before, after)
 }
 
@@ -129,8 +132,8 @@ pub spec fn is_extension(
     and hidden_until - before.now == max(timeout, was.visible_at - before.now)
 }
 
-// Nobody holds the message, and it's hidden for just the delay. If it has had all its receives,
-// it's visible in the dead-letter queue instead.
+// Nobody holds the message, and it's hidden for just the delay, or else for its queue's back-off.
+// If it has had all its receives, it's visible in the dead-letter queue instead.
 pub spec fn is_release(before: Broker, after: Broker, handle: Handle, delay: Delay?) -> Bool {
   changes_only(before, after, handle.message)
     and before.message(handle.message) is some(was)
@@ -139,8 +142,13 @@ pub spec fn is_release(before: Broker, after: Broker, handle: Handle, delay: Del
       after.is_in(message, limit.dead_letter_queue)
         and message == was.released_until(before.now).moved_to(message.queue)
     } else {
+      backoff = before.backoffs.get(was.queue) else no_backoff
       message == was.released_until(message.visible_at)
-        and message.visible_at - before.now == (delay else 0s)
+        and if delay is some(given) {
+          message.visible_at - before.now == given
+        } else {
+          backoff.is_delay_after(was.receives, message.visible_at - before.now)
+        }
     }
 }
 
@@ -153,6 +161,7 @@ pub spec fn is_configuration(
   policy: Policy,
 ) -> Bool {
   after.now == before.now
+    and identical(after.backoffs, before.backoffs)
     and after.policies.get(name) == policy
     and every other: QueueName {
       other == name or after.policies.get(other) == before.policies.get(other)
@@ -161,6 +170,23 @@ pub spec fn is_configuration(
       after.policies.position(other) == before.policies.position(other)
     }
     and only_settles(before, after)
+}
+
+// The queue gets its back-off. Messages that are already delayed keep their times.
+pub spec fn is_backoff_change(
+  before: Broker,
+  after: Broker,
+  name: QueueName,
+  backoff: Backoff,
+) -> Bool {
+  after.now == before.now
+    and identical(after.policies, before.policies)
+    and identical(after.store, before.store)
+    and after.has_backoff(name, backoff)
+    and every other: QueueId {
+      before.policies.position(name) == Int(other)
+        or after.backoffs.get(other) == before.backoffs.get(other)
+    }
 }
 
 spec fn Broker.is_redriven(self, message: Message, name: QueueName) -> Bool {
@@ -184,6 +210,11 @@ pub spec fn Broker.has_stats(self, name: QueueName, stats: Stats?) -> Bool {
   @policies.get(name) == found.policy
     and found.visible == all.count(message => @is_visible_in(message, name))
     and found.visible + found.hidden == all.count(message => @is_in(message, name))
+}
+
+pub spec fn Broker.has_backoff(self, name: QueueName, backoff: Backoff?) -> Bool {
+  queue = @policies.position(name) else return backoff is none
+  backoff == (@backoffs.get(QueueId(queue)) else no_backoff)
 }
 
 // The count is of the queue's own delayed messages, and the time is when the first of them is due.

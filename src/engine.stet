@@ -3,7 +3,7 @@ import error
 import server/state_machine
 import ./broker { Broker, Delays, Outlook, Stats }
 import ./commands { Action, Answer, Command, Query, QueryResult }
-import ./queue_policy { QueueName }
+import ./queue_policy { Backoff, QueueName }
 import ./refusal { Refusal }
 
 pub shared port Engine = state_machine.Machine<Broker, Command, Query, Answer, Refusal, QueryResult>
@@ -35,6 +35,12 @@ pub fn stats(queue: QueueName) -> Stats {
 pub fn delays(queue: QueueName) -> Delays {
   :delays(found) =
     state_machine.look_up(Engine, :delays(queue)) else panic("it answers what's asked")
+  found else fail Refusal.no_queue
+}
+
+pub fn backoff(queue: QueueName) -> Backoff {
+  :backoff(found) =
+    state_machine.look_up(Engine, :backoff(queue)) else panic("it answers what's asked")
   found else fail Refusal.no_queue
 }
 

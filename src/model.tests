@@ -7,6 +7,8 @@ pub data Rules { timeout: Int, max_receives: Int = 0, dead_letter_queue: Text? =
 
 pub type Step =
   | configure(queue: Text, rules: Rules)
+  | set_backoff(queue: Text, first: Int, longest: Int)
+  | backoff(queue: Text)
   | send(queue: Text, body: Text, delay: Int?)
   | receive(queue: Text)
   | delete(id: Int, serial: Int)
@@ -34,6 +36,7 @@ fn Item.is_visible(self, now: Int) -> Bool { @hidden_until <= now and @delayed_u
 pub data Model {
   now: Int = 0,
   queues: Map<Text, Rules> = Map(),
+  backoffs: Map<Text, (Int, Int)> = Map(),
   items: List<Item> = [],
   sent: Int = 0,
 }
@@ -45,12 +48,22 @@ pub fn Model.run(edit self, step: Step, lag: Int = 0) -> Text {
       | :receive(queue)
       | :redrive(queue)
       | :stats(queue)
-      | :delayed(queue) {
+      | :delayed(queue)
+      | :set_backoff(queue, _, _)
+      | :backoff(queue) {
     if not @queues.has(queue) { return "ERR no_queue" }
   }
 
   match step {
     :configure(queue, rules) => @configure(queue, rules)
+    :set_backoff(queue, first, longest) => {
+      @backoffs[queue] = (first, longest)
+      "OK"
+    }
+    :backoff(queue) => {
+      (first, longest) = @backoffs.get(queue) else (0, 0)
+      "OK {first} {longest}"
+    }
     :send(queue, body, delay) => {
       @sent += 1
       @items.push(Item { id: @sent, body, path: [queue], delayed_until: @now + (delay else 0) })
@@ -121,9 +134,13 @@ fn Model.release(edit self, id: Int, delay: Int?) -> Text {
   edit item = @items.first_where(other => other.id == id) else panic("its handle was checked")
   rules = @queues[item.queue()]
   is_last_receive = rules.dead_letter_queue is not none and item.receives >= rules.max_receives
+  (first, longest) = @backoffs.get(item.queue()) else (0, 0)
+  var backoff = first
+  for _ in 1..item.receives { backoff = min(2 * backoff, longest) }
+
   item.is_released = true
   item.hidden_until = @now
-  if not is_last_receive { item.delayed_until = @now + (delay else 0) }
+  if not is_last_receive { item.delayed_until = @now + (delay else backoff) }
   "OK"
 }
 

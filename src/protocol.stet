@@ -4,7 +4,7 @@ import uuid
 import ./broker { Delays, Delivery, Stats }
 import ./commands { Answer }
 import ./messages { Body, Handle, MessageId }
-import ./queue_policy { Delay, MaxReceives, Policy, QueueName, ReceiveLimit, Timeout }
+import ./queue_policy { Backoff, Delay, MaxReceives, Policy, QueueName, ReceiveLimit, Timeout }
 import ./refusal { Refusal }
 
 pub const max_line_size = 512
@@ -14,6 +14,8 @@ pub type BodySize = Int where 0 <= it <= max_body_size
 
 pub type Request =
   | configure(queue: QueueName, policy: Policy)
+  | set_backoff(queue: QueueName, backoff: Backoff)
+  | backoff(queue: QueueName)
   | stats(queue: QueueName)
   | delays(queue: QueueName)
   | redrive(queue: QueueName)
@@ -32,6 +34,9 @@ pub fn parse(line: [u8]) -> Request? {
       limit = try parse_limit(max_receives, dead_letter_queue)
       :configure(try QueueName.of(queue), Policy { timeout: try parse_timeout(timeout), limit })
     }
+    ["BACKOFF", queue, first, longest] =>
+      :set_backoff(try QueueName.of(queue), try parse_backoff(first, longest))
+    ["BACKOFF", queue] => :backoff(try QueueName.of(queue))
     ["STATS", queue] => :stats(try QueueName.of(queue))
     ["DELAYED", queue] => :delays(try QueueName.of(queue))
     ["REDRIVE", queue] => :redrive(try QueueName.of(queue))
@@ -55,6 +60,11 @@ fn parse_duration(word: Str) -> Duration? { Duration.from_ms(try word.parse_digi
 fn parse_timeout(word: Str) -> Timeout? { Timeout.of(try parse_duration(word)) }
 
 fn parse_delay(word: Str) -> Delay? { Delay.of(try parse_duration(word)) }
+
+fn parse_backoff(first_word: Str, longest_word: Str) -> Backoff? {
+  (first, longest) = (try parse_delay(first_word), try parse_delay(longest_word))
+  if first <= longest { Backoff { first, longest } } else { none }
+}
 
 fn parse_limit(max_receives: Str, dead_letter_queue: Str) -> ReceiveLimit? {
   ReceiveLimit {
@@ -112,6 +122,10 @@ pub fn stats_reply(stats: Stats) -> Reply {
   var text = "OK {stats.visible} {stats.hidden} {stats.policy.timeout.ms()}"
   if stats.policy.limit is some(limit) { text += " {limit.max_receives} {limit.dead_letter_queue}" }
   reply_line(text)
+}
+
+pub fn backoff_reply(backoff: Backoff) -> Reply {
+  reply_line("OK {backoff.first.ms()} {backoff.longest.ms()}")
 }
 
 pub fn delays_reply(delays: Delays, now: Moment) -> Reply {

@@ -3,6 +3,8 @@ test "values are accepted up to their limits" {
   for line in [
     "QUEUE {longest_name} 31536000000 9223372036854775807 {longest_name}",
     "QUEUE a.B-c_9 1 1 dead",
+    "BACKOFF jobs 0 0",
+    "BACKOFF jobs 31536000000 31536000000",
     "SEND jobs 0",
     "SEND jobs 1048576",
     "SEND jobs 1 0",
@@ -26,6 +28,10 @@ test "a line with a wrong word or a value out of range isn't a request" {
     "QUEUE jobs 31536000001",
     "QUEUE jobs 1 3",
     "QUEUE jobs 1 0 dead",
+    "BACKOFF jobs 200",
+    "BACKOFF jobs 700 200",
+    "BACKOFF jobs -1 200",
+    "BACKOFF jobs 0 31536000001",
     "SEND jobs -1",
     "SEND jobs 1048577",
     "SEND jobs 1 -1",
@@ -50,5 +56,9 @@ test "a handle is read back as it was written" (id: u32, serial: Size, secret: u
 }
 
 test "no line makes the parser panic" (word: Text, rest: List<u8>) {
-  _ = parse(concat([each("QUEUE", "SEND", "RECEIVE", "EXTEND", "RELEASE", ""), " {word} ", rest]))
+  _ = parse(concat([
+    each("QUEUE", "SEND", "RECEIVE", "EXTEND", "RELEASE", "BACKOFF", ""),
+    " {word} ",
+    rest,
+  ]))
 }

@@ -12,6 +12,7 @@ pub type Row =
   | message(Message)
   | body_piece(List<u8>)
   | message_without_body(Message)  // Its body is in the pieces just before it.
+  | backoff(queue: QueueId, backoff: Backoff)
 
 pub Row is Bytes
 
@@ -20,6 +21,7 @@ type Progress {
   has_header: Bool = false,
   date_offset: Duration = 0s,
   queues: Size = 0,
+  backoffs: Size = 0,
   messages: Size = 0,
   body_bytes: Size = 0,
 }
@@ -39,6 +41,12 @@ fn Broker.row_after(self, edit saved: Progress) -> Row? {
     at = saved.queues
     saved.queues += 1
     return :queue(@policies.key_at(at), @policies.value_at(at))
+  }
+
+  if saved.backoffs < @backoffs.size {
+    at = saved.backoffs
+    saved.backoffs += 1
+    return :backoff(@backoffs.key_at(at), @backoffs.value_at(at))
   }
 
   if saved.messages >= @store.messages.size { return none }
@@ -72,6 +80,7 @@ pub Broker is state_machine.InRows {
       }
       :date_offset(offset) => @date_offset = offset
       :queue(name, policy) => @policies[name] = policy
+      :backoff(queue, backoff) => @backoffs[queue] = backoff
       :message(message) => @store.put(message, @now)
       :body_piece(piece) => @body_being_restored.extend(piece)
       :message_without_body(message) => {
@@ -88,6 +97,7 @@ fn Broker.can_restore(self, row: Row) -> Bool {
   match row {
     :header(_, now) => @store.messages.is_empty() and now <= end_of_time
     :queue(name, policy) => not @policies.has(name) and policy.limit?.dead_letter_queue != name
+    :backoff(queue, _) => 0 <= Int(queue) < @policies.size
     :message(message) | :message_without_body(message) => not @store.messages.has(message.id)
       and is_known(message, @last_id, @policies.size)
       and (not message.is_visible(@now)
@@ -103,6 +113,7 @@ fn Broker.can_restore(self, row: Row) -> Bool {
 pub fn Broker.through_snapshot(self) -> Broker {
   claim result.now == @now and result.date_offset == @date_offset and result.last_id == @last_id
   claim identical(result.policies.entry_list(), @policies.entry_list())
+  claim identical(result.backoffs.entry_list(), @backoffs.entry_list())
   claim identical(result.store.messages.entry_list(), @store.messages.entry_list())
   claim if is_whole(@policies) { is_whole(result.policies) }
   claim terminates
@@ -115,6 +126,7 @@ pub fn Broker.through_snapshot(self) -> Broker {
       Int(not saved.has_header),
       Int(saved.date_offset != @date_offset),
       @policies.size - saved.queues,
+      @backoffs.size - saved.backoffs,
       @store.messages.size - saved.messages,
       (1 << 56) - saved.body_bytes,
     )
@@ -128,17 +140,20 @@ pub fn Broker.through_snapshot(self) -> Broker {
 
 spec fn is_restored_so_far(whole: Broker, part: Broker, saved: Progress) -> Bool {
   queues = whole.policies.entry_list()
+  backoffs = whole.backoffs.entry_list()
   all = whole.store.messages.entry_list()
   saved.queues <= queues.size
+    and saved.backoffs <= backoffs.size
     and saved.messages <= all.size
     and part.date_offset == saved.date_offset
     and (if saved.has_header {
       part.now == whole.now and part.last_id == whole.last_id
     } else {
-      saved.queues == 0 and saved.messages == 0 and saved.body_bytes == 0
+      saved.queues == 0 and saved.backoffs == 0 and saved.messages == 0 and saved.body_bytes == 0
     })
     and (saved.queues == queues.size or (saved.messages == 0 and saved.body_bytes == 0))
     and identical(part.policies.entry_list(), queues[..saved.queues])
+    and identical(part.backoffs.entry_list(), backoffs[..saved.backoffs])
     and identical(part.store.messages.entry_list(), all[..saved.messages])
     and part.body_being_restored.size == saved.body_bytes
     and (saved.body_bytes == 0

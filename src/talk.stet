@@ -52,6 +52,8 @@ fn answer_next_request(edit connection: listener.Connection) -> Reply {
   request = protocol.parse(connection.read_line(protocol.max_line_size)) else fail BadRequest {}
   match request {
     :configure(queue, policy) => execute(:configure(queue, policy))
+    :set_backoff(queue, backoff) => execute(:set_backoff(queue, backoff))
+    :backoff(queue) => protocol.backoff_reply(engine.backoff(queue))
     :stats(queue) => protocol.stats_reply(engine.stats(queue))
     :delays(queue) => protocol.delays_reply(engine.delays(queue), ServerClock.now())
     :redrive(queue) => execute(:redrive(queue))
