@@ -7,17 +7,14 @@ pub type Store {
   index: Index = Index.new(),
   room: Size = 0,  // The most that `messages` has held since it last gave memory back.
 }
-  // Each message is stored under its own id. It's in the index once: either on offer in its queue,
-  // or waiting for its timeout.
+  // Each message is stored under its own id. It's in the index once: on offer in its queue, or
+  // waiting for its timeout if it has a handle, or for its delay if it has none.
   claim every id, message in @messages {
+    is_waiting = not @index.has_visible(message.queue, id)
     message.id == id
-      and @index.has_visible(message.queue, id) != @index.has_hidden(message.visible_at, id)
-  }
-
-  // One that waits with no handle is also among its queue's delayed messages.
-  claim every id, message in @messages {
-    @index.has_delayed(message.queue, message.visible_at, id)
-      == (@index.has_hidden(message.visible_at, id) and message.handle is none)
+      and @index.has_held(message.visible_at, id) == (is_waiting and message.handle is not none)
+      and @index.has_delayed(message.queue, message.visible_at, id)
+        == (is_waiting and message.handle is none)
   }
 
   // The index has nothing else, and it counts each queue's messages.
@@ -26,7 +23,7 @@ pub type Store {
   }
 
   claim every until: Moment, id: MessageId {
-    if @index.has_hidden(until, id) { @messages.get(id)?.visible_at == until }
+    if @index.has_held(until, id) { @messages.get(id)?.visible_at == until }
   }
 
   claim every queue: QueueId, until: Moment, id: MessageId {
@@ -116,7 +113,7 @@ pub fn Store.stocked_queues(self) -> List<QueueId> {
   @index.stocked_queues()
 }
 
-// Of the messages that aren't on offer, the one whose timeout ends first, and when that is.
+// Of the messages that aren't on offer, the one whose timeout or delay ends first, and when.
 pub fn Store.next_timeout(self) -> (Moment, MessageId)? {
   claim if result is some((until, id)) {
     @messages.get(id)?.visible_at == until and not @is_offered(id)
@@ -126,7 +123,9 @@ pub fn Store.next_timeout(self) -> (Moment, MessageId)? {
     @is_offered(id) or (result is some((until, _)) and until <= message.visible_at)
   }
 
-  @index.first_hidden()
+  delayed = @index.delayed.first() else return @index.first_held()
+  held = @index.first_held() else return delayed
+  if held.0 <= delayed.0 { held } else { delayed }
 }
 
 pub fn Store.first_timed_out(self, now: Moment) -> MessageId? {
@@ -150,7 +149,7 @@ pub fn Store.offered_count(self, queue: QueueId) -> Size {
 pub fn Store.delayed_count(self, queue: QueueId) -> Size {
   claim result == @messages.values().count(message => @is_delayed_in(queue, message))
 
-  @index.delayed_count(queue)
+  @index.delayed.count_in(queue)
 }
 
 // When the queue's soonest delay ends, and whose it is.
@@ -165,7 +164,7 @@ pub fn Store.first_delayed(self, queue: QueueId) -> (Moment, MessageId)? {
     if @is_delayed_in(queue, message) { result is some((until, _)) and until <= message.visible_at }
   }
 
-  @index.first_delayed(queue)
+  @index.delayed.first_in(queue)
 }
 
 pub fn Store.size_of(self, queue: QueueId) -> Size {
