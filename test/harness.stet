@@ -1,0 +1,57 @@
+// Starts the built server and talks to it. A script runs in an empty folder, with the program's
+// path in PROGRAM and a free port in PORT.
+import exec
+import net
+import settings
+import tasks
+import server/listener { Connection }
+
+fn server_port() -> net.Port { settings.port("PORT") else panic("PORT isn't set") }
+
+pub fn start_server(memory: Setting = "64M") -> exec.Child {
+  program = Env.get("PROGRAM") else panic("PROGRAM isn't set")
+  command = exec.any_program(program, ["--listen", "127.0.0.1:{server_port()}"])
+  memory_limit = exec.EnvVar { name: "STET_MEMORY", value: memory }
+  options = exec.Start { output: :pipe, error: :inherit, settings: [memory_limit] }
+  :started(server) = exec.start(command, options) else panic("the server didn't start")
+  if Exec.stream(server, :output)?.next() is none { panic("the server didn't start") }
+  server
+}
+
+// Runs `work` on many connections at once, and adds up the results.
+pub fn sum_over_clients(
+  count: Size,
+  work: concurrent fn(edit Connection) -> Int fails listener.EndReason,
+) -> Int {
+  tasks
+    .map_index(count, _ => {
+      socket = net.connect("127.0.0.1", server_port())
+      var client = listener.wrap_outgoing(socket.id(), 60s)
+      work(edit client)
+    })
+    .sum()
+}
+
+pub fn ask(edit client: Connection, request: [u8]) -> Text {
+  client.send(concat([request, "\n"]))
+  client.read_line(512).utf8_lossy()
+}
+
+pub fn expect_reply(request: Str, expected: Str) {
+  _ = sum_over_clients(1, client => {
+    reply = ask(edit client, request)
+    if reply != expected { panic("{request} got {reply}, and not {expected}") }
+    0
+  })
+}
+
+// Sends messages until the server is full, and returns how many it took.
+pub fn fill(edit client: Connection, body: [u8]) -> Int {
+  var count = 0
+  loop {
+    reply = ask(edit client, concat(["SEND jobs {body.size}\n", body]))
+    if reply == "ERR full" { return count }
+    if not reply.starts_with("OK ") { panic("a send got {reply}") }
+    count += 1
+  }
+}
