@@ -1,5 +1,6 @@
-// No message is with two workers while they extend and delete, on time or late, and an operator
-// moves dead letters back. It's judged only by what the clients were told.
+// No message is with two workers while they extend, release and delete, on time or late, and an
+// operator moves dead letters back. A delay counts as a hold, since nobody may be given the message
+// then either. It's judged only by what the clients were told.
 import random
 import sim
 import tasks
@@ -7,13 +8,14 @@ import server/scenarios { close, wait }
 import ./client { Received, ask, parse_message, send, with_server }
 
 const timeout = 1500ms
+const delay = 700ms
 const max_receives = 2
 const message_count = 3
 
 // A worker was promised the message until at least `until`, by the simulator's clock.
 data Hold { queue: Text, received: Received, until: Int }
 
-shared port Told = History { add_hold, add_redrive, holds, redrives }
+shared port Told = History { add_hold, end_hold, add_redrive, holds, redrives }
 
 type History { all_holds: List<Hold> = [], redrive_count: Int = 0 }
 
@@ -23,6 +25,12 @@ fn History.add_hold(edit self, hold: Hold) {
     earlier.until = max(earlier.until, hold.until)
   } else {
     @all_holds.push(hold)
+  }
+}
+
+fn History.end_hold(edit self, received: Received) {
+  for edit hold in @all_holds {
+    if hold.received == received { hold.until = 0 }
   }
 }
 
@@ -62,7 +70,20 @@ fn use_handle(worker: Str, hold: Hold, request: Str) -> Text {
   reply
 }
 
-type Act = extend | delete | outstay_timeout
+// Returns whether the release was confirmed.
+fn release(worker: Str, hold: Hold) -> Bool {
+  released_at = Sim.now()
+  Told.end_hold(hold.received)  // It may take effect even if no reply comes.
+  reply = use_handle(worker, hold, "RELEASE {hold.received.handle} {delay.ms()}")
+  is_last_receive = hold.queue == "jobs" and hold.received.receives == max_receives
+  if reply == "OK" and not is_last_receive {
+    Told.add_hold(Hold { ..hold, until: released_at + delay.ms() })
+  }
+
+  reply == "OK"
+}
+
+type Act = extend | release | delete | outstay_timeout
 
 // Receives a message, acts on it, and then abandons it if it's still there.
 fn work(worker: Str, queue: Str, acts: [Act]) {
@@ -79,6 +100,15 @@ fn work(worker: Str, queue: Str, acts: [Act]) {
           hold.until = extended_at + 2500
           Told.add_hold(hold)
         }
+      }
+      :release => {
+        if release(worker, hold) {
+          for request in ["EXTEND {received.handle} 1", "DELETE {received.handle}"] {
+            expect not ask_once(worker, request).starts_with("OK")
+          }
+        }
+
+        return
       }
       :delete => {
         // Nobody may ever be given a deleted message.
@@ -144,15 +174,31 @@ test "whatever fails, no message is with two workers as they extend, delete and 
   }
 }
 
+test "whatever fails, nobody is given a message that's held or delayed as workers release it" {
+  set_time_limit(120s)
+  run_shifts(
+    [
+      [("jobs", [:release]), ("jobs", [:extend, :release]), ("jobs", [:release])],
+      [("jobs", [:outstay_timeout, :release]), ("jobs", [:release])],
+      [("jobs", [:release]), ("jobs", []), ("jobs", [:release])],
+      [("dead", [:release]), ("dead", [:release])],
+    ],
+    sim.FaultKind.all,
+  )
+
+  if Sim.fault_count() == 0 { expect Told.holds().any(hold => hold.queue == "dead") }
+}
+
 fn random_shift(edit rng: random.Rng) -> Shift {
   var shift = Shift()
   for _ in 0..5 {
     queue = if rng.below(4) == 0 { "dead" } else { "jobs" }
     var acts = List<Act>()
     for _ in 0..rng.below(3) {
-      acts.push(match rng.below(6) {
+      acts.push(match rng.below(8) {
         0 => :delete
         1..=3 => :extend
+        4..=5 => :release
         else => :outstay_timeout
       })
     }

@@ -29,6 +29,20 @@ fn with_model_secret(reply: Str) -> Text {
   reply.replace(held.handle.last_bytes(model_secret.size), model_secret)
 }
 
+// Fails the test unless the model gives the same replies in some order, and then the same counts.
+fn expect_some_order(first: Model, histories: List<List<Call<Step, Text>>>) {
+  last = record("operator", :stats("jobs"), "STATS jobs")
+  calls = concurrency_check.merge(histories + [[last]])
+  violation = concurrency_check.find_violation(first, calls, (expected, call) => {
+    reply = call.result else panic("these callers never give up")
+    lag = parse_message(reply).map(held => 600_000 - held.ms_left) else 0
+    0 <= lag <= call.end_ms - call.start_ms
+      and expected.run(call.request, lag) == with_model_secret(reply)
+  })
+
+  expect violation is none
+}
+
 test "sends, receives and a late worker's delete behave as if they came one at a time" {
   with_server(() => {
     // Message 1 has timed out, and its worker is about to delete it. No other timeout will pass.
@@ -52,16 +66,29 @@ test "sends, receives and a late worker's delete behave as if they came one at a
       else => receive_and_delete("worker {i}", 0)
     }))
 
-    last = record("operator", :stats("jobs"), "STATS jobs")
-    calls = concurrency_check.merge(histories + [[last]])
-    violation = concurrency_check.find_violation(first, calls, (expected, call) => {
-      reply = call.result else panic("these callers never give up")
-      delay = parse_message(reply).map(held => 600_000 - held.ms_left) else 0
-      0 <= delay <= call.end_ms - call.start_ms
-        and expected.run(call.request, delay) == with_model_secret(reply)
-    })
+    expect_some_order(first, histories)
+  })
+}
 
-    expect violation is none
+test "two releases, a delete and a receive of one message behave as if they came one at a time" {
+  with_server(() => {
+    expect ask("operator", "QUEUE jobs 600000") == "OK"
+    expect send("jobs", "old") == "OK 1"
+    held = receive("ann", "jobs")
+
+    var first = Model {}
+    _ = first.run(:configure("jobs", Rules { timeout: 600_000 }))
+    _ = first.run(:send("jobs", "old", none))
+    _ = first.run(:receive("jobs"))
+
+    histories = simulate(only: [], () => tasks.map_index(4, i => match i {
+      0 => [record("at once", :release(1, 1, none), "RELEASE {held.handle}")]
+      1 => [record("for later", :release(1, 1, 600_000), "RELEASE {held.handle} 600000")]
+      2 => [record("finisher", :delete(1, 1), "DELETE {held.handle}")]
+      else => receive_and_delete("worker", 0)
+    }))
+
+    expect_some_order(first, histories)
   })
 }
 
@@ -154,6 +181,36 @@ test "whatever fails, each confirmed message is in exactly one queue until it's 
     expect possible_effects(sent).has(found.count(body => body == "new"))
     expect possible_effects(deleted).has(1 - found.count(body => body == "finished"))
     if redriven.starts_with("OK") and redriven != "OK 0" { expect in_jobs.has("poison") }
+  })
+}
+
+// Returns how many times the worker was given a message.
+fn keep_releasing(worker: Str) -> Int {
+  var count = 0
+  for _ in 0..3 {
+    held = parse_message(ask_once(worker, "RECEIVE jobs 1000")) else continue
+    count += 1
+    _ = ask_once(worker, "RELEASE {held.handle}")
+  }
+
+  count
+}
+
+test "whatever fails, a message that's always released is received at most N times, and kept" {
+  with_server(() => {
+    expect ask("operator", "QUEUE dead 1000") == "OK"
+    expect ask("operator", "QUEUE jobs 1000 3 dead") == "OK"
+    expect ask("operator", "BACKOFF jobs 200 700") == "OK"
+    expect send("jobs", "poison") == "OK 1"
+    receives = simulate(() => tasks.map_index(2, i => keep_releasing("worker {i}"))).sum()
+
+    wait(2s)
+    power_loss()
+    start([])
+    (in_jobs, in_dead) = (drain("jobs"), drain("dead"))
+    expect in_jobs + in_dead == ["poison"]
+    expect receives + in_jobs.size <= 3
+    if Sim.fault_count() == 0 { expect receives == 3 }
   })
 }
 
