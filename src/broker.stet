@@ -66,6 +66,9 @@ pub type Broker {
     keeps_hidden(old @store.messages, @store.messages, @now)
   }
 
+  // **Delays.** Nothing touches a delayed message until its delay ends.
+  claim every method except [restore] { keeps_delayed(old @store.messages, @store.messages, @now) }
+
   // **Nothing is made up.** Only a send adds a message, and no id is used twice.
   claim every method except [send, restore] {
     @last_id == old @last_id and every id, _ in @store.messages { (old @store.messages).has(id) }
@@ -137,10 +140,23 @@ spec fn keeps_hidden(
   now: Moment,
 ) -> Bool {
   every id, was in before {
-    if after.get(id) is some(message) {
-      message.visible_at >= was.visible_at
-        and (was.visible_at <= now or (message.handle == was.handle and message.queue == was.queue))
-    }
+    if after.get(id) is some(message) { is_on_time(was, message, now) }
+  }
+}
+
+pub spec fn is_on_time(was: Message, message: Message, now: Moment) -> Bool {
+  is_still_held =
+    (message.handle, message.queue, message.receives) == (was.handle, was.queue, was.receives)
+  message.visible_at >= was.visible_at and (is_still_held or was.visible_at <= now)
+}
+
+spec fn keeps_delayed(
+  before: Map<MessageId, Message>,
+  after: Map<MessageId, Message>,
+  now: Moment,
+) -> Bool {
+  every id, was in before {
+    if was.handle is none and was.visible_at > now { after.get(id) == was }
   }
 }
 

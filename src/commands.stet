@@ -56,20 +56,24 @@ pub fn execute(edit state: Broker, command: Command) -> Answer {
   claim if must_accept(before, command.action) is some(is_valid) { succeeds == is_valid }
 
   // **Harm.** Whatever the command, a message is only removed by its latest handle and only added
-  // by a send. It isn't taken from its worker early unless its latest handle releases it, and a
-  // stale handle never works again.
+  // by a send, and a stale handle never works again.
   claim every id: MessageId {
     if (old state).message(id) is some(was) {
       if state.message(id) is some(message) {
         is_fair_change(was, message)
-          and (is_on_time(was, message, state.now)
-            or (command.action is :release(handle, _) and was.handle == handle))
       } else {
         command.action is :delete(handle) and was.handle == handle
       }
     } else {
       state.message(id) is none
         or (command.action is :send(_, _) | :send_after(_, _, _) and id > (old state).last_id)
+    }
+  }
+
+  // It isn't taken from its worker early, unless its latest handle releases it.
+  claim every id: MessageId {
+    if (old state).message(id) is some(was) and state.message(id) is some(message) {
+      if not is_release_of(command.action, was) { broker.is_on_time(was, message, state.now) }
     }
   }
 
@@ -116,6 +120,20 @@ pub fn execute(edit state: Broker, command: Command) -> Answer {
 
   state.advance_to(command.now)
   state.note_date_offset(command.date_offset)
+
+  // Passing time leaves hidden messages alone, and at most takes the handle from any other.
+  prove every id: MessageId {
+    if (old state).message(id) is some(was) {
+      state.message(id) is some(message)
+        and (was.visible_at <= state.now or message == was)
+        and (message.handle is none or message.handle == was.handle)
+        and (message.body, message.visible_at, message.handles_issued)
+          == (was.body, was.visible_at, was.handles_issued)
+    } else {
+      state.message(id) is none
+    }
+  }
+
   match command.action {
     :configure(queue, policy) => {
       state.configure(queue, policy)
@@ -149,10 +167,8 @@ fn advanced(state: Broker, command: Command) -> Broker {
   later
 }
 
-spec fn is_on_time(was: Message, message: Message, now: Moment) -> Bool {
-  is_still_held =
-    (message.handle, message.queue, message.receives) == (was.handle, was.queue, was.receives)
-  message.visible_at >= was.visible_at and (is_still_held or was.visible_at <= now)
+spec fn is_release_of(action: Action, message: Message) -> Bool {
+  action is :release(handle, _) and message.handle == handle
 }
 
 spec fn is_fair_change(was: Message, message: Message) -> Bool {

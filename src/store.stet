@@ -149,6 +149,17 @@ pub fn Store.offered_count(self, queue: QueueId) -> Size {
 pub fn Store.delayed_count(self, queue: QueueId) -> Size {
   claim result == @messages.values().count(message => @is_delayed_in(queue, message))
 
+  spec delayed = @messages.values().filter(message => @is_delayed_in(queue, message))
+  spec keys = @index.delayed.all_in(queue)
+  prove delayed.size <= keys.size by {
+    pigeonhole(delayed, message => (message.visible_at, message.id), keys)
+  }
+
+  prove every key in keys { @index.has_delayed(queue, key.0, key.1) }
+  prove every key in keys { delayed.has(@messages[key.1]) }
+  prove keys.size <= delayed.size by { pigeonhole(keys, key => @messages[key.1], delayed) }
+  prove keys.size == @index.delayed.count_in(queue)
+  prove delayed.size == @messages.values().count(message => @is_delayed_in(queue, message))
   @index.delayed.count_in(queue)
 }
 
