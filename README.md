@@ -1,8 +1,9 @@
 # Visibility Timeout Queue
 
 A message queue over TCP. A received message is hidden from other workers until its timeout passes,
-and then it comes back unless its worker has deleted it. After too many receives it moves to a
-dead-letter queue. Every change is on disk before it's confirmed.
+and then it comes back unless its worker has deleted it. A worker can also give it back, to be
+retried after a delay, and a producer can send one for later. After too many receives a message
+moves to a dead-letter queue. Every change is on disk before it's confirmed.
 
     stet build
     tmp/main --listen 127.0.0.1:7000 --data data
@@ -11,8 +12,8 @@ There's no sign-in, so listen only where every client is trusted. The messages a
 memory, which the environment variable `STET_MEMORY` limits, as in `STET_MEMORY=2G`. Stop the server
 with SIGTERM before you upgrade it, since a new build won't start on the log that a crash left.
 
-A full disk refuses every change until someone makes room on it. That includes receives and deletes,
-so workers can't make the room.
+A full disk refuses every change until someone makes room on it. That includes receives, releases
+and deletes, so workers can't make the room.
 
 This is a session, as you could type it into `nc 127.0.0.1 7000`. The replies are indented, and your
 handle and times will differ.
@@ -41,19 +42,32 @@ A request is a line of words that ends in LF or CR LF. Times are in milliseconds
 | Request | Reply | What it does |
 |-|-|-|
 | `QUEUE name timeout [max_receives dead_letter_queue]` | `OK` | Creates a queue, or replaces its settings. Create its dead-letter queue first |
-| `SEND queue size`, and a body | `OK id` | Adds a message |
+| `BACKOFF queue first longest` | `OK` | Sets a queue's back-off. Both are delays, and `first` is at most `longest` |
+| `BACKOFF queue` | `OK first longest` | Shows it. A queue begins with `0 0`, and `QUEUE` leaves it as it is |
+| `SEND queue size [delay]`, and a body | `OK id` | Adds a message, with that delay or none |
 | `RECEIVE queue [wait]` | `MESSAGE id handle time_left receives size` and a body, or `EMPTY` | Takes the oldest visible message, and waits up to `wait` for one |
 | `DELETE handle` | `OK` | Removes the message |
 | `EXTEND handle timeout` | `OK time_left` | Hides the message for at least `timeout` from now |
+| `RELEASE handle [delay]` | `OK` | Gives the message back, with that delay or else the queue's back-off |
 | `REDRIVE queue` | `OK count` | Moves the queue's visible dead letters back to the queues that they were sent to |
-| `STATS queue` | `OK visible hidden timeout [max_receives dead_letter_queue]` | Shows a queue's counts and settings |
+| `STATS queue` | `OK visible hidden timeout [max_receives dead_letter_queue]` | Shows a queue's counts and settings. Delayed messages count as hidden |
+| `DELAYED queue` | `OK count next` | Shows how many messages are delayed, and the time until the soonest delay ends, rounded down. With none it's `OK 0 0` |
 
 A timeout starts when the server takes the request, and saving that request uses up some of it.
 `time_left` is what remains as the server writes the reply, rounded down, or 0 if nothing does.
 **A worker should go by `time_left`,** and not by the timeout that it asked for or that `STATS`
 shows. It keeps running while the reply is on its way or unread. **Don't start on a message that
 came with 0,** since another worker may already have it. That receive still counts, and its handle
-works until the message is received again or moves.
+works until the message is received again, is released or moves.
+
+A delay also starts when the server takes the request, and goes on through restarts. Until it ends,
+nobody holds the message, nobody is given it and nothing moves it. Then it's visible, in the order
+of its id. A delay uses up no receive.
+
+A release ends the worker's time at once, and its handle is stale from then on. The receive still
+counts, so a message that has had its queue's maximum goes straight to the dead-letter queue, and is
+visible there whatever the delay. A dead letter that you've read and released is still one, and
+`REDRIVE` takes it once it's visible.
 
 `EMPTY` means that the queue had no visible message at some moment between the request and the
 reply. Receivers stand in line, and one whose wait is over gives those ahead of it up to a second
@@ -64,11 +78,12 @@ A receiver that waits must keep its sending side open. The server can't tell a c
 `nc -N`, from a disconnect, so it may send no reply. A `RECEIVE` with no wait has no such limit.
 
 A name has 1 to 128 letters, digits, `-`, `_` and `.`. A body is at most 1 MiB, a timeout is from
-1 ms to 365 days, and there can be 10,000 queues. Any request may get `ERR` and one of these words:
+1 ms to 365 days, a delay is from 0 to 365 days, and there can be 10,000 queues. Any request may get
+`ERR` and one of these words:
 
 | Word | Meaning |
 |-|-|
-| `stale_handle` | The message has been received again, or has moved to another queue |
+| `stale_handle` | The message has been received again or released, or has moved to another queue |
 | `no_message` | The message has been deleted, or never existed |
 | `no_queue`, `no_dead_letter_queue` | No queue has that name |
 | `dead_letter_cycle` | The queue's dead letters would come back to it |
@@ -77,50 +92,118 @@ A name has 1 to 128 letters, digits, `-`, `_` and `.`. A body is at most 1 MiB, 
 | `full`, `unavailable` | The server has no room, or can't serve now. Nothing was done, so try again later |
 | `outcome_unknown` | The request may or may not have been saved, as when no reply comes. Repeating a `SEND` may add a second message |
 
+## A worker that retries
+The operator gives the queue a maximum and a back-off:
+
+    QUEUE jobs 30000 10 dead
+    BACKOFF jobs 1000 60000
+
+A worker then only has to say whether each job worked. This one is in Python.
+
+```python
+import socket
+
+def work(do_job):
+    server = socket.create_connection(("127.0.0.1", 7000)).makefile("rwb")
+
+    def ask(request):
+        server.write(request.encode() + b"\n")
+        server.flush()
+        return server.readline().decode().split()
+
+    while True:
+        reply = ask("RECEIVE jobs 20000")
+        if reply == ["EMPTY"]:
+            continue
+        if reply[:1] != ["MESSAGE"]:
+            raise ConnectionError(reply)
+        _, _, handle, time_left, _, size = reply
+        body = server.read(int(size) + 1)[:-1]
+        if time_left == "0":
+            continue
+        try:
+            do_job(body)
+        except Exception:
+            ask(f"RELEASE {handle}")    # It's retried after the back-off.
+        except KeyboardInterrupt:
+            ask(f"RELEASE {handle} 0")  # We're shutting down, so another worker may have it now.
+            raise
+        else:
+            ask(f"DELETE {handle}")
+```
+
+The back-off is `first` after a message's first receive in the queue. It doubles with each further
+receive, but never exceeds `longest`. It's only for a `RELEASE` with no delay, so a message whose
+timeout passes comes back at once.
+
+**How long a job stays alive.** With a maximum of N, a job that always fails waits through N − 1
+back-offs, and its Nth release makes it a dead letter. So it lives for the sum of those back-offs,
+plus the time that it spends with workers or waiting for one. Choose a sum that's longer than any
+outage that the job should survive, with some to spare: a timeout, or a release for a shutdown, uses
+up a receive and skips that back-off.
+
+| `first` | `longest` | Maximum | Back-offs, in seconds | A failing job lives at least |
+|-|-|-|-|-|
+| 0 | 0 | any | none | no time at all |
+| 1000 | 60000 | 5 | 1, 2, 4, 8 | 15 s |
+| 1000 | 60000 | 10 | 1, 2, 4, 8, 16, 32, and 60 three times | 4 min 3 s |
+| 1000 | 60000 | 66 | 1, 2, 4, 8, 16, 32, and 60 for the other 59 | 1 h 3 s |
+
 ## What's proved and what's tested
 These are **proved** of every command, from its time and action to its answer (`execute` in
 src/commands.stet, with the exact effects in src/effects.stet):
 - Each message is in exactly one queue. Only a send adds one, only a delete removes it, and its body
-  never changes. A send to a queue that exists is accepted.
+  never changes. A send to a queue that exists is accepted, and hides the message for just its
+  delay.
+- Until its delay ends, nothing changes a delayed message, so nobody is given it and it isn't moved.
+  After that, the next command finds it visible.
 - A receive succeeds exactly when its queue has a visible message, and gets the oldest. It hides
   that message for the queue's whole timeout. Until then nobody else is given it, and it isn't
-  moved. After that, the next command finds it visible again.
-- A handle deletes or extends a message exactly when it's that message's latest handle, and it
-  affects no other message. Once a handle is stale, it never works again. An extension hides the
-  message for as long as was asked, or for the time that it had left if that's longer. The
+  moved, unless it's released. After that, the next command finds it visible again.
+- A handle deletes, extends or releases a message exactly when it's that message's latest handle,
+  and it affects no other message. Once a handle is stale, it never works again. An extension hides
+  the message for as long as was asked, or for the time that it had left if that's longer. The
   answer to a receive or an extension has the very moment at which the message will be visible.
-- A message is received at most N times during one stay in a queue. It moves to that queue's
-  dead-letter queue once it has had them all and its timeout has passed. The only other move is a
-  redrive, which takes each of a queue's visible dead letters back to where it was sent.
-- A refused command changes nothing, though timeouts that have passed still end.
+- A release makes its handle stale, and leaves the receive counted. It hides the message for just
+  the delay, or else for the queue's back-off, doubled as above for any number of receives. A
+  queue's back-off only changes when it's set.
+- A message is received at most N times during one stay in a queue, however often it's released. It
+  moves to that queue's dead-letter queue once it has had them all and it's released or its timeout
+  or delay has passed, and it's visible there at once. The only other move is a redrive, which takes
+  each of a queue's visible dead letters back to where it was sent.
+- A refused command changes nothing, though timeouts and delays that have passed still end.
 - No command stops the server by failing one of its own checks, unless a counter runs out, which
   takes at least 2^48 messages or receives. Running out of memory isn't covered.
 
 These are **proved** too:
-- The index has each message once and nothing else (src/store.stet). So `STATS` has the right counts
-  as of the latest command, and the watcher is told of each queue that has a visible message, and
-  of a time no later than the next timeout.
-- `ms_left` in src/protocol.stet, which works out `time_left`, never gives more than remains at the
-  time that it's passed, and is short by less than a millisecond. That a reply passes it the
-  answer's moment and the time of writing is only tested.
+- The index has each message once and nothing else (src/store.stet). So `STATS` and `DELAYED` have
+  the right counts as of the latest command, and `DELAYED` has the moment at which the soonest delay
+  ends. The watcher is told of each queue that has a visible message, and of a time no later than
+  the end of the next timeout or delay.
+- `ms_left` in src/protocol.stet, which works out `time_left` and `next`, never gives more than
+  remains at the time that it's passed, and is short by less than a millisecond. That a reply passes
+  it the answer's moment and the time of writing is only tested.
 - The shortcut that answers a poll without using the disk never refuses a receive that would have
   found a message.
-- A snapshot's rows are all accepted by a restore, and give back the same queues, messages, handles,
-  counts and time (src/snapshot.stet).
+- A snapshot's rows are all accepted by a restore, and give back the same queues, back-offs,
+  messages, handles, delays, counts and time (src/snapshot.stet).
 
 The proofs go by the time that a command carries, up to the year 10000, where the broker's time
 stops. They don't say that a command finishes, and they end where a request or a row is read or
-written. A restore **checks at run time** that each message's queues exist, that it isn't there
-twice and that it has a receive left if it's visible, and the server stops if not.
+written. A restore **checks at run time** that the queues of each back-off and message exist, that a
+message isn't there twice and that it has a receive left if it's visible, and the server stops if
+not.
 
 The rest is **only tested**: the order of waiting receivers, that they're woken and when they're
 told `EMPTY` or `ERR unavailable`, the clock and how it carries on after a restart or a jump of the
 date, the protocol, which error a refusal gets, which settings are refused (such as a cycle of
-dead-letter queues), the count in a redrive's reply, and that commands and snapshots reach the disk
-and come back after a restart. The tests compare the commands and the lines of receivers with plain
-models, on drawn steps. They race clients that receive, extend, delete and redrive, through
-simulated crashes, power failures and a failing disk. They check times and `EMPTY` in drawn crowds
-on a slow disk. test/run.stet fills the built server's memory, kills it and gets every message back.
+dead-letter queues), that a queue's back-off begins as `0 0`, the count in a redrive's reply, and
+that commands and snapshots reach the disk and come back after a restart. The tests compare the
+commands and the lines of receivers with plain models, on drawn steps. They race clients that
+receive, extend, release, delete and redrive, through simulated crashes, power failures and a
+failing disk. They check times and `EMPTY` in drawn crowds on a slow disk. test/run.stet fills the
+built server's memory, kills it and gets every message back. test/delays.stet releases every message
+of a full server, and times `DELAYED` with 500,000.
 
 ## How it's built
 - **main.stet** starts the server, **talk.stet** handles a connection, and **protocol.stet** has the
@@ -130,7 +213,8 @@ on a slow disk. test/run.stet fills the built server's memory, kills it and gets
 - **engine.stet** saves and runs the **commands.stet**, and keeps the server's time.
 - **broker.stet** has the rules, over **messages.stet** and **queue_policy.stet**. Its parts are
   **effects.stet**, which says what each change has to do, and **snapshot.stet**.
-- **store.stet** keeps the messages in step with their **index.stet**.
+- **store.stet** keeps the messages in step with their **index.stet**, which has the delayed ones
+  in a **delay_index.stet**.
 
 Receivers that wait take turns, so one queue serves them at about one message for each disk sync.
 While they do, a receiver that won't wait is in that line too. Other requests share their syncs.

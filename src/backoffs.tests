@@ -82,3 +82,23 @@ test "a back-off needs a queue, and one that's out of range changes nothing" {
     expect ask("operator", "BACKOFF jobs") == "OK 0 0"
   })
 }
+
+test "a job that always fails lives for as long as README.md says" {
+  with_server(() => {
+    (max_receives, life_ms) = each((5, 15_000), (10, 243_000))
+    expect ask("operator", "QUEUE dead 60000") == "OK"
+    expect ask("operator", "QUEUE jobs 30000 {max_receives} dead") == "OK"
+    expect ask("operator", "BACKOFF jobs 1000 60000") == "OK"
+    expect send("jobs", "poison") == "OK 1"
+
+    var waited_ms = 0, released = release("ann", receive("ann", "jobs"))
+    for _ in 1..max_receives {
+      retry = ask_timed("ann", "RECEIVE jobs 70000")
+      waited_ms += retry.answered_at - released.asked_at
+      released = release("ann", message_in(retry))
+    }
+
+    expect life_ms <= waited_ms < life_ms + 20 * max_receives
+    expect ask("operator", "STATS dead") == "OK 1 0 60000"
+  })
+}
