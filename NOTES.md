@@ -25,8 +25,8 @@ None.
 - A message keeps its id when it moves, and its count of receives starts again from 0. So its
   back-off starts again too, by the settings of the queue that it's now in.
 - Messages are delivered in the order of their ids, so one that comes back goes ahead of newer ones.
-- A new timeout applies from the next receive. A lower maximum at once moves the visible messages that
-  have reached it, and the hidden ones when their timeouts or delays end.
+- A new timeout applies from the next receive. A lower maximum at once moves the visible messages
+  that have reached it, and the hidden ones when their timeouts or delays end.
 - A dead-letter queue is an ordinary queue. It may have its own, and several queues may share one. A
   queue is never removed.
 - A queue has a maximum of receives only with a dead-letter queue, since otherwise a message would
@@ -41,8 +41,8 @@ None.
   disconnected, and may get no reply. One with no wait needn't. No place outlasts a shutdown.
 - A receiver that leaves the line gets `EMPTY` if the server has seen its queue empty since it
   asked, even if messages have since come for those ahead of it.
-- A change to the machine's date while the server runs doesn't affect timeouts, even after a restart,
-  once the server has had a second to save it.
+- A change to the machine's date while the server runs doesn't affect timeouts, even after a
+  restart, once the server has had a second to save it.
 - The time that the server is down counts toward timeouts, so an outage can use up a worker's last
   receive. It's measured by the machine's date, so a date that's set forward while the server is
   down ends timeouts early, and rules 2 and 7 go by that date.
