@@ -1,7 +1,9 @@
 # Notes
 
 ## Open questions about the spec
-None.
+- Should a queue be removable while a message that was sent to it is a dead letter elsewhere? For
+  now it's in use, since `REDRIVE` would have nowhere to put that message. So a batch's queue stays
+  until its dead letters have been deleted.
 
 ## Rules that must always hold
 1. A message that I sent is in exactly one queue until a worker deletes it.
@@ -18,6 +20,9 @@ None.
 9. Nobody is given a delayed message before its delay ends, even after a crash. After that, it's
    visible.
 10. Once I've released a message, my handle never works again.
+11. Once my removal of a queue is confirmed, it stays gone, even after a crash, until someone makes
+    it again.
+12. A queue that I make under a removed one's name starts afresh.
 
 ## Other rules
 - A message moves to the dead-letter queue when the timeout of its Nth receive passes, or when its
@@ -27,11 +32,15 @@ None.
 - Messages are delivered in the order of their ids, so one that comes back goes ahead of newer ones.
 - A new timeout applies from the next receive. A lower maximum at once moves the visible messages
   that have reached it, and the hidden ones when their timeouts or delays end.
-- A dead-letter queue is an ordinary queue. It may have its own, and several queues may share one. A
-  queue is never removed.
+- A dead-letter queue is an ordinary queue. It may have its own, and several queues may share one.
+- A queue is in use, and can't be removed, while it has a message, while another queue names it for
+  dead letters, or while a message that was sent to it is a dead letter in any other queue.
+- A receiver that's waiting when its queue is removed gets `ERR no_queue`. If the name is made again
+  before it's told, it either gets that or goes on waiting in the new queue, with its place in line.
 - A queue has a maximum of receives only with a dead-letter queue, since otherwise a message would
   have nowhere to go.
-- There's no sign-in. Anyone who can connect can send, receive and change a queue's settings.
+- There's no sign-in. Anyone who can connect can send, receive and change a queue's settings,
+  and can remove a queue that's not in use.
 - A timed-out handle still deletes, extends and releases, until its message is received again, is
   released or moves to another queue.
 - A handle works on any connection. A worker that disconnects keeps its message until the timeout.
@@ -51,9 +60,9 @@ None.
 - A delay goes through restarts and changes of the date as a timeout does, so rule 9 goes by that
   date too. A send's delay starts once its whole body has arrived.
 - When memory is full, `SEND` and `QUEUE` are refused and the other requests go on, including
-  `RELEASE` and `BACKOFF`. Connections take memory too, so a full server with very many of them may
-  reset some.
-- A full disk refuses every change, including a receive, a release and a delete, until someone makes
-  room. Meanwhile `STATS` goes on counting a message as hidden after its timeout or delay, and
-  `DELAYED` goes on counting it too, with 0 for the time.
+  `RELEASE`, `BACKOFF` and `REMOVE`. Connections take memory too, so a full server with very many of
+  them may reset some.
+- A full disk refuses every change, including a receive, a release, a delete and a removal, until
+  someone makes room. Meanwhile `STATS` goes on counting a message as hidden after its timeout or
+  delay, and `DELAYED` goes on counting it too, with 0 for the time.
 - A client may be silent for 15 minutes between requests, and has 60 seconds to send one.
