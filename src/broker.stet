@@ -8,6 +8,7 @@ import uuid { Uuid }
 import server/state_machine
 import ./messages { Body, Handle, Message, MessageId, QueueId }
 import ./queue_policy { Backoff, Delay, Policy, QueueName, ReceiveLimit, Timeout, no_backoff }
+import ./queues { Queues }
 import ./refusal { Refusal }
 import ./store { Store, keeps_others }
 
@@ -17,11 +18,8 @@ const max_queues = 10_000
 // message that was received there wouldn't be hidden at all.
 const end_of_time = Moment.from_seconds(253_402_300_800)
 
-// A queue's id is its position, as none is ever removed.
-pub type Policies = Map<QueueName, Policy>
-
 pub type Broker {
-  pub readonly policies: Policies = Map(),
+  pub readonly queues: Queues = Queues.new(),
   backoffs: Map<QueueId, Backoff> = Map(),  // A queue is only here once it's been given one.
   store: Store = Store.new(),
   pub readonly last_id: MessageId = MessageId(0),
@@ -31,11 +29,11 @@ pub type Broker {
 }
   // **One queue.** Each message is stored once, under its own id, and is in a queue that exists.
   claim every id, message in @store.messages {
-    message.id == id and is_known(message, @last_id, @policies.size)
+    message.id == id and is_known(message, @last_id, @queues)
   }
 
   // Only a queue that exists has a back-off, so a new one begins with none.
-  claim every queue, _ in @backoffs { 0 <= Int(queue) < @policies.size }
+  claim every queue, _ in @backoffs { @queues.by_id.has(queue) }
 
   // **Timeouts.** A message is on offer exactly when its timeout or its delay has passed.
   claim every id, message in @store.messages {
@@ -45,14 +43,14 @@ pub type Broker {
   claim @now <= end_of_time
 
   // **At most N times.** One that's on offer has a receive left.
-  claim offers_none_spent(@store, @policies)
+  claim offers_none_spent(@store, @queues)
 
   // No queue takes its own dead letters.
-  claim has_no_own_dead_letters(@policies)
+  claim has_no_own_dead_letters(@queues)
 
   // Each dead-letter queue exists. That isn't so partway through a restore.
   claim every method except [restore] {
-    if is_whole(old @policies) { is_whole(@policies) }
+    if is_whole(old @queues) { is_whole(@queues) }
   }
 
   // **Nothing is lost.** Only a delete removes a message, and each receive stays counted.
@@ -79,7 +77,7 @@ pub type Broker {
   claim every method except [redrive, restore] {
     every id, was in old @store.messages {
       if @store.messages.get(id) is some(message) and message.queue != was.queue {
-        limit_reached(was, @policies) is some(limit) and @is_in(message, limit.dead_letter_queue)
+        limit_reached(was, @queues) is some(limit) and @is_in(message, limit.dead_letter_queue)
       }
     }
   }
@@ -91,25 +89,23 @@ pub type Broker {
   claim every method except [advance_to, restore] { @now == old @now }
 
 // Whether a message's id has been issued, and its queues exist.
-fn is_known(message: Message, last_id: MessageId, queue_count: Size) -> Bool {
-  message.id <= last_id
-    and 0 <= Int(message.queue) < queue_count
-    and 0 <= Int(message.home) < queue_count
+fn is_known(message: Message, last_id: MessageId, queues: Queues) -> Bool {
+  message.id <= last_id and queues.by_id.has(message.queue) and queues.by_id.has(message.home)
 }
 
-pub spec fn is_whole(policies: Policies) -> Bool {
-  every _, policy in policies {
-    if policy.limit is some(limit) { policies.has(limit.dead_letter_queue) }
+pub spec fn is_whole(queues: Queues) -> Bool {
+  every _, queue in queues.by_id {
+    if queue.policy.limit is some(limit) { queues.has(limit.dead_letter_queue) }
   }
 }
 
-spec fn has_no_own_dead_letters(policies: Policies) -> Bool {
-  every name, policy in policies { policy.limit?.dead_letter_queue != name }
+spec fn has_no_own_dead_letters(queues: Queues) -> Bool {
+  every _, queue in queues.by_id { queue.policy.limit?.dead_letter_queue != queue.name }
 }
 
-spec fn offers_none_spent(store: Store, policies: Policies) -> Bool {
+spec fn offers_none_spent(store: Store, queues: Queues) -> Bool {
   every id, message in store.messages {
-    if store.is_offered(id) { limit_reached(message, policies) is none }
+    if store.is_offered(id) { limit_reached(message, queues) is none }
   }
 }
 
@@ -161,20 +157,20 @@ spec fn keeps_delayed(
 }
 
 pub fn Broker.new() -> Broker {
-  claim result.policies.is_empty()
+  claim result.queues.by_id.is_empty()
     and result.backoffs.is_empty()
     and result.store.messages.is_empty()
 
   Broker {}
 }
 
-fn Broker.find_queue(self, name: QueueName) -> QueueId? { QueueId(try @policies.position(name)) }
+fn Broker.find_queue(self, name: QueueName) -> QueueId? { @queues.ids.get(name) }
 
 fn Broker.queue_named(self, name: QueueName) -> QueueId {
   @find_queue(name) else fail Refusal.no_queue
 }
 
-fn Broker.policy_of(self, queue: QueueId) -> Policy { @policies.value_at(Int(queue)) }
+fn Broker.policy_of(self, queue: QueueId) -> read Policy { @queues.by_id[queue].policy }
 
 fn Broker.backoff_of(self, queue: QueueId) -> Backoff { @backoffs.get(queue) else no_backoff }
 
@@ -189,15 +185,15 @@ pub fn Broker.advance_to(edit self, now: Moment) {
     invariant every id, _ in @store.messages { (old @store.messages).has(id) }
     invariant every id, was in old @store.messages {
       if @store.is_offered(id) {
-        was.visible_at <= @now and @store.messages.get(id) == settled(was, @policies, @now)
+        was.visible_at <= @now and @store.messages.get(id) == settled(was, @queues, @now)
       } else {
         @store.messages.get(id) == was
       }
     }
 
-    invariant offers_none_spent(@store, @policies)
+    invariant offers_none_spent(@store, @queues)
 
-    offer(edit @store, due, @policies, @now)
+    offer(edit @store, due, @queues, @now)
   }
 }
 
@@ -206,26 +202,26 @@ pub fn Broker.note_date_offset(edit self, offset: Duration) { @date_offset = off
 
 // Offers a message that nobody holds to its queue's workers, or to the dead-letter queue's if it
 // has had all its receives.
-fn offer(edit store: Store, id: MessageId, policies: Policies, now: Moment) {
+fn offer(edit store: Store, id: MessageId, queues: Queues, now: Moment) {
   proved require store.messages.get(id) is some(due)
     and due.visible_at <= now
-    and 0 <= Int(due.queue) < policies.size
-  proved require has_no_own_dead_letters(policies)
-  claim store.messages.get(id) == settled((old store).messages[id], policies, now)
-  claim store.is_offered(id) and limit_reached(store.messages[id], policies) is none
+    and queues.by_id.has(due.queue)
+  proved require has_no_own_dead_letters(queues)
+  claim store.messages.get(id) == settled((old store).messages[id], queues, now)
+  claim store.is_offered(id) and limit_reached(store.messages[id], queues) is none
   claim keeps_others(old store, store, id)
 
   var message = store.messages[id]
-  if dead_letter_queue_for(message, policies) is some(queue) { message.move_to(queue, now) }
+  if dead_letter_queue_for(message, queues) is some(queue) { message.move_to(queue, now) }
   store.put(message, now)
 }
 
 // Returns none while the message has receives left.
-fn dead_letter_queue_for(message: Message, policies: Policies) -> QueueId? {
-  policy = policies.value_at(Int(message.queue))
+fn dead_letter_queue_for(message: Message, queues: Queues) -> QueueId? {
+  policy = queues.by_id[message.queue].policy
   limit = try policy.limit
   if policy.allows_another_receive(message.receives) { return none }
-  QueueId(policies.position(limit.dead_letter_queue) else dead_letter_queue_is_missing())
+  queues.ids.get(limit.dead_letter_queue) else dead_letter_queue_is_missing()
 }
 
 fn dead_letter_queue_is_missing() -> never { panic("a dead-letter queue is checked as it's named") }
@@ -247,14 +243,14 @@ pub fn Broker.outlook(self) -> Outlook {
     now: @now,
     date_offset: @date_offset,
     next_timeout: @store.next_timeout().map(((until, _)) => until),
-    stocked_queues: @store.stocked_queues().map(queue => @policies.key_at(Int(queue))),
+    stocked_queues: @store.stocked_queues().map(queue => @queues.by_id[queue].name),
   }
 }
 
 // ## Producers
 
 pub fn Broker.send(edit self, name: QueueName, body: Body, delay: Delay = 0s) -> MessageId {
-  claim succeeds == old @policies.has(name)
+  claim succeeds == old @queues.has(name)
   claim if succeeds {
     is_send(old self, self, name, body, delay, result)
   } else {
@@ -284,14 +280,13 @@ pub fn Broker.receive(edit self, name: QueueName, secret: Uuid) -> Delivery {
   }
 
   // **At most N times.**
-  claim if succeeds and @policies[name].limit is some(limit) {
+  claim if succeeds and @queues.policy(name)?.limit is some(limit) {
     result.receives <= limit.max_receives
   }
 
   id = @oldest_visible(name)
-  policy = @policies[name]
   var message = @store.messages[id]
-  handle = message.receive(policy, @now, secret)
+  handle = message.receive(@policy_of(message.queue), @now, secret)
   @store.put(message, @now)
   Delivery {
     handle,
@@ -340,7 +335,7 @@ pub fn Broker.release(edit self, handle: Handle, delay: Delay?) {
 
   @check_handle(handle)
   var message = @store.messages[handle.message]
-  if dead_letter_queue_for(message, @policies) is some(queue) {
+  if dead_letter_queue_for(message, @queues) is some(queue) {
     message.release(0s, @now)  // A delay is for a retry, and there won't be one.
     message.move_to(queue, @now)
   } else {
@@ -360,11 +355,11 @@ pub fn Broker.configure(edit self, name: QueueName, policy: Policy) {
     identical(self, old self)
   }
 
-  if @policies.size >= max_queues and not @policies.has(name) { fail Refusal.too_many_queues }
+  if @queues.by_id.size >= max_queues and not @queues.has(name) { fail Refusal.too_many_queues }
   if policy.limit is some(limit) { @check_dead_letter_queue(name, limit.dead_letter_queue) }
   existing = @find_queue(name)
-  previous = @policies.put(name, policy)
-  prove has_no_own_dead_letters(@policies)
+  previous = @queues.set_policy(name, policy)
+  prove has_no_own_dead_letters(@queues)
 
   // A message may already have had all the receives that a new limit allows.
   if existing is some(queue) and previous?.limit != policy.limit {
@@ -374,14 +369,14 @@ pub fn Broker.configure(edit self, name: QueueName, policy: Policy) {
       invariant every id, was in old @store.messages {
         @store.is_offered(id) == (was.visible_at <= @now)
           and if offered[..done].has(id) {
-            @store.messages.get(id) == settled(was, @policies, @now)
-              and limit_reached(@store.messages[id], @policies) is none
+            @store.messages.get(id) == settled(was, @queues, @now)
+              and limit_reached(@store.messages[id], @queues) is none
           } else {
             @store.messages.get(id) == was
           }
       }
 
-      offer(edit @store, next, @policies, @now)
+      offer(edit @store, next, @queues, @now)
     }
   }
 }
@@ -389,15 +384,15 @@ pub fn Broker.configure(edit self, name: QueueName, policy: Policy) {
 // In a cycle of dead-letter queues, a bad message would be received forever.
 fn Broker.check_dead_letter_queue(self, queue: QueueName, dead_letter_queue: QueueName) {
   claim if succeeds {
-    dead_letter_queue != queue and @policies.has(dead_letter_queue)
+    dead_letter_queue != queue and @queues.has(dead_letter_queue)
   }
 
   var next = dead_letter_queue
   while next != queue {
     invariant next == dead_letter_queue
-      or (dead_letter_queue != queue and @policies.has(dead_letter_queue))
+      or (dead_letter_queue != queue and @queues.has(dead_letter_queue))
 
-    policy = @policies.get(next) else fail Refusal.no_dead_letter_queue
+    policy = @queues.policy(next) else fail Refusal.no_dead_letter_queue
     limit = policy.limit else return
     next = limit.dead_letter_queue
   }
@@ -406,7 +401,7 @@ fn Broker.check_dead_letter_queue(self, queue: QueueName, dead_letter_queue: Que
 }
 
 pub fn Broker.set_backoff(edit self, name: QueueName, backoff: Backoff) {
-  claim succeeds == old @policies.has(name)
+  claim succeeds == old @queues.has(name)
   claim if succeeds {
     is_backoff_change(old self, self, name, backoff)
   } else {
@@ -425,7 +420,7 @@ pub fn Broker.backoff(self, name: QueueName) -> Backoff? {
 // Moves a queue's dead letters back to where they were sent, and returns how many moved. One that's
 // hidden stays, since someone is working on it.
 pub fn Broker.redrive(edit self, name: QueueName) -> Size {
-  claim succeeds == old @policies.has(name)
+  claim succeeds == old @queues.has(name)
   claim if succeeds { is_redrive(old self, self, name) } else { identical(self, old self) }
 
   queue = @queue_named(name)

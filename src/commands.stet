@@ -102,7 +102,7 @@ pub fn execute(edit state: Broker, command: Command) -> Answer {
       and state.message(delivery.handle.message) is some(message)
       and message.visible_at > state.now
       and command.action is :receive(queue, _)
-      and state.policies.get(queue) is some(policy)
+      and state.queues.policy(queue) is some(policy)
       and (policy.limit is none
         or policy.limit is some(limit) and delivery.receives <= limit.max_receives)
   }
@@ -111,12 +111,13 @@ pub fn execute(edit state: Broker, command: Command) -> Answer {
   // missing if the state weren't whole. A new or restored one is, and each command keeps it so.
   claim never panics except [
     messages.next_id,
+    messages.next_queue_id,
     messages.one_more,
     sorted.SortedMap.count_one_more,
     broker.dead_letter_queue_is_missing,
   ]
-  claim before broker.dead_letter_queue_is_missing() { not broker.is_whole((old state).policies) }
-  claim if broker.is_whole((old state).policies) { broker.is_whole(state.policies) }
+  claim before broker.dead_letter_queue_is_missing() { not broker.is_whole((old state).queues) }
+  claim if broker.is_whole((old state).queues) { broker.is_whole(state.queues) }
 
   state.advance_to(command.now)
   state.note_date_offset(command.date_offset)
@@ -184,7 +185,7 @@ spec fn must_accept(state: Broker, action: Action) -> Bool? {
   match action {
     :configure(_, _) => none
     :send(queue, _) | :send_after(queue, _, _) | :set_backoff(queue, _) | :redrive(queue) =>
-      state.policies.has(queue)
+      state.queues.has(queue)
     :receive(queue, _) => state.has_visible(queue)
     :delete(handle) | :extend(handle, _) | :release(handle, _) => state.is_latest(handle)
     :pass_time => true

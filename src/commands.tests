@@ -137,6 +137,29 @@ test "a snapshot keeps large bodies apart, and a queue that's older than its dea
   expect restored.receive("dead", uuid.nil).body == held.body
 }
 
+test "a snapshot's queues keep their ids, whether the rows give them or not" {
+  (dead, jobs, mail) = (Policy { timeout: 1s }, Policy { timeout: 2s }, Policy { timeout: 3s })
+  backoff = Backoff { first: 10ms, longest: 20ms }
+  id = messages.QueueId(each(1, 7))
+  var state = Broker.new()
+  for row in [
+    broker.Row.header(MessageId(1), Moment.epoch()),
+    :queue("dead", dead),
+    if Int(id) == 1 { :queue("jobs", jobs) } else { :queue_with_id(id, "jobs", jobs) },
+    :backoff(id, backoff),
+    :message(Message(MessageId(1), Frozen.of(List<u8>()), id, Moment.epoch())),
+  ] {
+    state.restore(row)
+  }
+
+  state.configure("mail", mail)
+  state = through_snapshot(state)
+  expect state.stats("dead") == Stats { visible: 0, hidden: 0, policy: dead }
+  expect state.stats("jobs") == Stats { visible: 1, hidden: 0, policy: jobs }
+  expect state.stats("mail") == Stats { visible: 0, hidden: 0, policy: mail }
+  expect state.backoff("jobs") == backoff and state.backoff("mail") == queue_policy.no_backoff
+}
+
 fn run_at(edit state: Broker, ms: Int, action: Action) -> Answer {
   execute(edit state, Command { now: Moment.from_ms(ms), action })
 }

@@ -5,7 +5,7 @@ part of broker
 pub spec fn Broker.message(self, id: MessageId) -> Message? { @store.messages.get(id) }
 
 pub spec fn Broker.is_in(self, message: Message, name: QueueName) -> Bool {
-  @policies.position(name) == Int(message.queue)
+  @queues.ids.get(name) == message.queue
 }
 
 pub spec fn Broker.is_visible_in(self, message: Message, name: QueueName) -> Bool {
@@ -25,30 +25,29 @@ pub spec fn Broker.is_latest(self, handle: Handle) -> Bool {
 }
 
 // The limit that a message has reached in its queue, if it has had all its receives there.
-spec fn limit_reached(message: Message, policies: Policies) -> ReceiveLimit? {
-  if not (0 <= Int(message.queue) < policies.size) { return none }
-  limit = try policies.value_at(Int(message.queue)).limit
+spec fn limit_reached(message: Message, queues: Queues) -> ReceiveLimit? {
+  limit = try queues.by_id.get(message.queue)?.policy.limit
   if message.receives >= limit.max_receives { limit } else { none }
 }
 
 // The message as it has to be at `now`. Once its last timeout has passed, it's a dead letter.
-spec fn settled(message: Message, policies: Policies, now: Moment) -> Message {
+spec fn settled(message: Message, queues: Queues, now: Moment) -> Message {
   if message.visible_at > now { return message }
-  limit = limit_reached(message, policies) else return message
-  queue = policies.position(limit.dead_letter_queue) else return message
-  message.moved_to(QueueId(queue))
+  limit = limit_reached(message, queues) else return message
+  queue = queues.ids.get(limit.dead_letter_queue) else return message
+  message.moved_to(queue)
 }
 
 // The only change to the messages is that dead letters have moved.
 spec fn only_settles(before: Broker, after: Broker) -> Bool {
   after.last_id == before.last_id and every id: MessageId {
-    after.message(id) == before.message(id).map(was => settled(was, after.policies, after.now))
+    after.message(id) == before.message(id).map(was => settled(was, after.queues, after.now))
   }
 }
 
 spec fn keeps_settings(before: Broker, after: Broker) -> Bool {
   after.now == before.now
-    and identical(after.policies, before.policies)
+    and identical(after.queues, before.queues)
     and identical(after.backoffs, before.backoffs)
 }
 
@@ -60,7 +59,7 @@ spec fn changes_only(before: Broker, after: Broker, id: MessageId) -> Bool {
 // Time moves on, and each message whose last timeout has passed goes to its dead-letter queue.
 pub spec fn is_advance(before: Broker, after: Broker, now: Moment) -> Bool {
   after.now == max(before.now, min(now, end_of_time))
-    and identical(after.policies, before.policies)
+    and identical(after.queues, before.queues)
     and identical(after.backoffs, before.backoffs)
     and only_settles(before, after)
 }
@@ -107,7 +106,7 @@ pub spec fn is_receive(
     and message.handle == delivery.handle
     and delivery.handle.serial > was.handles_issued
     and delivery.handle.secret == secret
-    and before.policies.get(name)?.timeout == message.visible_at - before.now
+    and before.queues.policy(name)?.timeout == message.visible_at - before.now
     and delivery.hidden_until == message.visible_at
     and message.receives == was.receives + 1
     and delivery.receives == message.receives
@@ -138,7 +137,7 @@ pub spec fn is_release(before: Broker, after: Broker, handle: Handle, delay: Del
   changes_only(before, after, handle.message)
     and before.message(handle.message) is some(was)
     and after.message(handle.message) is some(message)
-    and if limit_reached(was, before.policies) is some(limit) {
+    and if limit_reached(was, before.queues) is some(limit) {
       after.is_in(message, limit.dead_letter_queue)
         and message == was.released_until(before.now).moved_to(message.queue)
     } else {
@@ -162,13 +161,11 @@ pub spec fn is_configuration(
 ) -> Bool {
   after.now == before.now
     and identical(after.backoffs, before.backoffs)
-    and after.policies.get(name) == policy
+    and after.queues.policy(name) == policy
     and every other: QueueName {
-      other == name or after.policies.get(other) == before.policies.get(other)
+      other == name or after.queues.policy(other) == before.queues.policy(other)
     }
-    and every other, _ in before.policies {
-      after.policies.position(other) == before.policies.position(other)
-    }
+    and every other, id in before.queues.ids { after.queues.ids.get(other) == id }
     and only_settles(before, after)
 }
 
@@ -180,11 +177,11 @@ pub spec fn is_backoff_change(
   backoff: Backoff,
 ) -> Bool {
   after.now == before.now
-    and identical(after.policies, before.policies)
+    and identical(after.queues, before.queues)
     and identical(after.store, before.store)
     and after.has_backoff(name, backoff)
     and every other: QueueId {
-      before.policies.position(name) == Int(other)
+      before.queues.ids.get(name) == other
         or after.backoffs.get(other) == before.backoffs.get(other)
     }
 }
@@ -205,22 +202,22 @@ pub spec fn is_redrive(before: Broker, after: Broker, name: QueueName) -> Bool {
 
 // The counts are those of the queue's own messages.
 pub spec fn Broker.has_stats(self, name: QueueName, stats: Stats?) -> Bool {
-  found = stats else return not @policies.has(name)
+  found = stats else return not @queues.has(name)
   all = @store.messages.values()
-  @policies.get(name) == found.policy
+  @queues.policy(name) == found.policy
     and found.visible == all.count(message => @is_visible_in(message, name))
     and found.visible + found.hidden == all.count(message => @is_in(message, name))
 }
 
 pub spec fn Broker.has_backoff(self, name: QueueName, backoff: Backoff?) -> Bool {
-  queue = @policies.position(name) else return backoff is none
-  backoff == (@backoffs.get(QueueId(queue)) else no_backoff)
+  queue = @queues.ids.get(name) else return backoff is none
+  backoff == (@backoffs.get(queue) else no_backoff)
 }
 
 // The count is of the queue's own delayed messages, and the time is when the first of them is due.
 pub spec fn Broker.has_delays(self, name: QueueName, delays: Delays?) -> Bool {
-  found = delays else return not @policies.has(name)
-  @policies.has(name)
+  found = delays else return not @queues.has(name)
+  @queues.has(name)
     and found.count == @store.messages.values().count(message => @is_delayed_in(message, name))
     and (found.soonest_end is none or any _, message in @store.messages {
       @is_delayed_in(message, name) and found.soonest_end == message.visible_at

@@ -6,9 +6,11 @@ import ./queue_policy { Delay, Policy, Timeout }
 // Ids count from 1, so a lower one belongs to an older message.
 pub type MessageId = distinct Int
 
-// These two panic at 2^56 or beyond, which no run reaches. They have names so that a claim can
+// These three panic at 2^56 or beyond, which no run reaches. They have names so that a claim can
 // allow that and no other panic.
 pub fn next_id(id: MessageId) -> MessageId { MessageId(Int(id) + 1) }
+
+pub fn next_queue_id(id: QueueId) -> QueueId { QueueId(Int(id) + 1) }
 
 pub fn one_more(count: Size) -> Size { count + 1 }
 

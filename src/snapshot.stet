@@ -8,11 +8,12 @@ const max_piece_size = 64 << 10
 pub type Row =
   | header(last_id: MessageId, now: Moment)
   | date_offset(Duration)  // It's left out if it's 0, as builds without this row can't skip it.
-  | queue(name: QueueName, policy: Policy)
+  | queue(name: QueueName, policy: Policy)  // Its id is the number of queues before it.
   | message(Message)
   | body_piece(List<u8>)
   | message_without_body(Message)  // Its body is in the pieces just before it.
   | backoff(queue: QueueId, backoff: Backoff)
+  | queue_with_id(id: QueueId, name: QueueName, policy: Policy)
 
 pub Row is Bytes
 
@@ -37,10 +38,15 @@ fn Broker.row_after(self, edit saved: Progress) -> Row? {
     return :date_offset(@date_offset)
   }
 
-  if saved.queues < @policies.size {
+  if saved.queues < @queues.by_id.size {
     at = saved.queues
     saved.queues += 1
-    return :queue(@policies.key_at(at), @policies.value_at(at))
+    id = @queues.by_id.key_at(at)
+    queue = @queues.by_id.value_at(at)
+
+    // Earlier builds can only read the first kind of row, so it's used wherever it will do.
+    if Int(id) == at { return :queue(queue.name, queue.policy) }
+    return :queue_with_id(id, queue.name, queue.policy)
   }
 
   if saved.backoffs < @backoffs.size {
@@ -79,7 +85,8 @@ pub Broker is state_machine.InRows {
         @now = now
       }
       :date_offset(offset) => @date_offset = offset
-      :queue(name, policy) => @policies[name] = policy
+      :queue(name, policy) => @queues.add(QueueId(@queues.by_id.size), name, policy)
+      :queue_with_id(id, name, policy) => @queues.add(id, name, policy)
       :backoff(queue, backoff) => @backoffs[queue] = backoff
       :message(message) => @store.put(message, @now)
       :body_piece(piece) => @body_being_restored.extend(piece)
@@ -96,14 +103,19 @@ pub Broker is state_machine.InRows {
 fn Broker.can_restore(self, row: Row) -> Bool {
   match row {
     :header(_, now) => @store.messages.is_empty() and now <= end_of_time
-    :queue(name, policy) => not @policies.has(name) and policy.limit?.dead_letter_queue != name
-    :backoff(queue, _) => 0 <= Int(queue) < @policies.size
+    :queue(name, policy) => @can_restore_queue(QueueId(@queues.by_id.size), name, policy)
+    :queue_with_id(id, name, policy) => @can_restore_queue(id, name, policy)
+    :backoff(queue, _) => @queues.by_id.has(queue)
     :message(message) | :message_without_body(message) => not @store.messages.has(message.id)
-      and is_known(message, @last_id, @policies.size)
+      and is_known(message, @last_id, @queues)
       and (not message.is_visible(@now)
         or @policy_of(message.queue).allows_another_receive(message.receives))
     :date_offset(_) | :body_piece(_) => true
   }
+}
+
+fn Broker.can_restore_queue(self, id: QueueId, name: QueueName, policy: Policy) -> Bool {
+  not @queues.by_id.has(id) and not @queues.has(name) and policy.limit?.dead_letter_queue != name
 }
 
 // ## The round trip
@@ -112,10 +124,10 @@ fn Broker.can_restore(self, row: Row) -> Bool {
 // claims: the restore accepts every row, and nothing is lost or changed.
 pub fn Broker.through_snapshot(self) -> Broker {
   claim result.now == @now and result.date_offset == @date_offset and result.last_id == @last_id
-  claim identical(result.policies.entry_list(), @policies.entry_list())
+  claim identical(result.queues.by_id.entry_list(), @queues.by_id.entry_list())
   claim identical(result.backoffs.entry_list(), @backoffs.entry_list())
   claim identical(result.store.messages.entry_list(), @store.messages.entry_list())
-  claim if is_whole(@policies) { is_whole(result.policies) }
+  claim if is_whole(@queues) { is_whole(result.queues) }
   claim terminates
   claim never panics except [messages.one_more, sorted.SortedMap.count_one_more]
 
@@ -125,7 +137,7 @@ pub fn Broker.through_snapshot(self) -> Broker {
     decreases (
       Int(not saved.has_header),
       Int(saved.date_offset != @date_offset),
-      @policies.size - saved.queues,
+      @queues.by_id.size - saved.queues,
       @backoffs.size - saved.backoffs,
       @store.messages.size - saved.messages,
       (1 << 56) - saved.body_bytes,
@@ -139,7 +151,7 @@ pub fn Broker.through_snapshot(self) -> Broker {
 }
 
 spec fn is_restored_so_far(whole: Broker, part: Broker, saved: Progress) -> Bool {
-  queues = whole.policies.entry_list()
+  queues = whole.queues.by_id.entry_list()
   backoffs = whole.backoffs.entry_list()
   all = whole.store.messages.entry_list()
   saved.queues <= queues.size
@@ -152,7 +164,7 @@ spec fn is_restored_so_far(whole: Broker, part: Broker, saved: Progress) -> Bool
       saved.queues == 0 and saved.backoffs == 0 and saved.messages == 0 and saved.body_bytes == 0
     })
     and (saved.queues == queues.size or (saved.messages == 0 and saved.body_bytes == 0))
-    and identical(part.policies.entry_list(), queues[..saved.queues])
+    and identical(part.queues.by_id.entry_list(), queues[..saved.queues])
     and identical(part.backoffs.entry_list(), backoffs[..saved.backoffs])
     and identical(part.store.messages.entry_list(), all[..saved.messages])
     and part.body_being_restored.size == saved.body_bytes
