@@ -83,7 +83,12 @@ pub type Broker {
   }
 
   // Nothing else changes a back-off, not even a new policy for its queue.
-  claim every method except [set_backoff, restore] { identical(@backoffs, old @backoffs) }
+  claim every method except [set_backoff, remove_queue, restore] {
+    identical(@backoffs, old @backoffs)
+  }
+
+  // **Removals.** No other change makes a queue or removes one.
+  claim every method except [configure, remove_queue, restore] { identical(@queues, old @queues) }
 
   // Only `advance_to` moves the time that those rules go by.
   claim every method except [advance_to, restore] { @now == old @now }
@@ -398,6 +403,16 @@ fn Broker.check_dead_letter_queue(self, queue: QueueName, dead_letter_queue: Que
   }
 
   fail Refusal.dead_letter_cycle
+}
+
+pub fn Broker.remove_queue(edit self, name: QueueName) {
+  claim succeeds == (old self).is_unused(name)
+  claim if succeeds { is_removal(old self, self, name) } else { identical(self, old self) }
+
+  queue = @queue_named(name)
+  if @store.refers_to(queue) or @queues.is_dead_letter_queue(name) { fail Refusal.in_use }
+  @backoffs.swap_remove(queue)
+  @queues.remove(queue)
 }
 
 pub fn Broker.set_backoff(edit self, name: QueueName, backoff: Backoff) {

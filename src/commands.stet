@@ -26,6 +26,7 @@ pub type Action =
   | send_after(queue: QueueName, body: Body, delay: Delay)
   | release(handle: Handle, delay: Delay?)
   | set_backoff(queue: QueueName, backoff: Backoff)
+  | remove(queue: QueueName)
 
 pub type Answer =
   | done
@@ -156,6 +157,10 @@ pub fn execute(edit state: Broker, command: Command) -> Answer {
       state.set_backoff(queue, backoff)
       :done
     }
+    :remove(queue) => {
+      state.remove_queue(queue)
+      :done
+    }
     :redrive(queue) => :moved(state.redrive(queue))
     :pass_time => :done
   }
@@ -188,6 +193,7 @@ spec fn must_accept(state: Broker, action: Action) -> Bool? {
       state.queues.has(queue)
     :receive(queue, _) => state.has_visible(queue)
     :delete(handle) | :extend(handle, _) | :release(handle, _) => state.is_latest(handle)
+    :remove(queue) => state.is_unused(queue)
     :pass_time => true
   }
 }
@@ -207,6 +213,7 @@ spec fn is_outcome(before: Broker, after: Broker, action: Action, answer: Answer
     :release(handle, delay) => answer is :done and broker.is_release(before, after, handle, delay)
     :set_backoff(queue, backoff) =>
       answer is :done and broker.is_backoff_change(before, after, queue, backoff)
+    :remove(queue) => answer is :done and broker.is_removal(before, after, queue)
     :redrive(queue) => answer is :moved(_) and broker.is_redrive(before, after, queue)
     :pass_time => answer is :done and identical(after, before)
   }
@@ -233,6 +240,7 @@ pub fn may_grow(command: Command) -> Bool {
   match command.action {
     :configure(_, _) | :send(_, _) | :send_after(_, _, _) => true
     :receive(_, _) | :delete(_) | :extend(_, _) | :release(_, _) | :redrive(_) | :pass_time => false
+    :remove(_) => false
     :set_backoff(_, _) => false  // It takes a few bytes, once for each queue.
   }
 }

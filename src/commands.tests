@@ -22,7 +22,7 @@ fn random_delay(edit rng: Rng) -> Int? {
 fn random_step(edit rng: Rng, expected: Model) -> Step {
   (queue, timeout) = (random_queue(edit rng), 1 + rng.below(6))
   (id, serial) = random_handle(edit rng, expected)
-  match rng.below(31) {
+  match rng.below(33) {
     0 => :configure(queue, Rules { timeout })
     1..=3 => {
       max_receives = 1 + rng.below(3)
@@ -40,6 +40,7 @@ fn random_step(edit rng: Rng, expected: Model) -> Step {
       :set_backoff(queue, first, first + rng.below(8))
     }
     21 => :backoff(queue)
+    22..=23 => :remove(queue)
     else => :receive(queue)
   }
 }
@@ -49,6 +50,7 @@ fn optional_word(number: Int?) -> Text { number.map(given => " {given}") else ""
 fn request_line(step: Step) -> Text {
   match step {
     :configure(queue, rules) => "QUEUE {queue} {rules_text(rules)}"
+    :remove(queue) => "REMOVE {queue}"
     :set_backoff(queue, first, longest) => "BACKOFF {queue} {first} {longest}"
     :backoff(queue) => "BACKOFF {queue}"
     :send(queue, body, delay) => "SEND {queue} {body.size}{optional_word(delay)}"
@@ -66,6 +68,7 @@ fn request_line(step: Step) -> Text {
 fn reply_to(edit state: Broker, step: Step, now: Moment, lag: Duration) -> protocol.Reply {
   action: Action = match protocol.parse(request_line(step)) else panic("each step is well formed") {
     :configure(queue, policy) => :configure(queue, policy)
+    :remove(queue) => :remove(queue)
     :set_backoff(queue, backoff) => :set_backoff(queue, backoff)
     :backoff(queue) =>
       return protocol.backoff_reply(state.backoff(queue) else fail refusal.Refusal.no_queue)
@@ -102,12 +105,12 @@ fn through_snapshot(state: Broker) -> Broker {
   restored
 }
 
-test "the commands agree with the model, with or without snapshots between them" (seed: u32) {
+fn compare_with_model(seed: u32, next_step: fn(edit Rng, Model) -> Step) {
   var rng = random.new(seed), state = Broker.new(), expected = Model {}
   for _ in 0..200 {
     expected.now += rng.below(2)
     if rng.below(20) == 0 { state = through_snapshot(state) }
-    step = random_step(edit rng, expected)
+    step = next_step(edit rng, expected)
     lag = rng.below(2) * rng.below(8)
     reply = reply_to(edit state, step, Moment.from_ms(expected.now), 1ms * lag) catch e {
       protocol.refusal_reply(e)
@@ -116,6 +119,27 @@ test "the commands agree with the model, with or without snapshots between them"
     text = if reply.body is some(body) { "{reply.line}{body.utf8_lossy()}\n" } else { reply.line }
     expect text == "{expected.run(step, lag)}\n"
   }
+}
+
+test "the commands agree with the model, with or without snapshots between them" (seed: u32) {
+  compare_with_model(seed, random_step)
+}
+
+// Keeps to one message at a time, so that queues are often out of use.
+fn random_quiet_step(edit rng: Rng, expected: Model) -> Step {
+  match rng.below(8) {
+    0 => :remove(random_queue(edit rng))
+    1 => :configure(random_queue(edit rng), Rules { timeout: 1 })
+    else => {
+      step = random_step(edit rng, expected)
+      item = expected.items.first() else return step
+      if step is :send(_, _, _) { :delete(item.id, item.serial) } else { step }
+    }
+  }
+}
+
+test "the commands agree with the model while queues come and go" (seed: u32) {
+  compare_with_model(seed, random_quiet_step)
 }
 
 test "a snapshot keeps large bodies apart, and a queue that's older than its dead-letter queue" {
@@ -179,6 +203,16 @@ test "there can be 10,000 queues, and their policies can still be changed" {
   for i in 0..10_000 { state.configure("queue-{i}", policy) }
   expect state.configure("another", policy) fails :too_many_queues
   state.configure("queue-0", Policy { timeout: 2s })
+}
+
+test "a removed queue doesn't count toward the 10,000" {
+  var state = Broker.new()
+  policy = Policy { timeout: 1s }
+  for i in 1..=10_000 { state.configure("run{i}", policy) }
+  state.remove_queue("run1")
+  state = through_snapshot(state)
+  state.configure("spare", policy)
+  expect state.configure("run1", policy) fails :too_many_queues
 }
 
 test "even at the last possible date, a received message is hidden" {

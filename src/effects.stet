@@ -169,6 +169,29 @@ pub spec fn is_configuration(
     and only_settles(before, after)
 }
 
+// The queue exists, no message is in it or could be redriven to it, and it takes no queue's dead
+// letters.
+pub spec fn Broker.is_unused(self, name: QueueName) -> Bool {
+  id = @queues.ids.get(name) else return false
+  (every _, message in @store.messages { message.queue != id and message.home != id })
+    and every _, other in @queues.by_id { other.policy.limit?.dead_letter_queue != name }
+}
+
+// The queue is gone. The messages are as they were, and so are the other queues.
+pub spec fn is_removal(before: Broker, after: Broker, name: QueueName) -> Bool {
+  after.now == before.now
+    and identical(after.store, before.store)
+    and not after.queues.has(name)
+    and every other: QueueName { other == name or keeps_queue(before, after, other) }
+}
+
+spec fn keeps_queue(before: Broker, after: Broker, name: QueueName) -> Bool {
+  id = before.queues.ids.get(name) else return not after.queues.has(name)
+  after.queues.ids.get(name) == id
+    and after.queues.policy(name) == before.queues.policy(name)
+    and after.backoffs.get(id) == before.backoffs.get(id)
+}
+
 // The queue gets its back-off. Messages that are already delayed keep their times.
 pub spec fn is_backoff_change(
   before: Broker,

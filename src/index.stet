@@ -10,10 +10,22 @@ pub type Index {
   visible: Map<QueueId, SortedMap<MessageId, ()>> = Map(),
   held: SortedMap<(Moment, MessageId), ()> = SortedMap.new(),
   pub readonly delayed: DelayIndex = DelayIndex.new(),
-  sizes: Map<QueueId, Size> = Map(),
+  sizes: Counts = Map(),
+  dead_letters: Counts = Map(),  // By the queue that they were sent to.
 }
   claim @held.is_valid()
   claim every _, ids in @visible { ids.is_valid() and ids.size > 0 }
+
+// A count of 0 has no entry, so that a removed queue leaves nothing behind.
+type Counts = Map<QueueId, Size>
+
+fn count_up(edit counts: Counts, queue: QueueId) {
+  counts[queue] = messages.one_more(counts.get(queue) else 0)
+}
+
+fn count_down(edit counts: Counts, queue: QueueId) {
+  if counts[queue] == 1 { counts.swap_remove(queue) } else { counts[queue] -= 1 }
+}
 
 pub spec fn Index.has_visible(self, queue: QueueId, id: MessageId) -> Bool {
   @visible.get(queue) is some(ids) and ids.has(id)
@@ -32,7 +44,9 @@ pub fn Index.new() -> Index {
     not result.has_delayed(queue, until, id)
   }
 
-  claim every queue: QueueId { result.size_of(queue) == 0 }
+  claim every queue: QueueId {
+    result.size_of(queue) == 0 and result.dead_letters_from(queue) == 0
+  }
 
   Index {}
 }
@@ -59,7 +73,13 @@ pub fn Index.add(edit self, message: Message, now: Moment) {
     @size_of(queue) == (old self).size_of(queue) + Int(queue == message.queue)
   }
 
-  @sizes[message.queue] = messages.one_more(@size_of(message.queue))
+  claim every queue: QueueId {
+    is_added = message.is_dead_letter_from(queue)
+    @dead_letters_from(queue) == (old self).dead_letters_from(queue) + Int(is_added)
+  }
+
+  count_up(edit @sizes, message.queue)
+  if message.is_dead_letter() { count_up(edit @dead_letters, message.home) }
   if message.is_visible(now) {
     _ = @visible.get_or_insert(message.queue, SortedMap.new()).put(message.id, ())
   } else if message.is_delayed(now) {
@@ -74,6 +94,7 @@ pub fn Index.remove(edit self, message: Message) {
   spec was_delayed = (old self).has_delayed(message.queue, message.visible_at, message.id)
   proved require was_held or was_delayed or @has_visible(message.queue, message.id)
   proved require @size_of(message.queue) > 0
+  proved require if message.is_dead_letter() { @dead_letters_from(message.home) > 0 }
   claim every queue: QueueId, id: MessageId {
     is_removed = not was_held and not was_delayed and queue == message.queue and id == message.id
     @has_visible(queue, id) == ((old self).has_visible(queue, id) and not is_removed)
@@ -94,7 +115,13 @@ pub fn Index.remove(edit self, message: Message) {
     @size_of(queue) == (old self).size_of(queue) - Int(queue == message.queue)
   }
 
-  @sizes[message.queue] -= 1
+  claim every queue: QueueId {
+    is_removed = message.is_dead_letter_from(queue)
+    @dead_letters_from(queue) == (old self).dead_letters_from(queue) - Int(is_removed)
+  }
+
+  count_down(edit @sizes, message.queue)
+  if message.is_dead_letter() { count_down(edit @dead_letters, message.home) }
   if @held.remove((message.visible_at, message.id)) is not none { return }
   if @delayed.remove(message.queue, message.visible_at, message.id) { return }
 
@@ -147,3 +174,6 @@ pub fn Index.visible_count(self, queue: QueueId) -> Size { @visible.get(queue)?.
 
 // How many messages the queue has, both visible and hidden.
 pub fn Index.size_of(self, queue: QueueId) -> Size { @sizes.get(queue) else 0 }
+
+// How many messages that were sent to the queue are now in other queues.
+pub fn Index.dead_letters_from(self, queue: QueueId) -> Size { @dead_letters.get(queue) else 0 }

@@ -91,6 +91,10 @@ pub fn Message.release(edit self, delay: Delay, now: Moment) {
 
 pub fn Message.is_dead_letter(self) -> Bool { @queue != @home }
 
+pub spec fn Message.is_dead_letter_from(self, queue: QueueId) -> Bool {
+  @home == queue and @queue != queue
+}
+
 // The message as it is after a move: it starts afresh, and no worker holds it.
 pub spec fn Message.moved_to(self, queue: QueueId) -> Message {
   Message { ..self, queue, receives: 0, handle: none }

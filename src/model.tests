@@ -7,6 +7,7 @@ pub data Rules { timeout: Int, max_receives: Int = 0, dead_letter_queue: Text? =
 
 pub type Step =
   | configure(queue: Text, rules: Rules)
+  | remove(queue: Text)
   | set_backoff(queue: Text, first: Int, longest: Int)
   | backoff(queue: Text)
   | send(queue: Text, body: Text, delay: Int?)
@@ -46,6 +47,7 @@ pub fn Model.run(edit self, step: Step, lag: Int = 0) -> Text {
   @move_dead_letters()
   if step is :send(queue, _, _)
       | :receive(queue)
+      | :remove(queue)
       | :redrive(queue)
       | :stats(queue)
       | :delayed(queue)
@@ -56,6 +58,7 @@ pub fn Model.run(edit self, step: Step, lag: Int = 0) -> Text {
 
   match step {
     :configure(queue, rules) => @configure(queue, rules)
+    :remove(queue) => @remove(queue)
     :set_backoff(queue, first, longest) => {
       @backoffs[queue] = (first, longest)
       "OK"
@@ -108,6 +111,14 @@ fn Model.configure(edit self, queue: Str, rules: Rules) -> Text {
   }
 
   @queues[queue] = rules
+  "OK"
+}
+
+fn Model.remove(edit self, queue: Str) -> Text {
+  if @items.any(item => item.queue() == queue or item.path[0] == queue) { return "ERR in_use" }
+  if @queues.any((_, rules) => rules.dead_letter_queue == queue) { return "ERR in_use" }
+  @queues.swap_remove(queue)
+  @backoffs.swap_remove(queue)
   "OK"
 }
 

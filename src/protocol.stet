@@ -14,6 +14,7 @@ pub type BodySize = Int where 0 <= it <= max_body_size
 
 pub type Request =
   | configure(queue: QueueName, policy: Policy)
+  | remove(queue: QueueName)
   | set_backoff(queue: QueueName, backoff: Backoff)
   | backoff(queue: QueueName)
   | stats(queue: QueueName)
@@ -34,6 +35,7 @@ pub fn parse(line: [u8]) -> Request? {
       limit = try parse_limit(max_receives, dead_letter_queue)
       :configure(try QueueName.of(queue), Policy { timeout: try parse_timeout(timeout), limit })
     }
+    ["REMOVE", queue] => :remove(try QueueName.of(queue))
     ["BACKOFF", queue, first, longest] =>
       :set_backoff(try QueueName.of(queue), try parse_backoff(first, longest))
     ["BACKOFF", queue] => :backoff(try QueueName.of(queue))

@@ -3,6 +3,7 @@ test "values are accepted up to their limits" {
   for line in [
     "QUEUE {longest_name} 31536000000 9223372036854775807 {longest_name}",
     "QUEUE a.B-c_9 1 1 dead",
+    "REMOVE {longest_name}",
     "BACKOFF jobs 0 0",
     "BACKOFF jobs 31536000000 31536000000",
     "SEND jobs 0",
@@ -28,6 +29,7 @@ test "a line with a wrong word or a value out of range isn't a request" {
     "QUEUE jobs 31536000001",
     "QUEUE jobs 1 3",
     "QUEUE jobs 1 0 dead",
+    "REMOVE {"n".repeat(129)}",
     "BACKOFF jobs 200",
     "BACKOFF jobs 700 200",
     "BACKOFF jobs -1 200",
@@ -57,7 +59,7 @@ test "a handle is read back as it was written" (id: u32, serial: Size, secret: u
 
 test "no line makes the parser panic" (word: Text, rest: List<u8>) {
   _ = parse(concat([
-    each("QUEUE", "SEND", "RECEIVE", "EXTEND", "RELEASE", "BACKOFF", ""),
+    each("QUEUE", "SEND", "RECEIVE", "EXTEND", "RELEASE", "BACKOFF", "REMOVE", ""),
     " {word} ",
     rest,
   ]))

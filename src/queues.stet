@@ -40,3 +40,14 @@ pub fn Queues.add(edit self, id: QueueId, name: QueueName, policy: Policy) {
   @ids[name] = id
   @highest_id = max(@highest_id, id)
 }
+
+pub fn Queues.remove(edit self, id: QueueId) {
+  proved require @by_id.has(id)
+
+  @ids.swap_remove(@by_id[id].name)
+  @by_id.swap_remove(id)
+}
+
+pub fn Queues.is_dead_letter_queue(self, name: QueueName) -> Bool {
+  @by_id.any((_, queue) => queue.policy.limit is some(limit) and limit.dead_letter_queue == name)
+}

@@ -4,6 +4,7 @@ pub type Refusal =
   | too_many_queues       // The server has as many queues as it allows.
   | no_dead_letter_queue  // There's no queue with the name that was given for dead letters.
   | dead_letter_cycle     // The queue's dead letters would come back to it.
+  | in_use                // A message or another queue still needs the queue.
   | empty                 // The queue has no visible message.
   | no_message            // The handle's message has been deleted, or never existed.
   | stale_handle          // The handle isn't the message's latest, or it has released it.

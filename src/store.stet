@@ -17,7 +17,7 @@ pub type Store {
         == (is_waiting and message.handle is none)
   }
 
-  // The index has nothing else, and it counts each queue's messages.
+  // The index has nothing else, and it counts each queue's messages and dead letters.
   claim every queue: QueueId, id: MessageId {
     if @index.has_visible(queue, id) { @messages.get(id)?.queue == queue }
   }
@@ -34,6 +34,11 @@ pub type Store {
 
   claim every queue: QueueId {
     @index.size_of(queue) == @messages.values().count(message => message.queue == queue)
+  }
+
+  claim every queue: QueueId {
+    @index.dead_letters_from(queue)
+      == @messages.values().count(message => message.is_dead_letter_from(queue))
   }
 
 // Whether a message was visible when it was last put here. If so, a receive can find it.
@@ -182,4 +187,11 @@ pub fn Store.size_of(self, queue: QueueId) -> Size {
   claim result == @messages.values().count(message => message.queue == queue)
 
   @index.size_of(queue)
+}
+
+// Whether any message is in the queue, or was sent to it.
+pub fn Store.refers_to(self, queue: QueueId) -> Bool {
+  claim result == any _, message in @messages { message.queue == queue or message.home == queue }
+
+  @index.size_of(queue) > 0 or @index.dead_letters_from(queue) > 0
 }
