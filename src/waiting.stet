@@ -16,6 +16,7 @@ import ./refusal { Refusal }
 pub shared port Lines = Lobby {
   nudge,
   arrive,
+  leave,
   begin_try,
   end_try,
   has_been_empty,
@@ -32,10 +33,16 @@ data Tries {
   needed: TryId,  // The latest receiver to arrive needs the answer of this one or a later one.
 }
 
+// What's known of a queue while it has receivers. None of it would do for a later one.
+data Line {
+  receivers: Set<tasks.UnitId> = Set(),
+  tries: Tries? = none,
+  last_empty: TryId? = none,  // The latest try that found nothing.
+}
+
 pub type Lobby {
   waiters: Waiters = Waiters.new(),
-  tries: Map<QueueName, Tries> = Map(),
-  last_empty: Map<QueueName, TryId> = Map(),  // Each queue's latest try that found nothing.
+  lines: Map<QueueName, Line> = Map(),
   next_try: TryId = TryId(1),
 }
 
@@ -43,37 +50,48 @@ pub fn new() -> Lobby { Lobby {} }
 
 // Has the first in line try the queue, since it may have a message.
 pub fn Lobby.nudge(edit self, queue: QueueName) {
-  @tries.swap_remove(queue)
+  edit line = @lines.get(queue) else return
+  line.tries = none
   @waiters.wake(queue, 1)
 }
 
 // Returns the first try whose answer will do for a new receiver. An earlier one may have missed a
 // message that the watcher hasn't seen yet, but it still does for those who came before it.
-pub fn Lobby.arrive(edit self, queue: QueueName) -> TryId {
-  if edit @tries.get(queue) is some(tries) { tries.needed = @next_try }
+pub fn Lobby.arrive(edit self, queue: QueueName, session: tasks.UnitId) -> TryId {
+  edit line = @lines.get_or_insert(queue, Line {})
+  line.receivers.add(session)
+  if edit line.tries is some(tries) { tries.needed = @next_try }
   @waiters.wake(queue, 1)
   @next_try
+}
+
+// A line ends with its last receiver, so that queues that come and go leave nothing here.
+pub fn Lobby.leave(edit self, queue: QueueName, session: tasks.UnitId) {
+  edit line = @lines.get(queue) else return
+  line.receivers.swap_remove(session)
+  if line.receivers.is_empty() { @lines.swap_remove(queue) }
 }
 
 pub fn Lobby.begin_try(edit self, queue: QueueName) -> TryId {
   id = @next_try
   @next_try = TryId(Int(id) + 1)
-  if not @tries.has(queue) { @tries[queue] = Tries { first: id, needed: id } }
+  edit line = @lines[queue]
+  if line.tries is none { line.tries = Tries { first: id, needed: id } }
   id
 }
 
 pub fn Lobby.end_try(edit self, queue: QueueName, id: TryId, was_empty: Bool) {
   if not was_empty { return @nudge(queue) }
-  if not @has_been_empty(queue, since: id) { @last_empty[queue] = id }
+  if not @has_been_empty(queue, since: id) { @lines[queue].last_empty = id }
 }
 
 pub fn Lobby.has_been_empty(self, queue: QueueName, since: TryId) -> Bool {
-  @last_empty.get(queue) is some(id) and id >= since
+  @lines.get(queue)?.last_empty is some(id) and id >= since
 }
 
 // A nudge that came during a try still stands, since the try may have missed its message.
 fn Lobby.is_still_empty(self, queue: QueueName, since: TryId) -> Bool {
-  @tries.get(queue) is some(tries) and @has_been_empty(queue, max(since, tries.first))
+  @lines.get(queue)?.tries is some(tries) and @has_been_empty(queue, max(since, tries.first))
 }
 
 pub fn Lobby.is_first(self, queue: QueueName, session: tasks.UnitId) -> Bool {
@@ -89,13 +107,16 @@ pub fn Lobby.answer_waiter(
 ) -> waiters.Reply {
   // The first in line also tries for those behind it.
   is_first = @is_first(queue, tasks.current_unit())
-  since = if is_first and @tries.get(queue) is some(tries) { tries.needed } else { needed }
+  since = if is_first and @lines.get(queue)?.tries is some(tries) { tries.needed } else { needed }
   turns: Size = if @is_still_empty(queue, since) { 0 } else { 1 }
   @waiters.answer(query, _ => turns)
 }
 
 // `wait_in_queue` can't pass a failure on, so a try returns one of these.
 type Outcome = answered(Answer) | refused(Refusal) | failed(error.Error)
+
+// The receiver leaves the lobby however its request ends.
+unique type Visit { queue: QueueName, session: tasks.UnitId } cleanup Lines.leave(queue, session)
 
 // Receives a message, after those who are already waiting. If none has come after `patience`, or
 // the server is stopping, it fails with `Refusal.empty` if the queue is known to have been empty
@@ -105,7 +126,8 @@ pub fn receive(
   queue: QueueName,
   patience: Duration,
 ) -> Answer {
-  needed = Lines.arrive(queue)
+  visit = Visit { queue, session: tasks.current_unit() }
+  needed = Lines.arrive(queue, visit.session)
   outcome = waiters.wait_in_queue(
     edit connection,
     [queue],

@@ -194,13 +194,15 @@ test "a receiver goes by just the tries that began after it came and after the l
 ) {
   var lobby = new(), arrivals = List<(Int, TryId)>(), running = List<(Int, TryId)>()
   var nudged_at = -1, empty_tries_began_at = List<Int>()
+  session = tasks.current_unit()
+  _ = lobby.arrive("jobs", session)  // Only a receiver that has arrived makes a try.
   for now, step in steps {
     match step {
       :nudge => {
         lobby.nudge("jobs")
         nudged_at = now
       }
-      :arrive => arrivals.push((now, lobby.arrive("jobs")))
+      :arrive => arrivals.push((now, lobby.arrive("jobs", session)))
       :begin_try => running.push((now, lobby.begin_try("jobs")))
       :end_try(which, was_empty) => {
         if running.is_empty() { continue }
@@ -217,4 +219,7 @@ test "a receiver goes by just the tries that began after it came and after the l
         == empty_tries_began_at.any(began_at => began_at > max(arrived_at, nudged_at))
     }
   }
+
+  lobby.leave("jobs", session)
+  expect lobby.lines.is_empty()
 }
