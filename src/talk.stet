@@ -52,7 +52,7 @@ fn answer_next_request(edit connection: listener.Connection) -> Reply {
   request = protocol.parse(connection.read_line(protocol.max_line_size)) else fail BadRequest {}
   match request {
     :configure(queue, policy) => execute(:configure(queue, policy))
-    :remove(queue) => execute(:remove(queue))
+    :remove(queue) => reply_now(waiting.remove_queue(queue))
     :set_backoff(queue, backoff) => execute(:set_backoff(queue, backoff))
     :backoff(queue) => protocol.backoff_reply(engine.backoff(queue))
     :stats(queue) => protocol.stats_reply(engine.stats(queue))

@@ -3,6 +3,9 @@
 // The messages belong to the engine, so a line can't count them. A receiver knows that its queue
 // has been empty once a try that began after it arrived has found nothing. It takes the queue to be
 // empty still if that try also began after the last `nudge`.
+//
+// Likewise, a try that finds no queue answers for everyone who arrived before it began. So a line
+// of any length hears of a removal after one wait for the disk.
 import error
 import tasks
 import uuid
@@ -20,6 +23,7 @@ pub shared port Lines = Lobby {
   begin_try,
   end_try,
   has_been_empty,
+  has_been_missing,
   is_first,
   answer_waiter,
 }
@@ -33,11 +37,14 @@ data Tries {
   needed: TryId,  // The latest receiver to arrive needs the answer of this one or a later one.
 }
 
+pub type Finding = empty | no_queue | other
+
 // What's known of a queue while it has receivers. None of it would do for a later one.
 data Line {
   receivers: Set<tasks.UnitId> = Set(),
   tries: Tries? = none,
-  last_empty: TryId? = none,  // The latest try that found nothing.
+  last_empty: TryId? = none,    // The latest try that found no message.
+  last_missing: TryId? = none,  // The latest that found no queue.
 }
 
 pub type Lobby {
@@ -48,7 +55,7 @@ pub type Lobby {
 
 pub fn new() -> Lobby { Lobby {} }
 
-// Has the first in line try the queue, since it may have a message.
+// Has the first in line try the queue, since it may have a message or be gone.
 pub fn Lobby.nudge(edit self, queue: QueueName) {
   edit line = @lines.get(queue) else return
   line.tries = none
@@ -80,13 +87,21 @@ pub fn Lobby.begin_try(edit self, queue: QueueName) -> TryId {
   id
 }
 
-pub fn Lobby.end_try(edit self, queue: QueueName, id: TryId, was_empty: Bool) {
-  if not was_empty { return @nudge(queue) }
+pub fn Lobby.end_try(edit self, queue: QueueName, id: TryId, found: Finding) {
+  if found is :no_queue and not @has_been_missing(queue, since: id) {
+    @lines[queue].last_missing = id
+  }
+
+  if found is not :empty { return @nudge(queue) }
   if not @has_been_empty(queue, since: id) { @lines[queue].last_empty = id }
 }
 
 pub fn Lobby.has_been_empty(self, queue: QueueName, since: TryId) -> Bool {
   @lines.get(queue)?.last_empty is some(id) and id >= since
+}
+
+pub fn Lobby.has_been_missing(self, queue: QueueName, since: TryId) -> Bool {
+  @lines.get(queue)?.last_missing is some(id) and id >= since
 }
 
 // A nudge that came during a try still stands, since the try may have missed its message.
@@ -120,7 +135,8 @@ unique type Visit { queue: QueueName, session: tasks.UnitId } cleanup Lines.leav
 
 // Receives a message, after those who are already waiting. If none has come after `patience`, or
 // the server is stopping, it fails with `Refusal.empty` if the queue is known to have been empty
-// meanwhile, and otherwise with `Refusal.unavailable`.
+// meanwhile, and otherwise with `Refusal.unavailable`. If the queue is removed, it fails with
+// `Refusal.no_queue`.
 pub fn receive(
   edit connection: listener.Connection,
   queue: QueueName,
@@ -134,8 +150,9 @@ pub fn receive(
     patience,
     waiters.WaitOptions {},
     query => Lines.answer_waiter(queue, needed, query),
-    _ => take_turn(queue, will_wait: patience > 0s),
+    _ => take_turn(queue, needed, will_wait: patience > 0s),
   ) else {
+    if Lines.has_been_missing(queue, since: needed) { fail Refusal.no_queue }
     fail if Lines.has_been_empty(queue, since: needed) {
       Refusal.empty
     } else {
@@ -151,16 +168,23 @@ pub fn receive(
 }
 
 // Returns none to go on waiting.
-fn take_turn(queue: QueueName, will_wait: Bool) -> Outcome? {
+fn take_turn(queue: QueueName, needed: TryId, will_wait: Bool) -> Outcome? {
+  if Lines.has_been_missing(queue, since: needed) { return :refused(:no_queue) }
+
   // A newcomer to an empty line is offered a turn before it joins. If it took that one, it would
   // have no place while its try waited for the disk, and later newcomers could pass it.
   if will_wait and not Lines.is_first(queue, tasks.current_unit()) { return none }
 
   id = Lines.begin_try(queue)
   outcome = try_to_receive(queue)
-  was_empty = outcome is :refused(:empty)
-  Lines.end_try(queue, id, was_empty)
-  if was_empty { none } else { outcome }
+  found: Finding = match outcome {
+    :refused(:empty) => :empty
+    :refused(:no_queue) => :no_queue
+    else => :other
+  }
+
+  Lines.end_try(queue, id, found)
+  if found is :empty { none } else { outcome }
 }
 
 fn try_to_receive(queue: QueueName) -> Outcome {
@@ -172,4 +196,13 @@ fn try_to_receive(queue: QueueName) -> Outcome {
   }
 
   :answered(answer)
+}
+
+// The watcher only sees the queues that exist, so a removal wakes its own line. It does so however
+// its request ends, since one that fails or is cut off may still have been saved.
+unique type Removal { queue: QueueName } cleanup Lines.nudge(queue)
+
+pub fn remove_queue(queue: QueueName) -> Answer {
+  removal = Removal { queue }
+  engine.execute(:remove(removal.queue))
 }

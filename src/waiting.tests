@@ -187,13 +187,85 @@ test "polls of an empty queue don't hold each other up, even while the disk is b
   })
 }
 
-type LobbyStep = nudge | arrive | begin_try | end_try(which: u8, was_empty: Bool)
+test "waiting receivers are told at once that their queue is gone, and stay connected" {
+  with_empty_queue(() => {
+    expect ask("operator", "QUEUE idle 60000") == "OK"
+    for worker in ["ann", "bob"] { begin_waiting(worker, "idle") }
+    begin_waiting("cy")
+    expect ask("operator", "REMOVE idle") == "OK"
+    for worker in ["ann", "bob"] { expect listen(worker, 1ms) == "ERR no_queue" }
+    expect ask("ann", "STATS jobs") == "OK 0 0 600000"
+
+    expect send("jobs", "paint") == "OK 1"
+    expect body_for("cy") == "paint"
+  })
+}
+
+test "receivers keep their places when a removal is refused" {
+  with_empty_queue(() => {
+    expect ask("operator", "QUEUE mail 1000 1 jobs") == "OK"
+    for worker in ["ann", "bob"] { begin_waiting(worker) }
+    expect ask("operator", "REMOVE jobs") == "ERR in_use"
+    for body in ["first", "second"] { expect send("jobs", body).starts_with("OK") }
+    expect (body_for("ann"), body_for("bob")) == ("first", "second")
+  })
+}
+
+test "receivers are told of a removal whose client has hung up" {
+  with_empty_queue(() => {
+    begin_waiting("ann")
+    set_disk_fault(:slow(500ms))
+    post("operator", "REMOVE jobs")
+    close("operator")
+    expect listen("ann", 600ms) == "ERR no_queue"
+  })
+}
+
+test "a long line hears of a removal within a few syncs, even while the disk is busy" {
+  with_empty_queue(() => {
+    expect ask("operator", "QUEUE other 1000") == "OK"
+    for i in 0..100 { begin_waiting("worker {i}") }
+    set_disk_fault(:slow(100ms))
+    _ = tasks.all(
+      () => tasks.map_index(40, i => {
+        wait(50ms * i)
+        expect ask("producer {i}", "SEND other 1\nx").starts_with("OK")
+      }),
+      () => {
+        expect ask("operator", "REMOVE jobs") == "OK"
+        tasks.map_index(100, i => expect listen("worker {i}", 400ms) == "ERR no_queue")
+      },
+    )
+  })
+}
+
+test "if the name is made again at once, each receiver is either told or served in its turn" {
+  with_empty_queue(() => {
+    for i in 0..3 { begin_waiting("worker {i}") }
+    simulate(only: [], () => {
+      _ = tasks.all(
+        () => expect ask("remover", "REMOVE jobs") == "OK",
+        () => expect ask("maker", "QUEUE jobs 600000") == "OK",
+      )
+    })
+
+    expect ask("operator", "QUEUE jobs 600000") == "OK"
+    begin_waiting("newcomer")
+    for id in 1..=4 { expect send("jobs", "x") == "OK {id}" }
+    replies = ["worker 0", "worker 1", "worker 2", "newcomer"].map(name => listen(name))
+    served = replies.filter(reply => reply != "ERR no_queue")
+    expect replies[3] != "ERR no_queue"
+    for i, reply in served { expect parse_message(reply)?.id == i + 1 }
+  })
+}
+
+type LobbyStep = nudge | arrive | begin_try | end_try(which: u8, found: Finding)
 
 test "a receiver goes by just the tries that began after it came and after the last nudge" (
   steps: List<LobbyStep>,
 ) {
   var lobby = new(), arrivals = List<(Int, TryId)>(), running = List<(Int, TryId)>()
-  var nudged_at = -1, empty_tries_began_at = List<Int>()
+  var nudged_at = -1, empty_tries_began_at = List<Int>(), missing_tries_began_at = List<Int>()
   session = tasks.current_unit()
   _ = lobby.arrive("jobs", session)  // Only a receiver that has arrived makes a try.
   for now, step in steps {
@@ -204,17 +276,20 @@ test "a receiver goes by just the tries that began after it came and after the l
       }
       :arrive => arrivals.push((now, lobby.arrive("jobs", session)))
       :begin_try => running.push((now, lobby.begin_try("jobs")))
-      :end_try(which, was_empty) => {
+      :end_try(which, found) => {
         if running.is_empty() { continue }
         (began_at, id) = running.remove(Int(which) % running.size)
-        lobby.end_try("jobs", id, was_empty)
-        if was_empty { empty_tries_began_at.push(began_at) } else { nudged_at = now }
+        lobby.end_try("jobs", id, found)
+        if found is :empty { empty_tries_began_at.push(began_at) } else { nudged_at = now }
+        if found is :no_queue { missing_tries_began_at.push(began_at) }
       }
     }
 
     for (arrived_at, needed) in arrivals {
       expect lobby.has_been_empty("jobs", needed)
         == empty_tries_began_at.any(began_at => began_at > arrived_at)
+      expect lobby.has_been_missing("jobs", needed)
+        == missing_tries_began_at.any(began_at => began_at > arrived_at)
       expect lobby.is_still_empty("jobs", needed)
         == empty_tries_began_at.any(began_at => began_at > max(arrived_at, nudged_at))
     }
