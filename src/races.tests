@@ -92,6 +92,25 @@ test "two releases, a delete and a receive of one message behave as if they came
   })
 }
 
+test "a removal, a send, a receive and new settings behave as if they came one at a time" {
+  with_server(() => {
+    expect ask("operator", "QUEUE jobs 600000") == "OK"
+    var first = Model {}
+    _ = first.run(:configure("jobs", Rules { timeout: 600_000 }))
+    limited = Rules { timeout: 1000, max_receives: 1, dead_letter_queue: "jobs" }
+
+    histories = simulate(only: [], () => tasks.map_index(5, i => match i {
+      0 => [record("remover", :remove("jobs"), "REMOVE jobs")]
+      1 => [record("producer", :send("jobs", "new", none), "SEND jobs 3\nnew")]
+      2 => [record("maker", :configure("jobs", Rules { timeout: 600_000 }), "QUEUE jobs 600000")]
+      3 => [record("neighbor", :configure("mail", limited), "QUEUE mail 1000 1 jobs")]
+      else => receive_and_delete("waiting worker", 2000)
+    }))
+
+    expect_some_order(first, histories)
+  })
+}
+
 // ## No message is with two workers
 
 // A worker was promised the message until at least `until`, by the simulator's clock.
@@ -211,6 +230,38 @@ test "whatever fails, a message that's always released is received at most N tim
     expect in_jobs + in_dead == ["poison"]
     expect receives + in_jobs.size <= 3
     if Sim.fault_count() == 0 { expect receives == 3 }
+  })
+}
+
+test "whatever fails, a confirmed removal lasts, and takes no confirmed message with it" {
+  with_server(() => {
+    for queue in ["jobs", "mail"] { expect ask("operator", "QUEUE {queue} 1000") == "OK" }
+    expect ask("operator", "BACKOFF jobs 200 700") == "OK"
+    expect send("mail", "letter") == "OK 1"
+    (removal_delay, send_delay) = each((0ms, 10ms), (10ms, 0ms))
+
+    (removed, sent) = simulate(
+      () => tasks.all(
+        () => {
+          wait(removal_delay)
+          ask_once("operator", "REMOVE jobs")
+        },
+        () => {
+          wait(send_delay)
+          ask_once("producer", "SEND jobs 3\nnew")
+        },
+      )
+    )
+
+    wait(2s)
+    power_loss()
+    start([])
+    is_gone = ask("later", "STATS jobs") == "ERR no_queue"
+    expect possible_effects(removed).has(Int(is_gone))
+    expect ask("later", "QUEUE jobs 1000") == "OK"
+    expect ask("later", "BACKOFF jobs") == if is_gone { "OK 0 0" } else { "OK 200 700" }
+    expect possible_effects(sent).has(drain("jobs").size)
+    expect drain("mail") == ["letter"]
   })
 }
 
