@@ -8,9 +8,9 @@ import server/listener { Connection }
 
 fn server_port() -> net.Port { settings.port("PORT") else panic("PORT isn't set") }
 
-pub fn start_server(memory: Setting = "64M") -> exec.Child {
+pub fn start_server(memory: Setting = "64M", folder: Str = "data") -> exec.Child {
   program = Env.get("PROGRAM") else panic("PROGRAM isn't set")
-  command = exec.any_program(program, ["--listen", "127.0.0.1:{server_port()}"])
+  command = exec.any_program(program, ["--listen", "127.0.0.1:{server_port()}", "--data", folder])
   memory_limit = exec.EnvVar { name: "STET_MEMORY", value: memory }
   options = exec.Start { output: :pipe, error: :inherit, settings: [memory_limit] }
   :started(server) = exec.start(command, options) else panic("the server didn't start")
