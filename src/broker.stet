@@ -244,11 +244,17 @@ pub data Outlook {
 pub fn Broker.outlook(self) -> Outlook {
   claim @has_outlook(result)
 
+  stocked = @store.stocked_queues()
+  stocked_queues = stocked.map(queue => @queues.by_id[queue].name)
+  prove every name: QueueName {
+    stocked_queues.has(name) == (@queues.ids.get(name) is some(queue) and stocked.has(queue))
+  }
+
   Outlook {
     now: @now,
     date_offset: @date_offset,
     next_timeout: @store.next_timeout().map(((until, _)) => until),
-    stocked_queues: @store.stocked_queues().map(queue => @queues.by_id[queue].name),
+    stocked_queues,
   }
 }
 
@@ -360,15 +366,31 @@ pub fn Broker.configure(edit self, name: QueueName, policy: Policy) {
     identical(self, old self)
   }
 
+  claim if succeeds and not (old @queues).has(name) { @is_fresh(name) }
+
   if @queues.by_id.size >= max_queues and not @queues.has(name) { fail Refusal.too_many_queues }
   if policy.limit is some(limit) { @check_dead_letter_queue(name, limit.dead_letter_queue) }
   existing = @find_queue(name)
   previous = @queues.set_policy(name, policy)
   prove has_no_own_dead_letters(@queues)
+  prove every other: QueueName {
+    if (old @queues).has(other) { @queues.has(other) }
+  }
+
+  prove if is_whole(old @queues) { is_whole(@queues) }
+  prove every _, message in @store.messages {
+    if existing != message.queue or previous?.limit == policy.limit {
+      limit_reached(message, @queues) == limit_reached(message, old @queues)
+    }
+  }
 
   // A message may already have had all the receives that a new limit allows.
   if existing is some(queue) and previous?.limit != policy.limit {
     offered = @store.all_offered(queue)
+    prove every id, message in @store.messages {
+      if @store.is_offered(id) and not offered.has(id) { limit_reached(message, @queues) is none }
+    }
+
     for done, next in offered {
       invariant every id, _ in @store.messages { (old @store.messages).has(id) }
       invariant every id, was in old @store.messages {

@@ -90,6 +90,17 @@ pub fn execute(edit state: Broker, command: Command) -> Answer {
     state.message(handle.message) is some(message) and message.handle is none
   }
 
+  // **Removals.** A name that has no queue only gets one when it's made, and that one starts
+  // afresh.
+  claim every name: QueueName {
+    if state.queues.has(name) and not (old state).queues.has(name) {
+      command.action is :configure(queue, policy)
+        and queue == name
+        and state.queues.policy(name) == policy
+        and state.is_fresh(name)
+    }
+  }
+
   // Even a refused command leaves its date for the next start.
   claim state.date_offset == command.date_offset
 

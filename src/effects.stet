@@ -177,6 +177,13 @@ pub spec fn Broker.is_unused(self, name: QueueName) -> Bool {
     and every _, other in @queues.by_id { other.policy.limit?.dead_letter_queue != name }
 }
 
+// The queue has no back-off, and no message is in it or could be redriven to it.
+pub spec fn Broker.is_fresh(self, name: QueueName) -> Bool {
+  id = @queues.ids.get(name) else return false
+  @has_backoff(name, no_backoff)
+    and every _, message in @store.messages { message.queue != id and message.home != id }
+}
+
 // The queue is gone. The messages are as they were, and so are the other queues.
 pub spec fn is_removal(before: Broker, after: Broker, name: QueueName) -> Bool {
   after.now == before.now

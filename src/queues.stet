@@ -28,6 +28,13 @@ pub fn Queues.policy(self, name: QueueName) -> read Policy? {
 
 // Makes a queue, or replaces its policy and returns the previous one.
 pub fn Queues.set_policy(edit self, name: QueueName, policy: Policy) -> Policy? {
+  claim result == (old self).policy(name)
+  claim @ids.get(name) is some(id)
+    and @by_id.get(id) == Queue { name, policy }
+    and (if (old self).has(name) { (old @ids).get(name) == id } else { not (old @by_id).has(id) })
+    and every other: QueueId { other == id or @by_id.get(other) == (old @by_id).get(other) }
+  claim every other: QueueName { other == name or @ids.get(other) == (old @ids).get(other) }
+
   if @ids.get(name) is some(id) { return replace(edit @by_id[id].policy, policy) }
   @add(messages.next_queue_id(@highest_id), name, policy)
   none

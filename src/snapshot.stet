@@ -143,6 +143,22 @@ pub fn Broker.through_snapshot(self) -> Broker {
       (1 << 56) - saved.body_bytes,
     )
 
+    prove every id, queue in restored.queues.by_id { @queues.by_id.get(id) == queue }
+    prove if row is :queue(name, _) | :queue_with_id(_, name, _) { not restored.queues.has(name) }
+    prove if restored.queues.by_id.size == @queues.by_id.size {
+      every id, queue in @queues.by_id { restored.queues.by_id.get(id) == queue }
+    }
+
+    prove if row is :backoff(queue, _) { restored.queues.by_id.has(queue) }
+    prove if row is :message(message) | :message_without_body(message) {
+      is_known(message, restored.last_id, restored.queues)
+        and restored.queues.by_id.get(message.queue) == @queues.by_id.get(message.queue)
+    }
+
+    prove if row is :message(message) | :message_without_body(message) {
+      not restored.store.messages.has(message.id)
+    }
+
     prove restored.can_restore(row)
     restored.restore(row)
   }
