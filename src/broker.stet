@@ -471,6 +471,7 @@ pub fn Broker.redrive(edit self, name: QueueName) -> Size {
           == if letters[..done].has(id) { was.moved_to(was.home) } else { was }
     }
 
+    prove not letters[..done].has(next) and (old @store.messages)[next].is_dead_letter()
     send_home(edit @store, next, @now)
   }
 
