@@ -12,8 +12,8 @@ There's no sign-in, so listen only where every client is trusted. The messages a
 memory, which the environment variable `STET_MEMORY` limits, as in `STET_MEMORY=2G`. Stop the server
 with SIGTERM before you upgrade it, since a new build won't start on the log that a crash left.
 
-A full disk refuses every change until someone makes room on it. That includes receives, releases
-and deletes, so workers can't make the room.
+A full disk refuses every change until someone makes room on it. That includes receives, releases,
+deletes and removals, so workers can't make the room.
 
 This is a session, as you could type it into `nc 127.0.0.1 7000`. The replies are indented, and your
 handle and times will differ.
@@ -42,6 +42,7 @@ A request is a line of words that ends in LF or CR LF. Times are in milliseconds
 | Request | Reply | What it does |
 |-|-|-|
 | `QUEUE name timeout [max_receives dead_letter_queue]` | `OK` | Creates a queue, or replaces its settings. Create its dead-letter queue first |
+| `REMOVE queue` | `OK` | Removes a queue that's no longer in use |
 | `BACKOFF queue first longest` | `OK` | Sets a queue's back-off. Both are delays, and `first` is at most `longest` |
 | `BACKOFF queue` | `OK first longest` | Shows it. A queue begins with `0 0`, and `QUEUE` leaves it as it is |
 | `SEND queue size [delay]`, and a body | `OK id` | Adds a message, with that delay or none |
@@ -69,6 +70,17 @@ counts, so a message that has had its queue's maximum goes straight to the dead-
 visible there whatever the delay. A dead letter that you've read and released is still one, and
 `REDRIVE` takes it once it's visible.
 
+A queue is in use, and `REMOVE` gets `ERR in_use`, while any of these is so:
+- It has a visible, held or delayed message.
+- Another queue names it as its dead-letter queue. Remove that queue first, or change its settings.
+- A message that was sent to it is a dead letter in another queue, so `REDRIVE` could bring it back.
+  Receive and delete that message first.
+
+Waiting receivers don't keep a queue in use. They get `ERR no_queue`, and their connections stay
+open. A removed queue no longer counts toward the limit, and its name is like one that was never
+made. `QUEUE` then makes a new queue, with only the settings given and a back-off of `0 0`. A
+receiver that hasn't been told by then may go on waiting in the new one. Message ids go on counting.
+
 `EMPTY` means that the queue had no visible message at some moment between the request and the
 reply. Receivers stand in line, and one whose wait is over gives those ahead of it up to a second
 more. A shutdown ends a wait too. If a receiver has to leave before the server has seen the queue
@@ -86,6 +98,7 @@ A name has 1 to 128 letters, digits, `-`, `_` and `.`. A body is at most 1 MiB, 
 | `stale_handle` | The message has been received again or released, or has moved to another queue |
 | `no_message` | The message has been deleted, or never existed |
 | `no_queue`, `no_dead_letter_queue` | No queue has that name |
+| `in_use` | The queue can't be removed, since a message or another queue still needs it |
 | `dead_letter_cycle` | The queue's dead letters would come back to it |
 | `too_many_queues` | There are already 10,000 |
 | `bad_request` | The request is malformed, or a value is out of range. The server closes the connection |
@@ -167,13 +180,16 @@ src/commands.stet, with the exact effects in src/effects.stet):
 - A release makes its handle stale, and leaves the receive counted. It hides the message for just
   the delay, or else for the queue's back-off, doubled as above for any number of receives. A
   queue's back-off only changes when it's set.
+- A removal succeeds exactly when its queue exists and isn't in use, and it changes no message and
+  no other queue. The name then has no queue until `QUEUE` makes one. A new queue has just the
+  settings given, a back-off of `0 0`, and no message that's in it or could be redriven to it.
 - A message is received at most N times during one stay in a queue, however often it's released. It
   moves to that queue's dead-letter queue once it has had them all and it's released or its timeout
   or delay has passed, and it's visible there at once. The only other move is a redrive, which takes
   each of a queue's visible dead letters back to where it was sent.
 - A refused command changes nothing, though timeouts and delays that have passed still end.
 - No command stops the server by failing one of its own checks, unless a counter runs out, which
-  takes at least 2^48 messages or receives. Running out of memory isn't covered.
+  takes at least 2^48 messages, receives or queues. Running out of memory isn't covered.
 
 These are **proved** too:
 - The index has each message once and nothing else (src/store.stet). So `STATS` and `DELAYED` have
@@ -195,24 +211,26 @@ message isn't there twice and that it has a receive left if it's visible, and th
 not.
 
 The rest is **only tested**: the order of waiting receivers, that they're woken and when they're
-told `EMPTY` or `ERR unavailable`, the clock and how it carries on after a restart or a jump of the
-date, the protocol, which error a refusal gets, which settings are refused (such as a cycle of
-dead-letter queues), that a queue's back-off begins as `0 0`, the count in a redrive's reply, and
-that commands and snapshots reach the disk and come back after a restart. The tests compare the
-commands and the lines of receivers with plain models, on drawn steps. They race clients that
-receive, extend, release, delete and redrive, through simulated crashes, power failures and a
-failing disk. They check times and `EMPTY` in drawn crowds on a slow disk. test/run.stet fills the
-built server's memory, kills it and gets every message back. test/delays.stet releases every message
-of a full server, and times `DELAYED` with 500,000.
+told `EMPTY`, `ERR no_queue` or `ERR unavailable`, the clock and how it carries on after a restart
+or a jump of the date, the protocol, which error a refusal gets, which settings are refused (such as
+a cycle of dead-letter queues, or one queue too many), the count in a redrive's reply, that a
+removed queue leaves nothing in memory, and that commands and snapshots reach the disk and come back
+after a restart. The tests compare the commands and the lines of receivers with plain models, on
+drawn steps. They race clients that receive, extend, release, delete, redrive and remove queues,
+through simulated crashes, power failures and a failing disk. They check times and `EMPTY` in drawn
+crowds on a slow disk. test/run.stet fills the built server's memory, kills it and gets every
+message back. test/delays.stet releases every message of a full server, and times `DELAYED` with
+500,000. test/removals.stet removes queues from a full server, and checks its room after 80,000 have
+come and gone.
 
 ## How it's built
 - **main.stet** starts the server, **talk.stet** handles a connection, and **protocol.stet** has the
   requests and replies.
-- **waiting.stet** keeps receivers in line, and **watcher.stet** wakes them, ends timeouts and
-  saves jumps of the date.
+- **waiting.stet** keeps receivers in line and tells them of a removal. **watcher.stet** wakes them
+  for a message, ends timeouts and saves jumps of the date.
 - **engine.stet** saves and runs the **commands.stet**, and keeps the server's time.
-- **broker.stet** has the rules, over **messages.stet** and **queue_policy.stet**. Its parts are
-  **effects.stet**, which says what each change has to do, and **snapshot.stet**.
+- **broker.stet** has the rules, over **messages.stet**, **queues.stet** and **queue_policy.stet**.
+  Its parts are **effects.stet**, which says what each change has to do, and **snapshot.stet**.
 - **store.stet** keeps the messages in step with their **index.stet**, which has the delayed ones
   in a **delay_index.stet**.
 
