@@ -163,65 +163,70 @@ up a receive and skips that back-off.
 | 1000 | 60000 | 66 | 1, 2, 4, 8, 16, 32, and 60 for the other 59 | 1 h 3 s |
 
 ## What's proved and what's tested
-These are **proved** of every command, from its time and action to its answer (`execute` in
-src/commands.stet, with the exact effects in src/effects.stet):
-- Each message is in exactly one queue. Only a send adds one, only a delete removes it, and its body
-  never changes. A send to a queue that exists is accepted, and hides the message for just its
-  delay.
-- Until its delay ends, nothing changes a delayed message, so nobody is given it and it isn't moved.
-  After that, the next command finds it visible.
-- A receive succeeds exactly when its queue has a visible message, and gets the oldest. It hides
-  that message for the queue's whole timeout. Until then nobody else is given it, and it isn't
-  moved, unless it's released. After that, the next command finds it visible again.
-- A handle deletes, extends or releases a message exactly when it's that message's latest handle,
-  and it affects no other message. Once a handle is stale, it never works again. An extension hides
-  the message for as long as was asked, or for the time that it had left if that's longer. The
-  answer to a receive or an extension has the very moment at which the message will be visible.
-- A release makes its handle stale, and leaves the receive counted. It hides the message for just
-  the delay, or else for the queue's back-off, doubled as above for any number of receives. A
-  queue's back-off only changes when it's set.
-- A removal succeeds exactly when its queue exists and isn't in use, and it changes no message and
-  no other queue. The name then has no queue until `QUEUE` makes one. A new queue has just the
-  settings given, a back-off of `0 0`, and no message that's in it or could be redriven to it.
-- A message is received at most N times during one stay in a queue, however often it's released. It
-  moves to that queue's dead-letter queue once it has had them all and it's released or its timeout
-  or delay has passed, and it's visible there at once. The only other move is a redrive, which takes
-  each of a queue's visible dead letters back to where it was sent.
-- A refused command changes nothing, though timeouts and delays that have passed still end.
-- No command stops the server by failing one of its own checks, unless a counter runs out, which
-  takes at least 2^48 messages, receives or queues. Running out of memory isn't covered.
+The proofs cover the queue's rules: what a request does once it has been read and its turn has come.
+They take the server's clock on trust. They don't cover the network, the disk or memory, so a
+request that the rules accept can still get `ERR full`, `ERR unavailable` or `ERR outcome_unknown`.
+
+These rules are **proved** (`execute` in src/commands.stet, and src/effects.stet):
+- **Messages.** Each is in exactly one queue. Only a send adds one, only a delete removes it, and
+  its body never changes.
+- **Sends.** A send to a queue that exists is accepted, and hides the message for just its delay.
+- **Delays.** Until its delay ends, nobody is given a message and nothing moves or changes it. Then
+  it's visible.
+- **Receives.** A receive succeeds exactly when its queue has a visible message, and gets the
+  oldest. For the queue's whole timeout, nobody else is given that message and nothing moves it,
+  unless it's released. When its time is up, it's visible again.
+- **Handles.** A handle deletes, extends or releases its own message and no other. It works until
+  that message is received again, released, moved or deleted, and never after that.
+- **Extensions.** An extension hides the message for as long as was asked, or for the time that it
+  had left if that's longer.
+- **Releases.** A released message's receive still counts. If it has a receive left, it's hidden for
+  just the delay given, or else for the queue's back-off, doubled as above. A queue's back-off only
+  changes when it's set.
+- **Dead letters.** A message is received at most N times during one stay in a queue. Once it has
+  had them all, it moves when it's released or its timeout or delay ends, and is visible at once in
+  the dead-letter queue. The only other move is a redrive, which takes each of a queue's visible
+  dead letters back to where it was sent.
+- **Removals.** A removal succeeds exactly when its queue exists and isn't in use. It changes no
+  message and no other queue. The name then has no queue until `QUEUE` makes one, which has just the
+  settings given, no back-off, and none of the old queue's messages.
+- **Refusals.** A request that these rules refuse changes nothing.
+- **No crashes.** These rules never stop the server, unless a counter runs out. That takes at least
+  2^48 messages, receives or queues.
 
 These are **proved** too:
-- The index has each message once and nothing else (src/store.stet). So `STATS` and `DELAYED` have
-  the right counts as of the latest command, and `DELAYED` has the moment at which the soonest delay
-  ends. The watcher is told of each queue that has a visible message, and of a time no later than
-  the end of the next timeout or delay.
-- `ms_left` in src/protocol.stet, which works out `time_left` and `next`, never gives more than
-  remains at the time that it's passed, and is short by less than a millisecond. That a reply passes
-  it the answer's moment and the time of writing is only tested.
-- The shortcut that answers a poll without using the disk never refuses a receive that would have
-  found a message.
-- A snapshot's rows are all accepted by a restore, and give back the same queues, back-offs,
-  messages, handles, delays, counts and time (src/snapshot.stet).
+- **Counts.** `STATS` and `DELAYED` are right as of the last change that the server made. That it
+  makes one whenever a timeout or delay ends is only tested. Their counts can be out of date on a
+  full disk, and for a moment after a crash.
+- **Time left.** The rules give the exact end of a timeout or delay. The sum that turns it into
+  `time_left` or `next` never gives too much, and is short by less than a millisecond. That a reply
+  does that sum with the right times is only tested.
+- **Polls.** The shortcut that answers a poll without using the disk never misses a message.
+- **Snapshots.** A snapshot, which is a saved copy of the state, holds all the queues, back-offs,
+  messages, handles, delays and counts, and restoring it gives them back unchanged
+  (src/snapshot.stet). Writing it to disk and reading it back are only tested.
 
-The proofs go by the time that a command carries, up to the year 10000, where the broker's time
-stops. They don't say that a command finishes, and they end where a request or a row is read or
-written. A restore **checks at run time** that the queues of each back-off and message exist, that a
-message isn't there twice and that it has a receive left if it's visible, and the server stops if
-not.
+A restore also **checks at run time** that each message and back-off has its queue, that no message
+is there twice, and that each visible one has a receive left. The server stops if not.
 
-The rest is **only tested**: the order of waiting receivers, that they're woken and when they're
-told `EMPTY`, `ERR no_queue` or `ERR unavailable`, the clock and how it carries on after a restart
-or a jump of the date, the protocol, which error a refusal gets, which settings are refused (such as
-a cycle of dead-letter queues, or one queue too many), the count in a redrive's reply, that a
-removed queue leaves nothing in memory, and that commands and snapshots reach the disk and come back
-after a restart. The tests compare the commands and the lines of receivers with plain models, on
-drawn steps. They race clients that receive, extend, release, delete, redrive and remove queues,
-through simulated crashes, power failures and a failing disk. They check times and `EMPTY` in drawn
-crowds on a slow disk. test/run.stet fills the built server's memory, kills it and gets every
-message back. test/delays.stet releases every message of a full server, and times `DELAYED` with
-500,000. test/removals.stet removes queues from a full server, and checks its room after 80,000 have
-come and gone.
+The rest is **only tested**:
+- That what was confirmed is still there after a restart or a crash.
+- That waiting receivers are served in order and woken promptly, and when they're told `EMPTY`,
+  `ERR no_queue` or `ERR unavailable`.
+- The clock, and how it carries on after a restart or a jump of the date.
+- Reading requests and writing replies, which error a refusal gets, and a redrive's count.
+- Whether a `QUEUE` is accepted, which includes the limit of 10,000 and cycles of dead letters.
+- That each request finishes, what happens when memory is full, and that a removed queue frees its
+  memory.
+
+The tests compare the rules and the lines of receivers with simple models, on random steps. They
+race clients that receive, extend, release, delete, redrive and remove queues, through simulated
+crashes, power failures and a failing disk. They check times and `EMPTY` in random crowds on a slow
+disk. Three scripts try the built server:
+- test/run.stet fills its memory, kills it and gets every message back.
+- test/delays.stet releases every message of a full server, and times `DELAYED` with 500,000.
+- test/removals.stet removes queues from a full server, and checks its room after 80,000 have come
+  and gone.
 
 ## How it's built
 - **main.stet** starts the server, **talk.stet** handles a connection, and **protocol.stet** has the
