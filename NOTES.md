@@ -1,9 +1,7 @@
 # Notes
 
 ## Open questions about the spec
-- Should a queue be removable while a message that was sent to it is a dead letter elsewhere? For
-  now it's in use, since `REDRIVE` would have nowhere to put that message. So a batch's queue stays
-  until its dead letters have been deleted.
+None.
 
 ## Rules that must always hold
 1. A message that I sent is in exactly one queue until a worker deletes it.
@@ -23,6 +21,7 @@
 11. Once my removal of a queue is confirmed, it stays gone, even after a crash, until someone makes
     it again.
 12. A queue that I make under a removed one's name starts afresh.
+13. If I delete, extend or release in time, a pause of the server doesn't cost me my message.
 
 ## Other rules
 - A message moves to the dead-letter queue when the timeout of its Nth receive passes, or when its
@@ -57,6 +56,9 @@
   down ends timeouts early, and rules 2 and 7 go by that date.
 - If the date is set back while the server is down, timeouts end late, though no later than if they
   had started again.
+- A pause that makes one timeout late holds up every timeout and delay, in all queues, and `next`
+  stands still with them. A crowd of requests that takes the server long to read counts as a pause.
+- For rule 13, a connection is open once the server has accepted it.
 - A delay goes through restarts and changes of the date as a timeout does, so rule 9 goes by that
   date too. A send's delay starts once its whole body has arrived.
 - When memory is full, `SEND` and `QUEUE` are refused and the other requests go on, including

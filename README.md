@@ -61,6 +61,13 @@ shows. It keeps running while the reply is on its way or unread. **Don't start o
 came with 0,** since another worker may already have it. That receive still counts, and its handle
 works until the message is received again, is released or moves.
 
+The server can pause, as it does when it saves gigabytes or its process is frozen. A `DELETE`,
+`EXTEND` or `RELEASE` that reaches it with **250 ms or more of `time_left` to spare** works, however
+long the server then takes to read it, and nobody else gets the message meanwhile. That's for an
+open connection with no earlier request unanswered. After a pause, timeouts and delays may end late,
+by at most the pauses that they ran through plus a second. They never end early, and the time that
+the server is down still counts.
+
 A delay also starts when the server takes the request, and goes on through restarts. Until it ends,
 nobody holds the message, nobody is given it and nothing moves it. Then it's visible, in the order
 of its id. A delay uses up no receive.
@@ -213,7 +220,8 @@ The rest is **only tested**:
 - That what was confirmed is still there after a restart or a crash.
 - That waiting receivers are served in order and woken promptly, and when they're told `EMPTY`,
   `ERR no_queue` or `ERR unavailable`.
-- The clock, and how it carries on after a restart or a jump of the date.
+- The clock, and how it carries on after a restart, a pause or a jump of the date. So it's only
+  tested that a request that's in time survives a pause.
 - Reading requests and writing replies, which error a refusal gets, and a redrive's count.
 - Whether a `QUEUE` is accepted, which includes the limit of 10,000 and cycles of dead letters.
 - That each request finishes, what happens when memory is full, and that a removed queue frees its
@@ -222,18 +230,20 @@ The rest is **only tested**:
 The tests compare the rules and the lines of receivers with simple models, on random steps. They
 race clients that receive, extend, release, delete, redrive and remove queues, through simulated
 crashes, power failures and a failing disk. They check times and `EMPTY` in random crowds on a slow
-disk. Three scripts try the built server:
+disk, and timely requests in random pauses. These scripts try the built server:
 - test/run.stet fills its memory, kills it and gets every message back.
 - test/delays.stet releases every message of a full server, and times `DELAYED` with 500,000.
 - test/removals.stet removes queues from a full server, and checks its room after 80,000 have come
   and gone.
+- test/pauses.stet freezes it, with a worker's request behind those of a crowd.
 
 ## How it's built
 - **main.stet** starts the server, **talk.stet** handles a connection, and **protocol.stet** has the
   requests and replies.
 - **waiting.stet** keeps receivers in line and tells them of a removal. **watcher.stet** wakes them
-  for a message, ends timeouts and saves jumps of the date.
-- **engine.stet** saves and runs the **commands.stet**, and keeps the server's time.
+  for a message, ends timeouts, and saves pauses and jumps of the date.
+- **engine.stet** saves and runs the **commands.stet**, and **clock.stet** keeps the server's time.
+  That waits for **inbox.stet** to say that the server has read its requests.
 - **broker.stet** has the rules, over **messages.stet**, **queues.stet** and **queue_policy.stet**.
   Its parts are **effects.stet**, which says what each change has to do, and **snapshot.stet**.
 - **store.stet** keeps the messages in step with their **index.stet**, which has the delayed ones

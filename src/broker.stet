@@ -16,7 +16,7 @@ const max_queues = 10_000
 
 // The broker's time stops in the year 10000. Sums of times are clamped some way beyond that, and a
 // message that was received there wouldn't be hidden at all.
-const end_of_time = Moment.from_seconds(253_402_300_800)
+pub const end_of_time = Moment.from_seconds(253_402_300_800)
 
 pub type Broker {
   pub readonly queues: Queues = Queues.new(),
@@ -238,6 +238,7 @@ pub data Outlook {
   now: Moment,
   date_offset: Duration,
   next_timeout: Moment?,
+  first_hold: Moment?,  // The same, but leaving out delays.
   stocked_queues: List<QueueName>,
 }
 
@@ -254,6 +255,7 @@ pub fn Broker.outlook(self) -> Outlook {
     now: @now,
     date_offset: @date_offset,
     next_timeout: @store.next_timeout().map(((until, _)) => until),
+    first_hold: @store.first_hold(),
     stocked_queues,
   }
 }

@@ -35,6 +35,15 @@ pub type Answer =
   | extended(hidden_until: Moment)
   | moved(count: Size)
 
+// When the worker's time ends, if the answer gives it any.
+pub fn Answer.hidden_until(self) -> Moment? {
+  match self {
+    :received(delivery) => delivery.hidden_until
+    :extended(until) => until
+    :done | :sent(_) | :moved(_) => none
+  }
+}
+
 pub type Query =
   | stats(queue: QueueName)
   | delays(queue: QueueName)

@@ -258,7 +258,8 @@ pub spec fn Broker.has_delays(self, name: QueueName, delays: Delays?) -> Bool {
     }
 }
 
-// The watcher is told of each queue that has a visible message, and of the next timeout to pass.
+// The watcher is told of each queue that has a visible message, of the next timeout to pass, and of
+// a time that no worker's ends before.
 pub spec fn Broker.has_outlook(self, outlook: Outlook) -> Bool {
   outlook.now == @now
     and outlook.date_offset == @date_offset
@@ -267,5 +268,10 @@ pub spec fn Broker.has_outlook(self, outlook: Outlook) -> Bool {
     and every _, message in @store.messages {
       message.visible_at <= @now
         or (outlook.next_timeout is some(next) and next <= message.visible_at)
+    }
+    and every _, message in @store.messages {
+      message.visible_at <= @now
+        or message.handle is none
+        or (outlook.first_hold is some(end) and end <= message.visible_at)
     }
 }

@@ -2,8 +2,10 @@
 import error
 import server/state_machine
 import ./broker { Broker, Delays, Outlook, Stats }
+import ./clock { ServerClock }
 import ./commands { Action, Answer, Command, Query, QueryResult }
-import ./queue_policy { Backoff, QueueName }
+import ./messages { Handle }
+import ./queue_policy { Backoff, QueueName, Timeout }
 import ./refusal { Refusal }
 
 pub shared port Engine = state_machine.Machine<Broker, Command, Query, Answer, Refusal, QueryResult>
@@ -23,8 +25,26 @@ pub fn run(folder: Path, serve: concurrent fn() fails error.Error) {
 }
 
 pub fn execute(take action: Action) -> Answer {
-  command = Command { now: ServerClock.now(), date_offset: ServerClock.date_offset(), action }
-  state_machine.execute(Engine, command)
+  // Nothing waits between these lines, so commands run in the order of their times.
+  reading = ServerClock.read()
+  command = Command { now: reading.now, date_offset: reading.date_offset, action }
+  answer = state_machine.execute(Engine, command)
+
+  ServerClock.note_saved(reading)
+  if answer.hidden_until() is some(until) { ServerClock.note_hold(until) }
+  answer
+}
+
+pub fn extend(handle: Handle, timeout: Timeout) -> Answer {
+  answer = execute(:extend(handle, timeout))
+
+  // The worker can't be told of the time that it has kept through a pause until that pause is
+  // saved. If this fails, it's just told of less.
+  if ServerClock.has_unsaved_pause() {
+    _ = execute(:pass_time) catch _ {}
+  }
+
+  answer
 }
 
 pub fn stats(queue: QueueName) -> Stats {
@@ -49,27 +69,9 @@ pub fn outlook() -> Outlook {
   found
 }
 
-// ## The server's time
-
-// The machine's date can jump, so timeouts go by a time of the server's own, which counts on by the
-// steady clock. Each command saves how far the date is from it, and only a start uses the date, to
-// measure the time since the last command.
-pub shared port ServerClock = SteadyDate { now, date_offset }
-
-pub type SteadyDate { start: Moment, started_at: MonotonicTime }
-
 // It starts no earlier than the last saved command, in case the date was set back since then.
-pub fn start_clock() -> SteadyDate {
+pub fn start_clock() -> clock.Timekeeper {
   last_command = outlook()
   start = max(Clock.now() - last_command.date_offset, last_command.now)
-  SteadyDate { start, started_at: Clock.monotonic() }
-}
-
-pub fn SteadyDate.now(self) -> Moment { @start + (Clock.monotonic() - @started_at) }
-
-// How far the machine's date is ahead of the server's time. It's in whole milliseconds, so that
-// it stays 0 until the date jumps.
-pub fn SteadyDate.date_offset(self) -> Duration {
-  now = @now()  // This is read first, so that a delay between the two can only lengthen a timeout.
-  1ms * ((Clock.now() - now) / 1ms)
+  clock.new(start, last_command.first_hold)
 }

@@ -5,9 +5,12 @@ import cli
 import error
 import net
 import system
+import tasks
 import server/listener
 import server/state_machine
-import ./engine { Engine, ServerClock }
+import ./clock { ServerClock }
+import ./engine { Engine }
+import ./inbox { Waits }
 import ./talk
 import ./waiting { Lines }
 import ./watcher
@@ -25,7 +28,7 @@ fn serve(address: net.Address) {
     port => Console.line("listening on {address.line_with_port(port)}"),
     connection => talk.handle_connection(edit connection),
     talk.send_goodbye,
-    background: watcher.run,
+    background: () => { _ = tasks.all(watcher.run, clock.run) },
   )
   if not has_listened { fail error.other("the server couldn't listen") }
 }
@@ -38,7 +41,9 @@ fn main() {
   folder: Path = options.data?.path() else "data"
   with Engine = state_machine.new() {
     engine.run(folder, () => {
-      with ServerClock = engine.start_clock(), Lines = waiting.new() { serve(options.listen) }
+      with ServerClock = engine.start_clock(), Lines = waiting.new(), Waits = inbox.new() {
+        serve(options.listen)
+      }
     })
   }
 }

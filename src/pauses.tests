@@ -66,6 +66,39 @@ test "a timeout still ends after a freeze, if its worker says nothing" {
   })
 }
 
+test "a pause while an extension is being saved doesn't use it up" {
+  with_frozen_job("quick", job => {
+    set_disk_fault(:slow(100ms))
+    (call, _) = tasks.all(
+      () => ask_at(job.ends_at - 500, "ann", "EXTEND {job.received.handle} 2000"),
+      () => {
+        wait_until(job.ends_at + 2050)
+        main_host().pause(5s)
+      },
+    )
+
+    ms_left = call.reply.strip_prefix("OK ")?.to_int() else panic("it got {call.reply}")
+    expect call.took_ms() > 7000 and ms_left > 1000
+
+    // A restart doesn't take any of that time back.
+    kill()
+    set_disk_fault(:ok)
+    start([])
+    expect ask_at(call.answered_at + ms_left - 20, "cy", "DELETE {job.received.handle}").reply
+      == "OK"
+  })
+}
+
+test "a pause that's nowhere near the end of a timeout doesn't make it late" {
+  with_server(() => {
+    expect ask("operator", "QUEUE jobs 10000") == "OK"
+    expect send("jobs", "m") == "OK 1"
+    job = take_job("ann", "jobs")
+    main_host().pause(5s)
+    expect ask_at(job.ends_at + 10, "bob", "STATS jobs").reply == "OK 1 0 10000"
+  })
+}
+
 // ## Drawn pauses, judged only by what the clients were told, and when
 
 // The 250 ms that README.md asks for, and the time that a request and a reply take to travel.

@@ -133,6 +133,15 @@ pub fn Store.next_timeout(self) -> (Moment, MessageId)? {
   if held.0 <= delayed.0 { held } else { delayed }
 }
 
+// When the first worker's time ends.
+pub fn Store.first_hold(self) -> Moment? {
+  claim every id, message in @messages {
+    @is_offered(id) or message.handle is none or (result is some(end) and end <= message.visible_at)
+  }
+
+  @index.first_held().map(((until, _)) => until)
+}
+
 pub fn Store.first_timed_out(self, now: Moment) -> MessageId? {
   (until, id) = try @next_timeout()
   if until <= now { id } else { none }

@@ -3,8 +3,10 @@ import error
 import net
 import server/config
 import server/listener
+import ./clock { ServerClock }
 import ./commands { Action, Answer }
-import ./engine { ServerClock }
+import ./engine
+import ./inbox
 import ./messages { Body }
 import ./protocol { Reply }
 import ./refusal { Refusal }
@@ -49,7 +51,8 @@ fn send_reply(edit connection: listener.Connection, reply: Reply) {
 type BadRequest {}
 
 fn answer_next_request(edit connection: listener.Connection) -> Reply {
-  request = protocol.parse(connection.read_line(protocol.max_line_size)) else fail BadRequest {}
+  line = inbox.read_line(edit connection, protocol.max_line_size)
+  request = protocol.parse(line) else fail BadRequest {}
   match request {
     :configure(queue, policy) => execute(:configure(queue, policy))
     :remove(queue) => reply_now(waiting.remove_queue(queue))
@@ -62,7 +65,7 @@ fn answer_next_request(edit connection: listener.Connection) -> Reply {
       execute(:send_after(queue, read_body(edit connection, size), delay))
     :receive(queue, patience) => reply_now(waiting.receive(edit connection, queue, patience))
     :delete(handle) => execute(:delete(handle))
-    :extend(handle, timeout) => execute(:extend(handle, timeout))
+    :extend(handle, timeout) => reply_now(engine.extend(handle, timeout))
     :release(handle, delay) => execute(:release(handle, delay))
   }
 }
@@ -79,7 +82,7 @@ fn read_body(edit connection: listener.Connection, size: protocol.BodySize) -> B
 fn execute(take action: Action) -> Reply { reply_now(engine.execute(action)) }
 
 // The clock is read once the answer has been saved, since that uses up some of a timeout.
-fn reply_now(answer: Answer) -> Reply { protocol.answer_reply(answer, ServerClock.now()) }
+fn reply_now(answer: Answer) -> Reply { protocol.answer_reply(answer, ServerClock.saved_now()) }
 
 // The listener calls this whenever a connection ends, unless handle_connection returned normally.
 pub fn send_goodbye(socket: net.Conn, reason: listener.EndReason) {

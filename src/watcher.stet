@@ -1,11 +1,12 @@
 // The background task that wakes receivers when their queue has a message, and ends timeouts when
 // no client's command does. It looks after every command, so a message isn't overlooked even if the
-// client that brought it is cut off. While a timeout runs, it also saves any jump of the date,
-// which the next start would otherwise take for time that the server was down. To the watcher, a
-// delay is just another timeout.
+// client that brought it is cut off. While a timeout runs, it also saves any pause or jump of
+// the date, which the next start would otherwise take for time that the server was down. To the
+// watcher, a delay is just another timeout.
 import tasks
 import server/state_machine
-import ./engine { ServerClock }
+import ./clock { ServerClock }
+import ./engine
 import ./waiting { Lines }
 
 const retry_delay = 1s
@@ -31,11 +32,13 @@ pub fn run() {
 // Does what's due, and returns how long there will be nothing to do unless a command comes.
 fn step() -> Duration {
   outlook = engine.outlook()
+  ServerClock.note_first_hold(outlook.first_hold)
   for queue in outlook.stocked_queues { Lines.nudge(queue) }
 
   next_timeout = outlook.next_timeout else return forever
-  time_left = next_timeout - ServerClock.now()
-  has_date_jumped = (ServerClock.date_offset() - outlook.date_offset).abs() >= min_date_jump
+  reading = ServerClock.read()
+  time_left = next_timeout - reading.now
+  has_date_jumped = (reading.date_offset - outlook.date_offset).abs() >= min_date_jump
   if time_left > 0s and not has_date_jumped { return min(time_left, date_check_interval) }
   _ = engine.execute(:pass_time)
   0s

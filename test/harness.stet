@@ -6,7 +6,7 @@ import settings
 import tasks
 import server/listener { Connection }
 
-fn server_port() -> net.Port { settings.port("PORT") else panic("PORT isn't set") }
+pub fn server_port() -> net.Port { settings.port("PORT") else panic("PORT isn't set") }
 
 pub fn start_server(memory: Setting = "64M", folder: Str = "data") -> exec.Child {
   program = Env.get("PROGRAM") else panic("PROGRAM isn't set")
