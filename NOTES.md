@@ -67,4 +67,5 @@ None.
 - A full disk refuses every change, including a receive, a release, a delete and a removal, until
   someone makes room. Meanwhile `STATS` goes on counting a message as hidden after its timeout or
   delay, and `DELAYED` goes on counting it too, with 0 for the time.
-- A client may be silent for 15 minutes between requests, and has 60 seconds to send one.
+- A client has 60 seconds to send a request. The silence that a `time_left` allows stands even once
+  its message is deleted or released, and a later, shorter one doesn't take it back.

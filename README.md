@@ -96,6 +96,9 @@ empty, it gets `ERR unavailable`. It has received nothing, and its connection st
 A receiver that waits must keep its sending side open. The server can't tell a closed one, as from
 `nc -N`, from a disconnect, so it may send no reply. A `RECEIVE` with no wait has no such limit.
 
+A connection is closed once it has been silent for 15 minutes, but not until 15 minutes after every
+`time_left` that was given on it has ended. So a worker needn't send anything during a long job.
+
 A name has 1 to 128 letters, digits, `-`, `_` and `.`. A body is at most 1 MiB, a timeout is from
 1 ms to 365 days, a delay is from 0 to 365 days, and there can be 10,000 queues. Any request may get
 `ERR` and one of these words:
@@ -222,6 +225,7 @@ The rest is **only tested**:
   `ERR no_queue` or `ERR unavailable`.
 - The clock, and how it carries on after a restart, a pause or a jump of the date. So it's only
   tested that a request that's in time survives a pause.
+- When a silent connection is closed.
 - Reading requests and writing replies, which error a refusal gets, and a redrive's count.
 - Whether a `QUEUE` is accepted, which includes the limit of 10,000 and cycles of dead letters.
 - That each request finishes, what happens when memory is full, and that a removed queue frees its

@@ -29,7 +29,12 @@ unique type Wait { socket: net.ConnId } cleanup Waits.end(socket)
 pub fn read_line(edit connection: listener.Connection, max_size: Int) -> List<u8> {
   wait = Wait { socket: connection.socket }
   Waits.begin(wait.socket)
-  connection.read_line(max_size)
+  connection.read_line(max_size) catch :idle {
+    // After a long pause, the limit on silence can be noticed before a request that came within it.
+    has_request = connection.buffered_size() == 0 and Net.peek(wait.socket) is :has_input
+    if not has_request { fail listener.EndReason.idle }
+    connection.read_line(max_size)
+  }
 }
 
 // Returns false if it's canceled first.

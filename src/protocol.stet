@@ -87,7 +87,11 @@ fn parse_handle(word: Str) -> Handle? {
 // ## Replies
 
 // A line, with its newline. If there's a body, that comes next, and then another newline.
-pub data Reply { line: Text, body: Body? = none }
+pub data Reply {
+  line: Text,
+  body: Body? = none,
+  time_left: Duration = 0s,  // What the line says that a worker has.
+}
 
 pub const bad_request_reply = "ERR bad_request\n"
 pub const unavailable_reply = "ERR unavailable\n"
@@ -98,7 +102,10 @@ pub fn answer_reply(answer: Answer, now: Moment) -> Reply {
     :done => reply_line("OK")
     :sent(id) => reply_line("OK {Int(id)}")
     :received(delivery) => delivery_reply(delivery, now)
-    :extended(hidden_until) => reply_line("OK {ms_left(hidden_until, now)}")
+    :extended(hidden_until) => {
+      left = ms_left(hidden_until, now)
+      Reply { line: "OK {left}\n", time_left: 1ms * left }
+    }
     :moved(count) => reply_line("OK {count}")
   }
 }
@@ -106,8 +113,9 @@ pub fn answer_reply(answer: Answer, now: Moment) -> Reply {
 fn delivery_reply(delivery: Delivery, now: Moment) -> Reply {
   Delivery { handle, hidden_until, receives, body } = delivery
   id = Int(handle.message)
-  line = "MESSAGE {id} {handle_text(handle)} {ms_left(hidden_until, now)} {receives} {body.size}\n"
-  Reply { line, body }
+  left = ms_left(hidden_until, now)
+  line = "MESSAGE {id} {handle_text(handle)} {left} {receives} {body.size}\n"
+  Reply { line, body, time_left: 1ms * left }
 }
 
 fn ms_left(hidden_until: Moment, now: Moment) -> Int {

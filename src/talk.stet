@@ -15,14 +15,19 @@ import ./waiting
 // A reply with a body up to this size is sent in one write.
 const max_copied_body_size = 4096
 
+// A worker is silent while it works, so this only starts once each `time_left` has ended.
+const max_silence = 15m
+
 pub const options: listener.Options = listener.Options {
-  idle_timeout: 15m,  // A worker is silent while it works on a message.
+  idle_timeout: max_silence,
+  read_timeout: max_silence,
   request_read_timeout: 60s,
   shutdown_timeout: 4s,
   files_per_connection: 0,
 }
 
 pub fn handle_connection(edit connection: listener.Connection) {
+  var working_until = Clock.monotonic()
   loop {
     connection.mark_idle()  // A shutdown doesn't wait for a connection that is between requests.
     reply = answer_next_request(edit connection) catch e {
@@ -37,6 +42,10 @@ pub fn handle_connection(edit connection: listener.Connection) {
 
     send_reply(edit connection, reply)
     connection.flush()  // The next request may wait, and this reply shouldn't wait with it.
+
+    now = Clock.monotonic()
+    working_until = max(working_until, now + reply.time_left)
+    connection.idle_timeout = (working_until - now) + max_silence
   }
 }
 
