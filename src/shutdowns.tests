@@ -1,6 +1,8 @@
 // After an exit with 0, another build can open the data.
+import random { Rng }
+import tasks
 import server/scenarios {
-  HostProcess, becomes_true, set_disk_fault, start, start_build, start_command,
+  DiskFault, HostProcess, becomes_true, wait, set_disk_fault, start, start_build, start_command,
 }
 import ./client { ask, send }
 import ./main
@@ -48,5 +50,52 @@ test "a shutdown that can't save says so and exits with 1, and the same build op
     set_disk_fault(:ok)
     start(arguments)
     expect ask("later", "STATS huge") == "OK 1 0 60000"
+  })
+}
+
+fn random_fault(edit rng: Rng) -> DiskFault {
+  match rng.below(6) {
+    0 => :ok
+    1 => :full
+    2 => :error
+    3 => :error_after(rng.below(6))
+    else => :slow(1ms * rng.below([300, 40_000][rng.below(2)]))
+  }
+}
+
+test "after an exit with 0, another build has all that was confirmed" (seed: u32) {
+  var rng = random.new(seed)
+  fault = random_fault(edit rng)
+  send_times = List.filled_by(rng.below(4), _ => 1ms * rng.below(300))
+  stop_time = 1ms * rng.below(300)
+  (is_restarted, has_timeout_due) = (rng.below(2) == 0, rng.below(2) == 0)
+  with_one_message(first_run => {
+    if has_timeout_due {
+      expect ask("ann", "QUEUE brief 400") == "OK" and send("brief", "m") == "OK 2"
+      expect ask("ann", "RECEIVE brief").starts_with("MESSAGE")
+    }
+
+    // After a crash there's something to save, even if nobody asks for anything.
+    if is_restarted { first_run.signal(:kill) }
+    server = if is_restarted { launch() } else { first_run }
+    expect becomes_true(1s, () => server.stdout().contains("listening"))
+
+    set_disk_fault(fault, optional: true, checks_next_run: false)
+    (replies, code) = tasks.all(
+      () => tasks.map_index(send_times.size, i => {
+        wait(send_times[i])
+        ask("producer {i}", "SEND huge 1\nm")
+      }),
+      () => {
+        wait(stop_time)
+        shut_down(server)
+      },
+    )
+
+    expect code == 0 or (code == 1 and fault is not :ok | :slow(_))
+    set_disk_fault(:ok)
+    start_build(Int(code == 0), arguments)
+    count = ask("later", "STATS huge").words().get(1)?.to_int() else panic("it didn't start")
+    expect 1 + replies.count(reply => reply.starts_with("OK")) <= count <= 1 + replies.size
   })
 }
