@@ -9,8 +9,13 @@ moves to a dead-letter queue. Every change is on disk before it's confirmed.
     tmp/main --listen 127.0.0.1:7000 --data data
 
 There's no sign-in, so listen only where every client is trusted. The messages are also kept in
-memory, which the environment variable `STET_MEMORY` limits, as in `STET_MEMORY=2G`. Stop the server
-with SIGTERM before you upgrade it, since a new build won't start on the log that a crash left.
+memory, which the environment variable `STET_MEMORY` limits, as in `STET_MEMORY=2G`.
+
+Stop the server with SIGTERM before you upgrade it, since a new build won't start on the log that a
+crash left. **A large shutdown takes time:** it writes all the messages to disk, which can take
+minutes for gigabytes, so don't let a service manager kill it meanwhile. After an exit with 0, a
+newer build can open the data. If it can't save, as on a full disk, it says so and exits with 1.
+Nothing is lost, but make room, start the same build and stop it again before you upgrade.
 
 A full disk refuses every change until someone makes room on it. That includes receives, releases,
 deletes and removals, so workers can't make the room.
@@ -220,7 +225,8 @@ A restore also **checks at run time** that each message and back-off has its que
 is there twice, and that each visible one has a receive left. The server stops if not.
 
 The rest is **only tested**:
-- That what was confirmed is still there after a restart or a crash.
+- That what was confirmed is still there after a restart or a crash, and that another build can open
+  the data after an exit with 0.
 - That waiting receivers are served in order and woken promptly, and when they're told `EMPTY`,
   `ERR no_queue` or `ERR unavailable`.
 - The clock, and how it carries on after a restart, a pause or a jump of the date. So it's only

@@ -10,7 +10,8 @@ import ./refusal { Refusal }
 
 pub shared port Engine = state_machine.Machine<Broker, Command, Query, Answer, Refusal, QueryResult>
 
-// Loads what was saved in `folder`, and takes commands for as long as `serve` runs.
+// Loads what was saved in `folder`, and takes commands for as long as `serve` runs. It fails
+// unless it then saves a snapshot, since another build can't start without one.
 pub fn run(folder: Path, serve: concurrent fn() fails error.Error) {
   state_machine.run(
     Engine,
@@ -20,7 +21,23 @@ pub fn run(folder: Path, serve: concurrent fn() fails error.Error) {
     precheck: commands.precheck,
     execute: commands.execute,
     look_up: commands.look_up,
-    serve: serve,
+    serve: () => {
+      serve()
+      save_and_stop()
+    },
+  ) catch e {
+    if e.code != saved_code { fail e }
+  }
+}
+
+const saved_code = "saved"
+
+// The state machine's own last snapshot can fail without telling us, so this takes one. Even then
+// it ends by failing, or the state machine would write all the data a second time.
+fn save_and_stop() {
+  if state_machine.snapshot_now(Engine) { fail error.unavailable(code: saved_code) }
+  fail error.other(
+    "the shutdown couldn't save the data. Run this same build again before upgrading"
   )
 }
 

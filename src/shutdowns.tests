@@ -53,6 +53,16 @@ test "a shutdown that can't save says so and exits with 1, and the same build op
   })
 }
 
+test "a shutdown saves as soon as the disk works again" {
+  with_one_message(server => {
+    set_disk_fault(each(DiskFault.full, :error))
+    expect not send("huge", "n").starts_with("OK")
+    wait(each(0s, 1m))
+    set_disk_fault(:ok)
+    expect shut_down(server) == 0
+  })
+}
+
 fn random_fault(edit rng: Rng) -> DiskFault {
   match rng.below(6) {
     0 => :ok
