@@ -8,13 +8,21 @@ import server/listener { Connection }
 
 pub fn server_port() -> net.Port { settings.port("PORT") else panic("PORT isn't set") }
 
-pub fn start_server(memory: Setting = "64M", folder: Str = "data") -> exec.Child {
+pub fn launch(memory: Setting, folder: Str, error: exec.Stdio) -> exec.Child {
   program = Env.get("PROGRAM") else panic("PROGRAM isn't set")
   command = exec.any_program(program, ["--listen", "127.0.0.1:{server_port()}", "--data", folder])
   memory_limit = exec.EnvVar { name: "STET_MEMORY", value: memory }
-  options = exec.Start { output: :pipe, error: :inherit, settings: [memory_limit] }
+  options = exec.Start { output: :pipe, error, settings: [memory_limit] }
   :started(server) = exec.start(command, options) else panic("the server didn't start")
-  if Exec.stream(server, :output)?.next() is none { panic("the server didn't start") }
+  server
+}
+
+// Waits until the server says "listening" or exits.
+pub fn is_listening(server: exec.Child) -> Bool { Exec.stream(server, :output)?.next() is not none }
+
+pub fn start_server(memory: Setting = "64M", folder: Str = "data") -> exec.Child {
+  server = launch(memory, folder, error: :inherit)
+  if not is_listening(server) { panic("the server didn't start") }
   server
 }
 
@@ -52,6 +60,19 @@ pub fn fill(edit client: Connection, body: [u8]) -> Int {
     reply = ask(edit client, concat(["SEND jobs {body.size}\n", body]))
     if reply == "ERR full" { return count }
     if not reply.starts_with("OK ") { panic("a send got {reply}") }
+    count += 1
+  }
+}
+
+// Receives and deletes messages until there are none, and returns how many there were.
+pub fn drain(edit client: Connection, body: [u8]) -> Int {
+  var count = 0
+  loop {
+    reply = ask(edit client, "RECEIVE jobs")
+    if reply == "EMPTY" { return count }
+    ["MESSAGE", _, handle, _, "1", _] = reply.words().list() else panic("a receive got {reply}")
+    if client.read_exact(body.size + 1) != concat([body, "\n"]) { panic("a body was changed") }
+    if ask(edit client, "DELETE {handle}") != "OK" { panic("a delete was refused") }
     count += 1
   }
 }

@@ -1,24 +1,10 @@
 // Checks the built server, for what a simulation can't show: real sockets, a real disk and memory.
 import exec
 import tasks
-import server/listener { Connection }
-import ./harness { ask, expect_reply, fill, start_server, sum_over_clients }
+import ./harness { ask, drain, expect_reply, fill, start_server, sum_over_clients }
 
 const largest_body_size = 1 << 20
 const client_count = 100
-
-// Receives and deletes messages until there are none, and returns how many there were.
-fn drain(edit client: Connection, body: [u8]) -> Int {
-  var count = 0
-  loop {
-    reply = ask(edit client, "RECEIVE jobs")
-    if reply == "EMPTY" { return count }
-    ["MESSAGE", _, handle, _, "1", _] = reply.words().list() else panic("a receive got {reply}")
-    if client.read_exact(body.size + 1) != concat([body, "\n"]) { panic("a body was changed") }
-    if ask(edit client, "DELETE {handle}") != "OK" { panic("a delete was refused") }
-    count += 1
-  }
-}
 
 // Fills the server's memory, kills it, and gets every message back. Returns how many there were.
 fn fill_crash_and_drain(body: [u8]) -> Int {

@@ -1,0 +1,42 @@
+// Starts the built server on data that it saved with more memory than it now has.
+import exec
+import unix
+import ./harness { drain, expect_reply, fill, is_listening, launch, start_server, sum_over_clients }
+
+// Fills a new server at 64M, stops it, and returns how many messages it confirmed.
+fn fill_and_stop(folder: Str, body: [u8], signal: unix.SignalKind) -> Int {
+  server = start_server(folder: folder)
+  expect_reply("QUEUE jobs 600000", "OK")
+  sent = sum_over_clients(1, client => fill(edit client, body))
+  _ = exec.stop(server, signal, 60s)
+  sent
+}
+
+fn expect_refusal(server: exec.Child) {
+  errors = Exec.stream(server, :error) else panic("it's a pipe")
+  var log = List<u8>()
+  while errors.next() is some(piece) { log.extend(piece) }
+  if not log.contains("raise STET_MEMORY") { panic("it didn't say to raise its memory") }
+  if exec.wait_for_end(server) is not :exited(1) { panic("it didn't exit with 1") }
+}
+
+fn expect_all_back(server: exec.Child, body: [u8], sent: Int) {
+  expect_reply("STATS jobs", "OK {sent} 0 600000")
+  received = sum_over_clients(1, client => drain(edit client, body))
+  if received != sent {
+    panic("{sent} messages were sent, and {received} were received")
+  }
+
+  if exec.stop(server, :term, 60s) is not :exited(0) { panic("the server didn't stop cleanly") }
+}
+
+fn refuse_at_32_and_empty_at_48() {
+  body = List.filled(100_000, u8('x'))
+  sent = fill_and_stop("data", body, :term)
+  cramped = launch("32M", "data", error: :pipe)
+  if is_listening(cramped) { panic("it listens, though its data doesn't fit") }
+  expect_refusal(cramped)
+  expect_all_back(start_server(memory: "48M"), body, sent)
+}
+
+fn main() { refuse_at_32_and_empty_at_48() }
