@@ -1,5 +1,6 @@
 // Starts the built server on data that it saved with more memory than it now has.
 import exec
+import system
 import unix
 import ./harness { drain, expect_reply, fill, is_listening, launch, start_server, sum_over_clients }
 
@@ -39,4 +40,26 @@ fn refuse_at_32_and_empty_at_48() {
   expect_all_back(start_server(memory: "48M"), body, sent)
 }
 
-fn main() { refuse_at_32_and_empty_at_48() }
+// Raises the limit in small steps. Each start has to refuse, until one can be emptied.
+fn empty_at_the_lowest_limit(body_size: Size, signal: unix.SignalKind) {
+  Console.print("messages of {body_size} bytes, after a {signal.name}")
+  folder = "{body_size}-{signal.name}"
+  body = List.filled_by(body_size, i => u8(i % 251))
+  sent = fill_and_stop(folder, body, signal)
+  for kib in 38 << 10..=48 << 10 by 256 {
+    server = launch(system.any_setting("{kib}K"), folder, error: :pipe)
+    if is_listening(server) { return expect_all_back(server, body, sent) }
+    expect_refusal(server)
+  }
+
+  panic("a server that could be emptied didn't start")
+}
+
+fn main() {
+  refuse_at_32_and_empty_at_48()
+  for signal in [unix.SignalKind.term, :kill] {
+    for size in [20_000 + Random.below(200_000), 1 << 20] {
+      empty_at_the_lowest_limit(size, signal)
+    }
+  }
+}
