@@ -65,6 +65,8 @@ None.
 - When memory is full, `SEND` and `QUEUE` are refused and the other requests go on, including
   `RELEASE`, `BACKOFF` and `REMOVE`. Connections take memory too, so a full server with very many of
   them may reset some.
+- The server starts if its data takes up to 15/16 of `STET_MEMORY`, less 1 MiB. Within a few MiB of
+  that, it may reset a connection while it saves a snapshot.
 - A full disk refuses every change, including a receive, a release, a delete and a removal, until
   someone makes room. Meanwhile `STATS` goes on counting a message as hidden after its timeout or
   delay, and `DELAYED` goes on counting it too, with 0 for the time.

@@ -9,7 +9,9 @@ moves to a dead-letter queue. Every change is on disk before it's confirmed.
     tmp/main --listen 127.0.0.1:7000 --data data
 
 There's no sign-in, so listen only where every client is trusted. The messages are also kept in
-memory, which the environment variable `STET_MEMORY` limits, as in `STET_MEMORY=2G`.
+memory, which the environment variable `STET_MEMORY` limits, as in `STET_MEMORY=2G`. If the saved
+data doesn't leave room to serve anyone, the server exits with 1 before it listens, and leaves the
+data whole. One that's full but can be emptied still starts.
 
 Stop the server with SIGTERM before you upgrade it, since a new build won't start on the log that a
 crash left. **A large shutdown takes time:** it writes all the messages to disk, which can take
@@ -234,7 +236,7 @@ The rest is **only tested**:
 - When a silent connection is closed.
 - Reading requests and writing replies, which error a refusal gets, and a redrive's count.
 - Whether a `QUEUE` is accepted, which includes the limit of 10,000 and cycles of dead letters.
-- That each request finishes, what happens when memory is full, and that a removed queue frees its
+- That each request finishes, what happens when memory is full or too small, and that a removed queue frees its
   memory.
 
 The tests compare the rules and the lines of receivers with simple models, on random steps. They
@@ -245,6 +247,7 @@ disk, and timely requests in random pauses. These scripts try the built server:
 - test/delays.stet releases every message of a full server, and times `DELAYED` with 500,000.
 - test/removals.stet removes queues from a full server, and checks its room after 80,000 have come
   and gone.
+- test/memory.stet finds the lowest limit at which a full server starts, and empties it there.
 - test/pauses.stet freezes it, with a worker's request behind those of a crowd.
 
 ## How it's built

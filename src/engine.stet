@@ -1,5 +1,7 @@
 // Runs the broker as a state machine, which saves each command before its caller gets the answer.
 import error
+import runtime
+import serving
 import server/state_machine
 import ./broker { Broker, Delays, Outlook, Stats }
 import ./clock { ServerClock }
@@ -22,12 +24,33 @@ pub fn run(folder: Path, serve: concurrent fn() fails error.Error) {
     execute: commands.execute,
     look_up: commands.look_up,
     serve: () => {
+      check_room()
       serve()
       save_and_stop()
     },
   ) catch e {
     if e.code != saved_code { fail e }
   }
+}
+
+// The memory that it takes to listen and serve a few workers, and to write a snapshot meanwhile.
+// Each is about twice what was measured.
+const worker_room = 1 << 20
+const snapshot_room = 4 << 20
+
+// The data loads whatever the memory limit is, but near it the runtime stops every connection.
+fn check_room() {
+  limit = runtime.read(:memory_limit) else return
+  used = runtime.read(:memory_long_lived) else return
+  room = serving.Split.last.of(limit) - used
+  if room < worker_room {
+    fail error.other(
+      "the data takes {used >> 20} MiB, too much for a limit of {limit >> 20}, so raise STET_MEMORY"
+    )
+  }
+
+  // A start after a crash writes a snapshot, and here that has to be over before anyone connects.
+  if room < snapshot_room { _ = state_machine.snapshot_now(Engine) }
 }
 
 const saved_code = "saved"
