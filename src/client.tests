@@ -1,6 +1,6 @@
 // A client for the tests that run the real main on a simulated network, disk and clock.
 import sim
-import server/scenarios { write_bytes }
+import server/scenarios { wait, write_bytes }
 import ./main
 
 pub fn with_server(scenario: fn()) {
@@ -30,6 +30,8 @@ pub fn ask_timed(connection: Str, request: Str) -> Timed {
   answered_at = if has_listened { Sim.now() - listening_ms } else { Sim.now() }
   Timed { reply: reply.bytes().utf8_lossy().trim_suffix("\n"), asked_at, answered_at }
 }
+
+pub fn wait_until(ms: Int) { wait(1ms * max(ms - Sim.now(), 0)) }
 
 pub fn send(queue: Str, body: Str) -> Text { ask("producer", "SEND {queue} {body.size}\n{body}") }
 

@@ -3,7 +3,9 @@ import random { Rng }
 import sim
 import tasks
 import server/scenarios { kill, main_host, set_disk_fault, start, wait }
-import ./client { Received, Timed, ask, ask_timed, message_in, parse_message, send, with_server }
+import ./client {
+  Received, Timed, ask, ask_timed, message_in, parse_message, send, wait_until, with_server,
+}
 
 with scenarios
 
@@ -15,8 +17,6 @@ fn take_job(worker: Str, queue: Str) -> Job {
   received = message_in(call)
   Job { received, ends_at: call.answered_at + received.ms_left }
 }
-
-fn wait_until(ms: Int) { wait(1ms * max(ms - Sim.now(), 0)) }
 
 fn ask_at(ms: Int, connection: Str, request: Str) -> Timed {
   wait_until(ms)
