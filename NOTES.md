@@ -23,6 +23,7 @@ None.
 12. A queue that I make under a removed one's name starts afresh.
 13. If I delete, extend or release in time, a pause of the server doesn't cost me my message.
 14. After an exit with 0, a newer build can open my data.
+15. Unless the disk is full, counts are never out of date.
 
 ## Other rules
 - A message moves to the dead-letter queue when the timeout of its Nth receive passes, or when its
@@ -69,7 +70,10 @@ None.
   that, it may reset a connection while it saves a snapshot.
 - A full disk refuses every change, including a receive, a release, a delete and a removal, until
   someone makes room. Meanwhile `STATS` goes on counting a message as hidden after its timeout or
-  delay, and `DELAYED` goes on counting it too, with 0 for the time.
+  delay, and `DELAYED` goes on counting it too, with 0 for the time. Once there's room, that can
+  last for up to ten times as long as a start takes.
+- If the disk fails in another way, `STATS` and `DELAYED` get `ERR unavailable` rather than count
+  wrongly. So they do if a full disk only says so when it's synced.
 - A SIGTERM while the data is still loading ends the server as a kill does, and never with 0.
 - A client has 60 seconds to send a request. The silence that a `time_left` allows stands even once
   its message is deleted or released, and a later, shorter one doesn't take it back.

@@ -95,6 +95,10 @@ open. A removed queue no longer counts toward the limit, and its name is like on
 made. `QUEUE` then makes a new queue, with only the settings given and a back-off of `0 0`. A
 receiver that hasn't been told by then may go on waiting in the new one. Message ids go on counting.
 
+`STATS` and `DELAYED` allow for every timeout and delay that had ended when they were asked. The one
+exception is a full disk: for as long as it makes the server refuse changes, they still answer, but
+may be out of date.
+
 `EMPTY` means that the queue had no visible message at some moment between the request and the
 reply. Receivers stand in line, and one whose wait is over gives those ahead of it up to a second
 more. A shutdown ends a wait too. If a receiver has to leave before the server has seen the queue
@@ -212,9 +216,9 @@ These rules are **proved** (`execute` in src/commands.stet, and src/effects.stet
   2^48 messages, receives or queues.
 
 These are **proved** too:
-- **Counts.** `STATS` and `DELAYED` are right as of the last change that the server made. That it
-  makes one whenever a timeout or delay ends is only tested. Their counts can be out of date on a
-  full disk, and for a moment after a crash.
+- **Counts.** `STATS` and `DELAYED` are right as of the last change that the server made, and it can
+  tell exactly whether a timeout or delay has ended since. That it then brings them up to date
+  before it replies is only tested.
 - **Time left.** The rules give the exact end of a timeout or delay. The sum that turns it into
   `time_left` or `next` never gives too much, and is short by less than a millisecond. That a reply
   does that sum with the right times is only tested.
@@ -242,11 +246,13 @@ The rest is **only tested**:
 The tests compare the rules and the lines of receivers with simple models, on random steps. They
 race clients that receive, extend, release, delete, redrive and remove queues, through simulated
 crashes, power failures and a failing disk. They check times and `EMPTY` in random crowds on a slow
-disk, and timely requests in random pauses. These scripts try the built server:
+disk, timely requests in random pauses, and random silences, shutdowns and monitors. These scripts
+try the built server:
 - test/run.stet fills its memory, kills it and gets every message back.
 - test/delays.stet releases every message of a full server, and times `DELAYED` with 500,000.
 - test/removals.stet removes queues from a full server, and checks its room after 80,000 have come
   and gone.
+- test/counts.stet asks for counts as soon as it's back from a crash.
 - test/memory.stet finds the lowest limit at which a full server starts, and empties it there.
 - test/pauses.stet freezes it, with a worker's request behind those of a crowd.
 

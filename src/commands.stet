@@ -45,12 +45,18 @@ pub fn Answer.hidden_until(self) -> Moment? {
 }
 
 pub type Query =
-  | stats(queue: QueueName)
-  | delays(queue: QueueName)
+  | stats(queue: QueueName, asked_at: Moment)
+  | delays(queue: QueueName, asked_at: Moment)
   | backoff(queue: QueueName)
   | outlook
 
-pub type QueryResult = stats(Stats?) | delays(Delays?) | backoff(Backoff?) | outlook(Outlook)
+// Counts are behind if a timeout or delay had passed when they were asked for, and no command has
+// ended it yet.
+pub type QueryResult =
+  | stats(Stats?, is_behind: Bool)
+  | delays(Delays?, is_behind: Bool)
+  | backoff(Backoff?)
+  | outlook(Outlook)
 
 pub fn execute(edit state: Broker, command: Command) -> Answer {
   // First the timeouts that have passed end. Then the action does just what effects.stet says, or
@@ -268,15 +274,19 @@ pub fn may_grow(command: Command) -> Bool {
 pub fn look_up(state: Broker, query: Query) -> QueryResult {
   claim never panics
   claim match query {
-    :stats(queue) => result is :stats(stats) and state.has_stats(queue, stats)
-    :delays(queue) => result is :delays(delays) and state.has_delays(queue, delays)
+    :stats(queue, asked_at) => result is :stats(stats, is_behind)
+      and state.has_stats(queue, stats)
+      and is_behind == state.is_behind(asked_at)
+    :delays(queue, asked_at) => result is :delays(delays, is_behind)
+      and state.has_delays(queue, delays)
+      and is_behind == state.is_behind(asked_at)
     :backoff(queue) => result is :backoff(backoff) and state.has_backoff(queue, backoff)
     :outlook => result is :outlook(outlook) and state.has_outlook(outlook)
   }
 
   match query {
-    :stats(queue) => :stats(state.stats(queue))
-    :delays(queue) => :delays(state.delays(queue))
+    :stats(queue, asked_at) => :stats(state.stats(queue), state.has_timeout_due(asked_at))
+    :delays(queue, asked_at) => :delays(state.delays(queue), state.has_timeout_due(asked_at))
     :backoff(queue) => :backoff(state.backoff(queue))
     :outlook => :outlook(state.outlook())
   }

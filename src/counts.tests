@@ -59,12 +59,17 @@ test "on a full disk counts still answer, and they're right once there's room" {
     _ = receive("ann", "quick")
     set_disk_fault(:full)
     wait(each(2s, 2500ms, 1m))
-    expect ask("operator", "STATS lost") == "OK 0 0 60000"
-    expect ask("operator", "DELAYED calm") == "OK 1 0"
+    if each(false, true) {
+      kill()
+      start([])
+    }
+
+    expect ask("monitor", "STATS lost") == "OK 0 0 60000"
+    expect ask("monitor", "DELAYED calm") == "OK 1 0"
 
     set_disk_fault(:ok)
-    expect ask("operator", "STATS lost") == "OK 1 0 60000"
-    expect ask("operator", "DELAYED calm") == "OK 0 0"
+    expect ask("monitor", "STATS lost") == "OK 1 0 60000"
+    expect ask("monitor", "DELAYED calm") == "OK 0 0"
   })
 }
 

@@ -230,6 +230,11 @@ pub spec fn is_redrive(before: Broker, after: Broker, name: QueueName) -> Bool {
 
 // ## Queries
 
+// Some message is still hidden, though its timeout or delay had passed by then.
+pub spec fn Broker.is_behind(self, time: Moment) -> Bool {
+  any _, message in @store.messages { @now < message.visible_at <= time }
+}
+
 // The counts are those of the queue's own messages.
 pub spec fn Broker.has_stats(self, name: QueueName, stats: Stats?) -> Bool {
   found = stats else return not @queues.has(name)

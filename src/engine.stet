@@ -88,14 +88,25 @@ pub fn extend(handle: Handle, timeout: Timeout) -> Answer {
 }
 
 pub fn stats(queue: QueueName) -> Stats {
-  :stats(found) = state_machine.look_up(Engine, :stats(queue)) else panic("it answers what's asked")
+  :stats(found, _) = count(:stats(queue, ServerClock.now())) else panic("it answers what's asked")
   found else fail Refusal.no_queue
 }
 
 pub fn delays(queue: QueueName) -> Delays {
-  :delays(found) =
-    state_machine.look_up(Engine, :delays(queue)) else panic("it answers what's asked")
+  :delays(found, _) = count(:delays(queue, ServerClock.now())) else panic("it answers what's asked")
   found else fail Refusal.no_queue
+}
+
+// The watcher may not have ended the timeouts that have passed, so this does if it has to.
+fn count(query: Query) -> QueryResult {
+  counts = state_machine.look_up(Engine, query)
+  if counts is not :stats(_, true) | :delays(_, true) { return counts }
+  _ = execute(:pass_time) catch error.Error(failure) {
+    if failure.status == 507 { return counts }  // They're the best that a full disk allows.
+    fail error.unavailable("the counts can't be brought up to date")
+  }
+
+  state_machine.look_up(Engine, query)
 }
 
 pub fn backoff(queue: QueueName) -> Backoff {
