@@ -240,8 +240,8 @@ The rest is **only tested**:
 - When a silent connection is closed.
 - Reading requests and writing replies, which error a refusal gets, and a redrive's count.
 - Whether a `QUEUE` is accepted, which includes the limit of 10,000 and cycles of dead letters.
-- That each request finishes, what happens when memory is full or too small, and that a removed queue frees its
-  memory.
+- That each request finishes, what happens when memory is full or too small, and that a removed
+  queue frees its memory.
 
 The tests compare the rules and the lines of receivers with simple models, on random steps. They
 race clients that receive, extend, release, delete, redrive and remove queues, through simulated
@@ -255,6 +255,7 @@ try the built server:
 - test/counts.stet asks for counts as soon as it's back from a crash.
 - test/memory.stet finds the lowest limit at which a full server starts, and empties it there.
 - test/pauses.stet freezes it, with a worker's request behind those of a crowd.
+- slow/extensions.stet, which is run by hand, keeps extending through snapshots of gigabytes.
 
 ## How it's built
 - **main.stet** starts the server, **talk.stet** handles a connection, and **protocol.stet** has the

@@ -5,10 +5,11 @@
 // command.
 //
 // The time mustn't reach the end of a worker's hold while a request that came in time is unread. So
-// it has a limit, which only moves past a hold once the server has read its connections. In a pause
-// the time stops at that limit, and the rest of the pause is skipped.
+// it has a limit, which only moves past a hold once the server has read its connections and taken
+// their commands. In a pause the time stops at that limit, and the rest of the pause is skipped.
 import tasks
 import ./broker
+import ./engine
 import ./inbox
 
 // A request that comes with this much of its worker's time left has to work.
@@ -116,7 +117,7 @@ pub fn Timekeeper.raise_limit(edit self, read_up_to: Moment) {
   @limit = max(@limit, safe_limit(read_up_to, @first_hold))
 }
 
-// The background task that keeps the limit ahead of the time. It never waits for the disk.
+// The background task that keeps the limit ahead of the time. A slow sync doesn't hold it up.
 pub fn run() {
   while not tasks.is_canceled() {
     time_left = ServerClock.time_to_limit() - notice
@@ -126,6 +127,8 @@ pub fn run() {
     }
 
     began = ServerClock.now()
-    if inbox.wait_until_read() { ServerClock.raise_limit(read_up_to: began) }
+    if not inbox.wait_until_read() { return }
+    engine.wait_until_taken()  // Or an extension could run out before it had begun.
+    ServerClock.raise_limit(read_up_to: began)
   }
 }

@@ -49,6 +49,7 @@ pub type Query =
   | delays(queue: QueueName, asked_at: Moment)
   | backoff(queue: QueueName)
   | outlook
+  | ping
 
 // Counts are behind if a timeout or delay had passed when they were asked for, and no command has
 // ended it yet.
@@ -57,6 +58,7 @@ pub type QueryResult =
   | delays(Delays?, is_behind: Bool)
   | backoff(Backoff?)
   | outlook(Outlook)
+  | ping
 
 pub fn execute(edit state: Broker, command: Command) -> Answer {
   // First the timeouts that have passed end. Then the action does just what effects.stet says, or
@@ -282,6 +284,7 @@ pub fn look_up(state: Broker, query: Query) -> QueryResult {
       and is_behind == state.is_behind(asked_at)
     :backoff(queue) => result is :backoff(backoff) and state.has_backoff(queue, backoff)
     :outlook => result is :outlook(outlook) and state.has_outlook(outlook)
+    :ping => result is :ping
   }
 
   match query {
@@ -289,5 +292,6 @@ pub fn look_up(state: Broker, query: Query) -> QueryResult {
     :delays(queue, asked_at) => :delays(state.delays(queue), state.has_timeout_due(asked_at))
     :backoff(queue) => :backoff(state.backoff(queue))
     :outlook => :outlook(state.outlook())
+    :ping => :ping
   }
 }

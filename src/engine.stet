@@ -23,6 +23,7 @@ pub fn run(folder: Path, serve: concurrent fn() fails error.Error) {
     precheck: commands.precheck,
     execute: commands.execute,
     look_up: commands.look_up,
+    keys: state_machine.Keys<Query, Answer> { changed_by: no_keys, read_by: key_read_by },
     serve: () => {
       check_room()
       serve()
@@ -32,6 +33,13 @@ pub fn run(folder: Path, serve: concurrent fn() fails error.Error) {
     if e.code != saved_code { fail e }
   }
 }
+
+// A ping reads a key that no command changes, so it's the one query that doesn't wait for a sync.
+fn key_read_by(query: Query) -> Text? {
+  if query is :ping { "ping" } else { none }
+}
+
+fn no_keys(_answer: Answer) -> List<Text> { [] }
 
 // The memory that it takes to listen and serve a few workers, and to write a snapshot meanwhile.
 // Each is about twice what was measured.
@@ -75,13 +83,22 @@ pub fn execute(take action: Action) -> Answer {
   answer
 }
 
+// Waits until the engine has taken the commands so far, which a snapshot can hold up for seconds.
+pub fn wait_until_taken() {
+  // They fail too, so they're no longer waiting.
+  _ = state_machine.look_up(Engine, :ping) catch _ {}
+}
+
+const max_pause_saves = 3
+
 pub fn extend(handle: Handle, timeout: Timeout) -> Answer {
   answer = execute(:extend(handle, timeout))
 
   // The worker can't be told of the time that it has kept through a pause until that pause is
-  // saved. If this fails, it's just told of less.
-  if ServerClock.has_unsaved_pause() {
-    _ = execute(:pass_time) catch _ {}
+  // saved, and another may come meanwhile. If they keep coming, it's just told of less.
+  for _ in 0..max_pause_saves {
+    if not ServerClock.has_unsaved_pause() { break }
+    _ = execute(:pass_time) catch _ { break }
   }
 
   answer

@@ -68,17 +68,21 @@ test "a timeout still ends after a freeze, if its worker says nothing" {
 
 test "a pause while an extension is being saved doesn't use it up" {
   with_frozen_job("quick", job => {
+    pause_count = each(1, 2)
     set_disk_fault(:slow(100ms))
     (call, _) = tasks.all(
       () => ask_at(job.ends_at - 500, "ann", "EXTEND {job.received.handle} 2000"),
       () => {
         wait_until(job.ends_at + 2050)
-        main_host().pause(5s)
+        for _ in 0..pause_count {
+          main_host().pause(5s)
+          wait(5050ms)
+        }
       },
     )
 
     ms_left = call.reply.strip_prefix("OK ")?.to_int() else panic("it got {call.reply}")
-    expect call.took_ms() > 7000 and ms_left > 1000
+    expect call.took_ms() > 2000 + 5000 * pause_count and ms_left > 1000
 
     // A restart doesn't take any of that time back.
     kill()
