@@ -60,7 +60,8 @@ None.
   had started again.
 - A pause that makes one timeout late holds up every timeout and delay, in all queues, and `next`
   stands still with them. A crowd of requests that takes the server long to read counts as a pause.
-- For rule 13, a connection is open once the server has accepted it.
+- For rule 13, a connection is open once the server has accepted it. A slow sync alone isn't a
+  pause, so it still uses up the time of a receive or an extension.
 - A delay goes through restarts and changes of the date as a timeout does, so rule 9 goes by that
   date too. A send's delay starts once its whole body has arrived.
 - When memory is full, `SEND` and `QUEUE` are refused and the other requests go on, including
