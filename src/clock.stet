@@ -5,12 +5,11 @@
 // command.
 //
 // The time mustn't reach the end of a worker's hold while a request that came in time is unread. So
-// it has a limit, which only moves past a hold once the server has read its connections and taken
-// their commands. In a pause the time stops at that limit, and the rest of the pause is skipped.
+// it has a limit, which pacer.stet only moves past a hold once the server has read its connections
+// and taken their commands. In a pause the time stops at that limit, and the rest of the pause is
+// skipped.
 import tasks
 import ./broker
-import ./engine
-import ./inbox
 
 // A request that comes with this much of its worker's time left has to work.
 const spare_time = 250ms
@@ -18,12 +17,9 @@ const spare_time = 250ms
 // How far the time may run ahead of what the server has read. It has to be less than `spare_time`.
 const max_lead = 200ms
 
-// The limit is moved when it's this near, so a shorter pause doesn't stop the time.
-const notice = 100ms
-
 const no_hold = broker.end_of_time
 
-const limit_lowered = tasks.Notify.new()
+pub const limit_lowered = tasks.Notify.new()
 
 pub shared port ServerClock = Timekeeper {
   now,
@@ -115,20 +111,4 @@ pub fn Timekeeper.time_to_limit(self) -> Duration { @limit - @now() }
 pub fn Timekeeper.raise_limit(edit self, read_up_to: Moment) {
   @skipped = @read().skipped
   @limit = max(@limit, safe_limit(read_up_to, @first_hold))
-}
-
-// The background task that keeps the limit ahead of the time. A slow sync doesn't hold it up.
-pub fn run() {
-  while not tasks.is_canceled() {
-    time_left = ServerClock.time_to_limit() - notice
-    if time_left > 0s {
-      _ = limit_lowered.wait(time_left)
-      continue
-    }
-
-    began = ServerClock.now()
-    if not inbox.wait_until_read() { return }
-    engine.wait_until_taken()  // Or an extension could run out before it had begun.
-    ServerClock.raise_limit(read_up_to: began)
-  }
 }

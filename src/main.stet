@@ -11,6 +11,7 @@ import server/state_machine
 import ./clock { ServerClock }
 import ./engine { Engine }
 import ./inbox { Waits }
+import ./pacer
 import ./talk
 import ./waiting { Lines }
 import ./watcher
@@ -28,7 +29,7 @@ fn serve(address: net.Address) {
     port => Console.line("listening on {address.line_with_port(port)}"),
     connection => talk.handle_connection(edit connection),
     talk.send_goodbye,
-    background: () => { _ = tasks.all(watcher.run, clock.run) },
+    background: () => { _ = tasks.all(watcher.run, pacer.run) },
   )
   if not has_listened { fail error.other("the server couldn't listen") }
 }
