@@ -1,7 +1,5 @@
 // Runs the broker as a state machine, which saves each command before its caller gets the answer.
 import error
-import runtime
-import serving
 import server/state_machine
 import ./broker { Broker, Delays, Outlook, Stats }
 import ./clock { ServerClock }
@@ -12,8 +10,8 @@ import ./refusal { Refusal }
 
 pub shared port Engine = state_machine.Machine<Broker, Command, Query, Answer, Refusal, QueryResult>
 
-// Loads what was saved in `folder`, and takes commands for as long as `serve` runs. It fails
-// unless it then saves a snapshot, since another build can't start without one.
+// Loads what was saved in `folder`, and takes commands for as long as `serve` runs. It leaves the
+// last snapshot to `serve`, since the state machine's own can fail without telling us.
 pub fn run(folder: Path, serve: concurrent fn() fails error.Error) {
   state_machine.run(
     Engine,
@@ -25,14 +23,18 @@ pub fn run(folder: Path, serve: concurrent fn() fails error.Error) {
     look_up: commands.look_up,
     keys: state_machine.Keys<Query, Answer> { changed_by: no_keys, read_by: key_read_by },
     serve: () => {
-      check_room()
       serve()
-      save_and_stop()
+
+      // Failing keeps the state machine from writing all the data again. A
+      // `last_snapshot_timeout` of 0 would too, but would let another build run a crash's log.
+      fail error.unavailable(code: skip_last_snapshot)
     },
   ) catch e {
-    if e.code != saved_code { fail e }
+    if e.code != skip_last_snapshot { fail e }
   }
 }
+
+const skip_last_snapshot = "skip_last_snapshot"
 
 // A ping reads a key that no command changes, so it's the one query that doesn't wait for a sync.
 fn key_read_by(query: Query) -> Text? {
@@ -40,37 +42,6 @@ fn key_read_by(query: Query) -> Text? {
 }
 
 fn no_keys(_answer: Answer) -> List<Text> { [] }
-
-// The memory that it takes to listen and serve a few workers, and to write a snapshot meanwhile.
-// Each is about twice what was measured.
-const worker_room = 1 << 20
-const snapshot_room = 4 << 20
-
-// The data loads whatever the memory limit is, but near it the runtime stops every connection.
-fn check_room() {
-  limit = runtime.read(:memory_limit) else return
-  used = runtime.read(:memory_long_lived) else return
-  room = serving.Split.last.of(limit) - used
-  if room < worker_room {
-    fail error.other(
-      "the data takes {used >> 20} MiB, too much for a limit of {limit >> 20}, so raise STET_MEMORY"
-    )
-  }
-
-  // A start after a crash writes a snapshot, and here that has to be over before anyone connects.
-  if room < snapshot_room { _ = state_machine.snapshot_now(Engine) }
-}
-
-const saved_code = "saved"
-
-// The state machine's own last snapshot can fail without telling us, so this takes one. Even then
-// it ends by failing, or the state machine would write all the data a second time.
-fn save_and_stop() {
-  if state_machine.snapshot_now(Engine) { fail error.unavailable(code: saved_code) }
-  fail error.other(
-    "the shutdown couldn't save the data. Run this same build again before upgrading"
-  )
-}
 
 pub fn execute(take action: Action) -> Answer {
   // Nothing waits between these lines, so commands run in the order of their times.
@@ -135,11 +106,4 @@ pub fn backoff(queue: QueueName) -> Backoff {
 pub fn outlook() -> Outlook {
   :outlook(found) = state_machine.look_up(Engine, :outlook) else panic("it answers what's asked")
   found
-}
-
-// It starts no earlier than the last saved command, in case the date was set back since then.
-pub fn start_clock() -> clock.Timekeeper {
-  last_command = outlook()
-  start = max(Clock.now() - last_command.date_offset, last_command.now)
-  clock.new(start, last_command.first_hold)
 }

@@ -11,6 +11,7 @@ import server/state_machine
 import ./clock { ServerClock }
 import ./engine { Engine }
 import ./inbox { Waits }
+import ./lifecycle
 import ./pacer
 import ./talk
 import ./waiting { Lines }
@@ -41,8 +42,8 @@ fn main() {
   options = cli.read<Options>("queue")
   folder: Path = options.data?.path() else "data"
   with Engine = state_machine.new() {
-    engine.run(folder, () => {
-      with ServerClock = engine.start_clock(), Lines = waiting.new(), Waits = inbox.new() {
+    lifecycle.run(folder, () => {
+      with ServerClock = lifecycle.start_clock(), Lines = waiting.new(), Waits = inbox.new() {
         serve(options.listen)
       }
     })
