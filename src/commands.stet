@@ -51,14 +51,17 @@ pub type Query =
   | outlook
   | ping
 
-// Counts are behind if a timeout or delay had passed when they were asked for, and no command has
-// ended it yet.
-pub type QueryResult =
-  | stats(Stats?, is_behind: Bool)
-  | delays(Delays?, is_behind: Bool)
-  | backoff(Backoff?)
-  | outlook(Outlook)
-  | ping
+// A query fills in the field of its own name, unless its queue doesn't exist.
+pub data QueryResult {
+  stats: Stats? = none,
+  delays: Delays? = none,
+  backoff: Backoff? = none,
+  outlook: Outlook? = none,
+
+  // Counts are behind if a timeout or delay had passed when they were asked for, and no command has
+  // ended it yet.
+  is_behind: Bool = false,
+}
 
 pub fn execute(edit state: Broker, command: Command) -> Answer {
   // First the timeouts that have passed end. Then the action does just what effects.stet says, or
@@ -276,22 +279,26 @@ pub fn may_grow(command: Command) -> Bool {
 pub fn look_up(state: Broker, query: Query) -> QueryResult {
   claim never panics
   claim match query {
-    :stats(queue, asked_at) => result is :stats(stats, is_behind)
-      and state.has_stats(queue, stats)
-      and is_behind == state.is_behind(asked_at)
-    :delays(queue, asked_at) => result is :delays(delays, is_behind)
-      and state.has_delays(queue, delays)
-      and is_behind == state.is_behind(asked_at)
-    :backoff(queue) => result is :backoff(backoff) and state.has_backoff(queue, backoff)
-    :outlook => result is :outlook(outlook) and state.has_outlook(outlook)
-    :ping => result is :ping
+    :stats(queue, asked_at) =>
+      state.has_stats(queue, result.stats) and result.is_behind == state.is_behind(asked_at)
+    :delays(queue, asked_at) =>
+      state.has_delays(queue, result.delays) and result.is_behind == state.is_behind(asked_at)
+    :backoff(queue) => state.has_backoff(queue, result.backoff)
+    :outlook => result.outlook is some(outlook) and state.has_outlook(outlook)
+    :ping => result == QueryResult {}
   }
 
   match query {
-    :stats(queue, asked_at) => :stats(state.stats(queue), state.has_timeout_due(asked_at))
-    :delays(queue, asked_at) => :delays(state.delays(queue), state.has_timeout_due(asked_at))
-    :backoff(queue) => :backoff(state.backoff(queue))
-    :outlook => :outlook(state.outlook())
-    :ping => :ping
+    :stats(queue, asked_at) => QueryResult {
+      stats: state.stats(queue),
+      is_behind: state.has_timeout_due(asked_at),
+    }
+    :delays(queue, asked_at) => QueryResult {
+      delays: state.delays(queue),
+      is_behind: state.has_timeout_due(asked_at),
+    }
+    :backoff(queue) => QueryResult { backoff: state.backoff(queue) }
+    :outlook => QueryResult { outlook: state.outlook() }
+    :ping => QueryResult {}
   }
 }

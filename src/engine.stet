@@ -1,11 +1,11 @@
 // Runs the broker as a state machine, which saves each command before its caller gets the answer.
 import error
 import server/state_machine
-import ./broker { Broker, Delays, Outlook, Stats }
+import ./broker { Broker }
 import ./clock { ServerClock }
 import ./commands { Action, Answer, Command, Query, QueryResult }
 import ./messages { Handle }
-import ./queue_policy { Backoff, QueueName, Timeout }
+import ./queue_policy { Timeout }
 import ./refusal { Refusal }
 
 pub shared port Engine = state_machine.Machine<Broker, Command, Query, Answer, Refusal, QueryResult>
@@ -73,37 +73,4 @@ pub fn extend(handle: Handle, timeout: Timeout) -> Answer {
   }
 
   answer
-}
-
-pub fn stats(queue: QueueName) -> Stats {
-  :stats(found, _) = count(:stats(queue, ServerClock.now())) else panic("it answers what's asked")
-  found else fail Refusal.no_queue
-}
-
-pub fn delays(queue: QueueName) -> Delays {
-  :delays(found, _) = count(:delays(queue, ServerClock.now())) else panic("it answers what's asked")
-  found else fail Refusal.no_queue
-}
-
-// The watcher may not have ended the timeouts that have passed, so this does if it has to.
-fn count(query: Query) -> QueryResult {
-  counts = state_machine.look_up(Engine, query)
-  if counts is not :stats(_, true) | :delays(_, true) { return counts }
-  _ = execute(:pass_time) catch error.Error(failure) {
-    if failure.status == 507 { return counts }  // They're the best that a full disk allows.
-    fail error.unavailable("the counts can't be brought up to date")
-  }
-
-  state_machine.look_up(Engine, query)
-}
-
-pub fn backoff(queue: QueueName) -> Backoff {
-  :backoff(found) =
-    state_machine.look_up(Engine, :backoff(queue)) else panic("it answers what's asked")
-  found else fail Refusal.no_queue
-}
-
-pub fn outlook() -> Outlook {
-  :outlook(found) = state_machine.look_up(Engine, :outlook) else panic("it answers what's asked")
-  found
 }

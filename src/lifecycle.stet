@@ -5,6 +5,7 @@ import serving
 import server/state_machine
 import ./clock
 import ./engine { Engine }
+import ./queries
 
 // Loads the data in `folder`, runs `serve` if there's room to, and then saves the data.
 pub fn run(folder: Path, serve: concurrent fn() fails error.Error) {
@@ -37,7 +38,7 @@ fn check_room() {
 
 // It starts no earlier than the last saved command, in case the date was set back since then.
 pub fn start_clock() -> clock.Timekeeper {
-  last_command = engine.outlook()
+  last_command = queries.outlook()
   start = max(Clock.now() - last_command.date_offset, last_command.now)
   clock.new(start, last_command.first_hold)
 }

@@ -9,6 +9,7 @@ import ./engine
 import ./inbox
 import ./messages { Body }
 import ./protocol { Reply }
+import ./queries
 import ./refusal { Refusal }
 import ./waiting
 
@@ -66,9 +67,9 @@ fn answer_next_request(edit connection: listener.Connection) -> Reply {
     :configure(queue, policy) => execute(:configure(queue, policy))
     :remove(queue) => reply_now(waiting.remove_queue(queue))
     :set_backoff(queue, backoff) => execute(:set_backoff(queue, backoff))
-    :backoff(queue) => protocol.backoff_reply(engine.backoff(queue))
-    :stats(queue) => protocol.stats_reply(engine.stats(queue))
-    :delays(queue) => protocol.delays_reply(engine.delays(queue), ServerClock.now())
+    :backoff(queue) => protocol.backoff_reply(queries.backoff(queue))
+    :stats(queue) => protocol.stats_reply(queries.stats(queue))
+    :delays(queue) => protocol.delays_reply(queries.delays(queue), ServerClock.now())
     :redrive(queue) => execute(:redrive(queue))
     :send(queue, size, delay) =>
       execute(:send_after(queue, read_body(edit connection, size), delay))

@@ -7,6 +7,7 @@ import tasks
 import server/state_machine
 import ./clock { ServerClock }
 import ./engine
+import ./queries
 import ./waiting { Lines }
 
 const retry_delay = 1s
@@ -31,7 +32,7 @@ pub fn run() {
 
 // Does what's due, and returns how long there will be nothing to do unless a command comes.
 fn step() -> Duration {
-  outlook = engine.outlook()
+  outlook = queries.outlook()
   ServerClock.note_first_hold(outlook.first_hold)
   for queue in outlook.stocked_queues { Lines.nudge(queue) }
 
