@@ -5,7 +5,7 @@ import ./broker { Delays, Delivery, Stats }
 import ./commands { Answer }
 import ./messages { Body, Handle, MessageId }
 import ./queue_policy { Backoff, Delay, MaxReceives, Policy, QueueName, ReceiveLimit, Timeout }
-import ./refusal { Refusal }
+import ./refusal { Refusal, is_out_of_room }
 
 pub const max_line_size = 512
 pub const max_body_size = 1 << 20
@@ -150,7 +150,7 @@ pub fn refusal_reply(refusal: Refusal) -> Reply {
 // The reply for when the disk or memory kept the server from answering.
 pub fn failure_reply(failure: error.Error) -> Reply {
   if not failure.had_no_effect() { return reply_line("ERR outcome_unknown") }
-  if failure.status == 507 { reply_line("ERR full") } else { Reply { line: unavailable_reply } }
+  if is_out_of_room(failure) { reply_line("ERR full") } else { Reply { line: unavailable_reply } }
 }
 
 fn reply_line(text: Str) -> Reply { Reply { line: "{text}\n" } }

@@ -6,7 +6,7 @@ import ./clock { ServerClock }
 import ./commands { Query, QueryResult }
 import ./engine { Engine }
 import ./queue_policy { Backoff, QueueName }
-import ./refusal { Refusal }
+import ./refusal { Refusal, is_out_of_room }
 
 pub fn stats(queue: QueueName) -> Stats {
   count(:stats(queue, ServerClock.now())).stats else fail Refusal.no_queue
@@ -22,7 +22,7 @@ fn count(query: Query) -> QueryResult {
   counts = state_machine.look_up(Engine, query)
   if not counts.is_behind { return counts }
   _ = engine.execute(:pass_time) catch error.Error(failure) {
-    if failure.status == 507 { return counts }  // They're the best that a full disk allows.
+    if is_out_of_room(failure) { return counts }  // They're the best that a full disk allows.
     fail error.unavailable("the counts can't be brought up to date")
   }
 

@@ -1,3 +1,6 @@
+// Why a request wasn't carried out.
+import error
+
 // Why a well-formed request was refused. The client gets "ERR" and the case's name, or "EMPTY".
 pub type Refusal =
   | no_queue              // There's no queue with that name.
@@ -10,3 +13,9 @@ pub type Refusal =
   | stale_handle          // The handle isn't the message's latest, or it has released it.
   | full                  // The server has no room for another message.
   | unavailable           // The receiver had to leave the line before its turn came.
+
+// The state machine reports its failures by HTTP's statuses.
+const insufficient_storage = 507
+
+// Whether the engine failed because the disk or the memory is full.
+pub fn is_out_of_room(failure: error.Error) -> Bool { failure.status == insufficient_storage }
