@@ -1,6 +1,6 @@
 // A client for the tests that run the real main on a simulated network, disk and clock.
 import sim
-import server/scenarios { wait, write_bytes }
+import server/scenarios { close, wait, write_bytes }
 import ./main
 
 pub fn with_server(scenario: fn()) {
@@ -11,6 +11,14 @@ pub fn with_server(scenario: fn()) {
 // newline, or "" if none comes within five seconds.
 pub fn ask(connection: Str, request: Str) -> Text {
   write_bytes(connection, "{request}\n", 5s).bytes().utf8_lossy().trim_suffix("\n")
+}
+
+// Like `ask`, but it then closes the connection, so that a reply that a fault held up isn't taken
+// for the next one.
+pub fn ask_once(connection: Str, request: Str) -> Text {
+  reply = ask(connection, request)
+  close(connection)
+  reply
 }
 
 // A reply, with when its request was sent and when it came, by the simulator's clock.

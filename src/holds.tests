@@ -4,8 +4,8 @@
 import random
 import sim
 import tasks
-import server/scenarios { close, wait }
-import ./client { Received, ask, parse_message, send, with_server }
+import server/scenarios { wait }
+import ./client { Received, ask, ask_once, parse_message, send, with_server }
 
 const timeout = 1500ms
 const delay = 700ms
@@ -15,16 +15,15 @@ const message_count = 3
 // A worker was promised the message until at least `until`, by the simulator's clock.
 data Hold { queue: Text, received: Received, until: Int }
 
-shared port Told = History { add_hold, end_hold, add_redrive, holds, redrives }
+shared port Told = History { add_hold, extend_hold, end_hold, add_redrive, holds, redrives }
 
 type History { all_holds: List<Hold> = [], redrive_count: Int = 0 }
 
-// An extension replaces the hold that it extends.
-fn History.add_hold(edit self, hold: Hold) {
-  if edit @all_holds.first_where(other => other.received == hold.received) is some(earlier) {
-    earlier.until = max(earlier.until, hold.until)
-  } else {
-    @all_holds.push(hold)
+fn History.add_hold(edit self, hold: Hold) { @all_holds.push(hold) }
+
+fn History.extend_hold(edit self, received: Received, until: Int) {
+  for edit hold in @all_holds {
+    if hold.received == received { hold.until = max(hold.until, until) }
   }
 }
 
@@ -47,11 +46,13 @@ fn is_each_message_with_one_worker() -> Bool {
   current.all(hold => current.count(other => other.received.id == hold.received.id) == 1)
 }
 
-// Uses a new connection, so that a reply that a fault held up isn't taken for the next one.
-fn ask_once(caller: Str, request: Str) -> Text {
-  reply = ask(caller, request)
-  close(caller)
-  reply
+// Returns none if the worker isn't given a message.
+fn take_hold(worker: Str, queue: Str, patience_ms: Int) -> Hold? {
+  asked_at = Sim.now()
+  received = try parse_message(ask_once(worker, "RECEIVE {queue} {patience_ms}"))
+  hold = Hold { queue, received, until: asked_at + timeout.ms() }
+  Told.add_hold(hold)
+  hold
 }
 
 fn serial_of(received: Received) -> Int {
@@ -77,7 +78,7 @@ fn release(worker: Str, hold: Hold) -> Bool {
   reply = use_handle(worker, hold, "RELEASE {hold.received.handle} {delay.ms()}")
   is_last_receive = hold.queue == "jobs" and hold.received.receives == max_receives
   if reply == "OK" and not is_last_receive {
-    Told.add_hold(Hold { ..hold, until: released_at + delay.ms() })
+    Told.extend_hold(hold.received, released_at + delay.ms())
   }
 
   reply == "OK"
@@ -87,10 +88,8 @@ type Act = extend | release | delete | outstay_timeout
 
 // Receives a message, acts on it, and then abandons it if it's still there.
 fn work(worker: Str, queue: Str, acts: [Act]) {
-  asked_at = Sim.now()
-  received = parse_message(ask_once(worker, "RECEIVE {queue} 2000")) else return
-  var hold = Hold { queue, received, until: asked_at + timeout.ms() }
-  Told.add_hold(hold)
+  var hold = take_hold(worker, queue, patience_ms: 2000) else return
+  received = hold.received
   for act in acts {
     match act {
       :outstay_timeout => wait(timeout + 200ms)
@@ -98,7 +97,7 @@ fn work(worker: Str, queue: Str, acts: [Act]) {
         extended_at = Sim.now()
         if use_handle(worker, hold, "EXTEND {received.handle} 2500").starts_with("OK") {
           hold.until = extended_at + 2500
-          Told.add_hold(hold)
+          Told.extend_hold(received, hold.until)
         }
       }
       :release => {
@@ -113,7 +112,7 @@ fn work(worker: Str, queue: Str, acts: [Act]) {
       :delete => {
         // Nobody may ever be given a deleted message.
         if use_handle(worker, hold, "DELETE {received.handle}") == "OK" {
-          Told.add_hold(Hold { ..hold, until: Int.max_value() })
+          Told.extend_hold(received, Int.max_value())
         }
 
         return
@@ -213,4 +212,21 @@ test "no message is with two workers, whatever they choose to do" (seed: u32) {
   var rng = random.new(seed), shifts = List<Shift>()
   for _ in 0..4 { shifts.push(random_shift(edit rng)) }
   run_shifts(shifts, [])
+}
+
+test "whatever fails, a message is never with two workers, or received too often" {
+  with_server(() => {
+    expect ask("operator", "QUEUE dead 1000") == "OK"
+    expect ask("operator", "QUEUE jobs {timeout.ms()} {max_receives} dead") == "OK"
+    expect send("jobs", "poison") == "OK 1"
+
+    always(is_each_message_with_one_worker, () => simulate(() => {
+      _ = tasks.map_index(3, i => {
+        for _ in 0..6 { _ = take_hold("worker {i}", "jobs", patience_ms: 500) }
+      })
+    }))
+
+    expect Told.holds().size <= max_receives
+    if Sim.fault_count() == 0 { expect Told.holds().size == max_receives }
+  })
 }

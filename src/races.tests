@@ -2,8 +2,8 @@
 import concurrency_check { Call }
 import sim
 import tasks
-import server/scenarios { close, power_loss, start, wait }
-import ./client { ask, parse_message, receive, send, with_server }
+import server/scenarios { power_loss, start, wait }
+import ./client { ask, ask_once, parse_message, receive, send, with_server }
 import ./model { Model, Rules, Step, model_secret }
 
 with scenarios
@@ -108,55 +108,6 @@ test "a removal, a send, a receive and new settings behave as if they came one a
     }))
 
     expect_some_order(first, histories)
-  })
-}
-
-// ## No message is with two workers
-
-// A worker was promised the message until at least `until`, by the simulator's clock.
-data Hold { message: Int, until: Int }
-
-shared port Holds = HoldLog { add, all }
-
-type HoldLog { holds: List<Hold> = [] }
-
-fn HoldLog.add(edit self, hold: Hold) { @holds.push(hold) }
-
-fn HoldLog.all(self) -> List<Hold> { @holds }
-
-fn is_each_message_with_one_worker() -> Bool {
-  current = Holds.all().filter(hold => hold.until > Sim.now())
-  current.all(hold => current.count(other => other.message == hold.message) == 1)
-}
-
-// Uses a new connection, so that a reply that a fault held up isn't taken for the next one.
-fn ask_once(caller: Str, request: Str) -> Text {
-  reply = ask(caller, request)
-  close(caller)
-  reply
-}
-
-fn take_and_abandon(worker: Str, timeout_ms: Int) {
-  asked_at = Sim.now()
-  held = parse_message(ask_once(worker, "RECEIVE jobs 500")) else return
-  Holds.add(Hold { message: held.id, until: asked_at + timeout_ms })
-}
-
-test "whatever fails, a message is never with two workers, or received too often"
-    with Holds = HoldLog {} {
-  with_server(() => {
-    expect ask("operator", "QUEUE dead 1000") == "OK"
-    expect ask("operator", "QUEUE jobs 1500 2 dead") == "OK"
-    expect send("jobs", "poison") == "OK 1"
-
-    always(is_each_message_with_one_worker, () => simulate(() => {
-      _ = tasks.map_index(3, i => {
-        for _ in 0..6 { take_and_abandon("worker {i}", timeout_ms: 1500) }
-      })
-    }))
-
-    expect Holds.all().size <= 2
-    if Sim.fault_count() == 0 { expect Holds.all().size == 2 }
   })
 }
 
