@@ -1,10 +1,20 @@
 // A client for the tests that run the real main on a simulated network, disk and clock.
 import sim
-import server/scenarios { close, wait, write_bytes }
+import server/scenarios { close, kill, power_loss, send_sigterm, wait, write_bytes }
 import ./main
 
 pub fn with_server(scenario: fn()) {
   scenarios.run(main.main, settings: ["--listen", "127.0.0.1:8090"], scenario)
+}
+
+pub type Stop = shutdown | crash | power_failure
+
+pub fn stop(how: Stop) {
+  match how {
+    :shutdown => send_sigterm()
+    :crash => kill()
+    :power_failure => power_loss()
+  }
 }
 
 // Sends a line on the named connection, which stays open. Returns the reply without its last
@@ -106,11 +116,16 @@ pub fn expect_delayed(queue: Str, count: Int, delay_ms: Int, cause: Timed) {
     and next_ms <= delay_ms - (call.asked_at - cause.answered_at)
 }
 
-// Runs a scenario in which Ann has just received the only message, for ten seconds.
-pub fn with_held_message(scenario: fn(Received)) {
+// Runs a scenario with the message "paint" in the queue "jobs".
+pub fn with_one_message(timeout_ms: Int, scenario: fn()) {
   with_server(() => {
-    expect ask("operator", "QUEUE jobs 10000") == "OK"
+    expect ask("operator", "QUEUE jobs {timeout_ms}") == "OK"
     expect send("jobs", "paint") == "OK 1"
-    scenario(receive_for("ann", "jobs", 10_000))
+    scenario()
   })
+}
+
+// Runs a scenario in which Ann has just received that message, for ten seconds.
+pub fn with_held_message(scenario: fn(Received)) {
+  with_one_message(10_000, () => scenario(receive_for("ann", "jobs", 10_000)))
 }

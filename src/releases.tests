@@ -1,9 +1,9 @@
 // A worker gives its message back, at once or with a delay.
 import tasks
-import server/scenarios { kill, power_loss, send_sigterm, start, wait }
+import server/scenarios { start, wait }
 import ./client {
-  Received, ask, ask_timed, expect_delayed, message_in, receive, release, send, with_held_message,
-  with_server,
+  Received, Stop, ask, ask_timed, expect_delayed, message_in, receive, release, send, stop,
+  with_held_message, with_server,
 }
 
 with scenarios
@@ -116,12 +116,7 @@ test "a release and its delay outlast a restart, and another worker's message is
     expect send("work", "b") == "OK 2"
     (ann, bob) = (receive("ann", "work"), receive("bob", "work"))
     released = release("ann", ann, 5000)
-    match each(0..3) {
-      0 => kill()
-      1 => power_loss()
-      else => send_sigterm()
-    }
-
+    stop(each(Stop.all))
     start([])
     expect_delayed("work", 1, 5000, released)
     expect_stale("cy", ann)

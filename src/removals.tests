@@ -1,6 +1,6 @@
 // A queue that's no longer in use can be removed, and its name used again.
-import server/scenarios { kill, power_loss, set_disk_fault, start, wait }
-import ./client { ask, ask_timed, message_in, receive, release, send, with_server }
+import server/scenarios { set_disk_fault, start, wait }
+import ./client { Stop, ask, ask_timed, message_in, receive, release, send, stop, with_server }
 
 with scenarios
 
@@ -103,9 +103,7 @@ test "a removal survives a crash, a power failure and a shutdown, and leaves oth
     held = receive("ann", "second")
     expect ask("operator", "REMOVE first") == "OK"
 
-    ending = each("crash", "power failure", "shutdown")
-    if ending == "crash" { kill() }
-    if ending == "power failure" { power_loss() }
+    stop(each(Stop.all))
     start([])
     expect ask("later", "STATS first") == "ERR no_queue"
     expect ask("later", "QUEUE third 500") == "OK"

@@ -20,7 +20,8 @@ fn shut_down(server: HostProcess) -> Int? {
   server.wait_for_exit(10m)
 }
 
-fn with_one_message(scenario: fn(HostProcess)) {
+// Runs a scenario on a server that has one message in the queue "huge".
+fn with_server_process(scenario: fn(HostProcess)) {
   scenarios.run(main.main, autostart: false, () => {
     server = launch()
     expect becomes_true(1s, () => server.stdout().contains("listening"))
@@ -31,7 +32,7 @@ fn with_one_message(scenario: fn(HostProcess)) {
 }
 
 test "a shutdown takes as long as saving needs" {
-  with_one_message(server => {
+  with_server_process(server => {
     set_disk_fault(:slow(25s))
     expect shut_down(server) == 0
 
@@ -42,7 +43,7 @@ test "a shutdown takes as long as saving needs" {
 }
 
 test "a shutdown that can't save says so and exits with 1, and the same build opens the data" {
-  with_one_message(server => {
+  with_server_process(server => {
     set_disk_fault(:full)
     expect shut_down(server) == 1
     expect server.stderr().contains("couldn't save")
@@ -54,7 +55,7 @@ test "a shutdown that can't save says so and exits with 1, and the same build op
 }
 
 test "a shutdown saves as soon as the disk works again" {
-  with_one_message(server => {
+  with_server_process(server => {
     set_disk_fault(each(DiskFault.full, :error))
     expect not send("huge", "n").starts_with("OK")
     wait(each(0s, 1m))
@@ -79,7 +80,7 @@ test "after an exit with 0, another build has all that was confirmed" (seed: u32
   send_times = List.filled_by(rng.below(4), _ => 1ms * rng.below(300))
   stop_time = 1ms * rng.below(300)
   (is_restarted, has_timeout_due) = (rng.below(2) == 0, rng.below(2) == 0)
-  with_one_message(first_run => {
+  with_server_process(first_run => {
     if has_timeout_due {
       expect ask("ann", "QUEUE brief 400") == "OK" and send("brief", "m") == "OK 2"
       expect ask("ann", "RECEIVE brief").starts_with("MESSAGE")

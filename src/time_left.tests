@@ -4,23 +4,15 @@ import tasks
 import server/scenarios { set_disk_fault, wait }
 import ./client {
   Received, Timed, ask, ask_timed, message_in, parse_message, receive_for, send, with_held_message,
-  with_server,
+  with_one_message,
 }
 
 with scenarios
 
-fn with_one_message(timeout_ms: Int, scenario: fn()) {
-  with_server(() => {
-    expect ask("operator", "QUEUE jobs {timeout_ms}") == "OK"
-    expect send("jobs", "hello") == "OK 1"
-    scenario()
-  })
-}
-
 test "on a quick disk a receive has nearly the whole timeout, and STATS shows all of it" {
   with_one_message(30_000, () => {
     held = receive_for("ann", "jobs", 30_000)
-    expect (held.id, held.receives, held.body) == (1, 1, "hello")
+    expect (held.id, held.receives, held.body) == (1, 1, "paint")
     expect ask("operator", "STATS jobs") == "OK 0 1 30000"
   })
 }

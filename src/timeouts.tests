@@ -1,8 +1,10 @@
 // A received message is hidden until its timeout passes, whatever happens meanwhile.
 import random { Rng }
 import sim
-import server/scenarios { kill, move_clock, power_loss, send_sigterm, start, wait }
-import ./client { ask, receive, receive_for, send, send_later, with_held_message, with_server }
+import server/scenarios { move_clock, send_sigterm, start, wait }
+import ./client {
+  Stop, ask, receive, receive_for, send, send_later, stop, with_held_message, with_server,
+}
 
 with scenarios
 
@@ -36,16 +38,6 @@ test "a jump of the machine's date neither ends a timeout nor holds it up" {
     wait(1s)
     expect receive("bob", "jobs").receives == 2
   })
-}
-
-type Stop = shutdown | crash | power_failure
-
-fn stop(how: Stop) {
-  match how {
-    :shutdown => send_sigterm()
-    :crash => kill()
-    :power_failure => power_loss()
-  }
 }
 
 test "a timeout and a receive count outlast a restart, and the time that it's down counts" {

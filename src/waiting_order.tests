@@ -6,8 +6,8 @@
 import random { Rng }
 import sim
 import tasks
-import server/scenarios { close, wait, write_bytes }
-import ./client { ask, parse_message, with_server }
+import server/scenarios { close, write_bytes }
+import ./client { ask, parse_message, wait_until, with_server }
 import ./model { Model, Rules }
 
 with scenarios
@@ -110,8 +110,6 @@ fn take_on_server(step: Step, name: Str) -> Text {
 
   ""
 }
-
-fn wait_until(ms: Int) { wait(Duration.from_ms(ms - Sim.now())) }
 
 // Takes a step on both, and expects each receiver to have its reply, or still to have none.
 fn compare_step(edit expected: Expected, step: Step, newcomer: Str, start: Int) {

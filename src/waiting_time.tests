@@ -3,8 +3,8 @@
 import random { Rng }
 import sim
 import tasks
-import server/scenarios { set_disk_fault, wait, write_bytes }
-import ./client { ask, with_server }
+import server/scenarios { set_disk_fault, wait }
+import ./client { ask, ask_timed, with_server }
 
 with scenarios
 
@@ -14,12 +14,7 @@ const sync_time = 10ms
 const max_messages = 4
 const max_lateness_ms = 200
 
-// `write_bytes` returns this long after the reply.
-const listening_ms = 100
-
 type Request = receive(patience_ms: Int) | send | send_elsewhere
-
-data Exchange { request: Request, asked_at: Int, answered_at: Int, reply: Text }
 
 fn random_count(edit rng: Rng) -> Int {
   if rng.below(3) == 0 { rng.below(10) } else { 150 }
@@ -44,16 +39,12 @@ fn random_crowd(edit rng: Rng) -> List<(Duration, Request)> {
   crowd
 }
 
-fn exchange(connection: Str, request: Request) -> Exchange {
-  text = match request {
-    :receive(patience_ms) => "RECEIVE jobs {patience_ms}\n"
-    :send => "SEND jobs 1\nx\n"
-    :send_elsewhere => "SEND other 1\nx\n"
+fn request_text(request: Request) -> Text {
+  match request {
+    :receive(patience_ms) => "RECEIVE jobs {patience_ms}"
+    :send => "SEND jobs 1\nx"
+    :send_elsewhere => "SEND other 1\nx"
   }
-
-  asked_at = Sim.now()
-  reply = write_bytes(connection, text, 5s).bytes().utf8_lossy()
-  Exchange { request, asked_at, answered_at: Sim.now() - listening_ms, reply }
 }
 
 test "a receiver is told EMPTY as its wait ends, and only if no message is left" (seed: u32) {
@@ -65,19 +56,20 @@ test "a receiver is told EMPTY as its wait ends, and only if no message is left"
     history = tasks.map_index(crowd.size, i => {
       (delay, request) = crowd[i]
       wait(delay)
-      exchange("client {i}", request)
+      (request, ask_timed("client {i}", request_text(request)))
     })
 
-    deliveries = history.filter(call => call.reply.starts_with("MESSAGE"))
-    for call in history {
-      :receive(patience_ms) = call.request else continue
-      lateness_ms = call.answered_at - call.asked_at - patience_ms
+    sends = history.filter(((request, _)) => request is :send).map(((_, call)) => call)
+    deliveries = history.map(((_, call)) => call).filter(call => call.reply.starts_with("MESSAGE"))
+    for (request, call) in history {
+      :receive(patience_ms) = request else continue
+      lateness_ms = call.took_ms() - patience_ms
       expect lateness_ms <= max_lateness_ms
       if deliveries.has(call) { continue }
-      expect call.reply == "EMPTY\n" and lateness_ms >= 0
+      expect call.reply == "EMPTY" and lateness_ms >= 0
 
       // Each message that was confirmed before it asked has gone to someone else.
-      sent = history.count(other => other.request is :send and other.answered_at <= call.asked_at)
+      sent = sends.count(other => other.answered_at <= call.asked_at)
       expect deliveries.count(other => other.asked_at <= call.answered_at) >= sent
     }
   })
