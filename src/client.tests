@@ -57,6 +57,18 @@ pub fn send_later(queue: Str, body: Str, delay_ms: Int) -> Text {
   ask("producer", "SEND {queue} {body.size} {delay_ms}\n{body}")
 }
 
+// Fails the test unless the reply is OK and some numbers.
+pub fn numbers_in(reply: Str) -> List<Int> {
+  numbers = reply.strip_prefix("OK ") else panic("expected OK and numbers, but got {reply}")
+  numbers.split(' ').map(word => word.to_int() else panic("expected only numbers in {reply}"))
+}
+
+// Fails the test unless the reply is OK and one number.
+pub fn number_in(reply: Str) -> Int {
+  [number] = numbers_in(reply) else panic("expected one number, but got {reply}")
+  number
+}
+
 pub data Received { id: Int, handle: Text, ms_left: Int, receives: Int, body: Text }
 
 // Returns none if the reply isn't a whole message.
@@ -95,8 +107,7 @@ pub fn receive_for(connection: Str, queue: Str, timeout_ms: Int) -> Received {
 // Fails the test unless the worker then has `timeout_ms`, less what the request took.
 pub fn extend(connection: Str, held: Received, timeout_ms: Int) {
   call = ask_timed(connection, "EXTEND {held.handle} {timeout_ms}")
-  expect call.reply.strip_prefix("OK ")?.to_int() is some(ms_left)
-    and timeout_ms - call.took_ms() <= ms_left <= timeout_ms
+  expect timeout_ms - call.took_ms() <= number_in(call.reply) <= timeout_ms
 }
 
 // Fails the test unless the message is given back.
@@ -111,7 +122,8 @@ pub fn release(connection: Str, held: Received, delay_ms: Int? = none) -> Timed 
 // after the server took the request of `cause`.
 pub fn expect_delayed(queue: Str, count: Int, delay_ms: Int, cause: Timed) {
   call = ask_timed("auditor {Sim.now()}", "DELAYED {queue}")
-  expect call.reply.strip_prefix("OK {count} ")?.to_int() is some(next_ms)
+  expect numbers_in(call.reply) is [delayed, next_ms]
+    and delayed == count
     and delay_ms - (call.answered_at - cause.asked_at) <= next_ms
     and next_ms <= delay_ms - (call.asked_at - cause.answered_at)
 }

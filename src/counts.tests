@@ -4,7 +4,7 @@ import sim
 import tasks
 import server/scenarios { kill, set_disk_fault, start, wait }
 import ./client {
-  Timed, wait_until, ask, ask_timed, message_in, receive, send, send_later, with_server,
+  Timed, ask, ask_timed, message_in, numbers_in, receive, send, send_later, wait_until, with_server,
 }
 
 with scenarios
@@ -100,11 +100,6 @@ fn begin_delay(producer: Str, ms: Int) -> End {
   End { earliest: call.asked_at + ms, latest: call.answered_at + ms }
 }
 
-fn first_count(call: Timed) -> Int {
-  ["OK", count, ..] = call.reply.words().list() else panic("a monitor got {call.reply}")
-  count.to_int() else panic("a count is a number")
-}
-
 fn expect_ended(count: Int, ends: [End], call: Timed) {
   expect ends.count(end => end.latest <= call.asked_at) <= count
   expect count <= ends.count(end => end.earliest <= call.answered_at)
@@ -145,10 +140,10 @@ test "unless the disk is full, counts are never out of date" (seed: u32) {
         wait(1ms * looks[i])
         if i % 2 == 0 {
           call = ask_timed("monitor {i}", "STATS lost")
-          expect_ended(first_count(call), timeout_ends, call)
+          expect_ended(numbers_in(call.reply)[0], timeout_ends, call)
         } else {
           call = ask_timed("monitor {i}", "DELAYED calm")
-          expect_ended(delay_ends.size - first_count(call), delay_ends, call)
+          expect_ended(delay_ends.size - numbers_in(call.reply)[0], delay_ends, call)
         }
       }),
     )

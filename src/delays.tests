@@ -3,7 +3,7 @@ import sim
 import tasks
 import server/scenarios { set_disk_fault, wait }
 import ./client {
-  ask, ask_timed, expect_delayed, message_in, receive, send, send_later, with_server,
+  ask, ask_timed, expect_delayed, message_in, numbers_in, receive, send, send_later, with_server,
 }
 
 with scenarios
@@ -89,7 +89,7 @@ test "DELAYED gives the time that's left as its reply is written, after waiting 
       },
     )
 
-    expect asked.reply.strip_prefix("OK 1 ")?.to_int() is some(next_ms)
+    expect numbers_in(asked.reply) is [1, next_ms]
       and 5000 - (asked.answered_at - sent.asked_at) <= next_ms <= 4400
   })
 }

@@ -1,6 +1,6 @@
 // Only a message's latest handle deletes or extends it.
 import server/scenarios { power_loss, start, wait }
-import ./client { ask, extend, receive, with_held_message }
+import ./client { ask, extend, number_in, receive, with_held_message }
 
 with scenarios
 
@@ -49,7 +49,7 @@ test "an extension counts from the time of its request" {
 test "an extension never shortens a timeout" {
   with_held_message(held => {
     reply = ask("ann", "EXTEND {held.handle} 1")
-    expect reply.strip_prefix("OK ")?.to_int() is some(ms_left) and 9500 < ms_left < 10_000
+    expect 9500 < number_in(reply) < 10_000
     wait(9s)
     expect ask("bob", "RECEIVE jobs") == "EMPTY"
   })

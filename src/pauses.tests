@@ -4,7 +4,8 @@ import sim
 import tasks
 import server/scenarios { kill, main_host, set_disk_fault, start, wait }
 import ./client {
-  Received, Timed, ask, ask_timed, message_in, parse_message, send, wait_until, with_server,
+  Received, Timed, ask, ask_timed, message_in, number_in, parse_message, send, wait_until,
+  with_server,
 }
 
 with scenarios
@@ -54,7 +55,7 @@ test "an extension that reaches a frozen server in time works, though a rival as
     )
 
     expect rival.reply == "EMPTY"
-    expect extension.reply.strip_prefix("OK ")?.to_int() is some(ms_left) and ms_left > 5000
+    expect number_in(extension.reply) > 5000
     expect ask("ann", "DELETE {job.received.handle}") == "OK"
   })
 }
@@ -81,7 +82,7 @@ test "a pause while an extension is being saved doesn't use it up" {
       },
     )
 
-    ms_left = call.reply.strip_prefix("OK ")?.to_int() else panic("it got {call.reply}")
+    ms_left = number_in(call.reply)
     expect call.took_ms() > 2000 + 5000 * pause_count and ms_left > 1000
 
     // A restart doesn't take any of that time back.
@@ -149,7 +150,7 @@ fn finish_in_time(worker: Str, job: Job, plan: Plan) {
     :release => expect ask_at(due_at, worker, "RELEASE {handle} 600000").reply == "OK"
     :extend_and_delete => {
       call = ask_at(due_at, worker, "EXTEND {handle} 2000")
-      ms_left = call.reply.strip_prefix("OK ")?.to_int() else panic("it got {call.reply}")
+      ms_left = number_in(call.reply)
       expect ask_at(call.answered_at + ms_left - spare_ms, worker, "DELETE {handle}").reply == "OK"
     }
   }
@@ -204,7 +205,7 @@ fn hide_message(way: Int, ms: Int) -> (Int, Int) {
   }
 
   call = ask_timed("ann", "EXTEND {held.handle} {ms}")
-  ms_left = call.reply.strip_prefix("OK ")?.to_int() else panic("it got {call.reply}")
+  ms_left = number_in(call.reply)
   (call.answered_at + ms_left, call.answered_at + ms)
 }
 

@@ -1,7 +1,7 @@
 // One long session on one server, for the corners that no other test reaches. Each step goes on
 // from the data that those before it left.
 import server/scenarios { run_command, wait, write_bytes, write_bytes_until }
-import ./client { ask, ask_timed, message_in, receive, release, send, with_server }
+import ./client { ask, ask_timed, message_in, numbers_in, receive, release, send, with_server }
 
 with scenarios
 
@@ -33,7 +33,7 @@ fn expect_one_write_to_be_answered_in_order() {
 fn expect_a_delay_to_start_once_its_body_has_come() {
   expect write_bytes("producer", "SEND piped 1 1000\n", 2s).bytes().is_empty()
   expect ask("producer", "v") == "OK 5"
-  expect ask("operator", "DELAYED piped").strip_prefix("OK 1 ")?.to_int() is some(ms) and ms > 500
+  expect numbers_in(ask("operator", "DELAYED piped")) is [1, next_ms] and next_ms > 500
 }
 
 fn expect_new_settings_to_apply_to_a_held_message() {

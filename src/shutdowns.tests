@@ -4,7 +4,7 @@ import tasks
 import server/scenarios {
   DiskFault, HostProcess, becomes_true, wait, set_disk_fault, start, start_build, start_command,
 }
-import ./client { ask, send }
+import ./client { ask, numbers_in, send }
 import ./main
 
 with scenarios
@@ -106,7 +106,7 @@ test "after an exit with 0, another build has all that was confirmed" (seed: u32
     expect code == 0 or (code == 1 and fault is not :ok | :slow(_))
     set_disk_fault(:ok)
     start_build(Int(code == 0), arguments)
-    count = ask("later", "STATS huge").words().get(1)?.to_int() else panic("it didn't start")
+    count = numbers_in(ask("later", "STATS huge"))[0]
     expect 1 + replies.count(reply => reply.starts_with("OK")) <= count <= 1 + replies.size
   })
 }

@@ -2,7 +2,7 @@
 import random { Rng }
 import sim
 import server/scenarios { main_host, wait, write_bytes }
-import ./client { ask, ask_timed, message_in, receive, send, with_server }
+import ./client { ask, ask_timed, message_in, number_in, receive, send, with_server }
 
 with scenarios
 
@@ -53,7 +53,7 @@ fn random_request(edit rng: Rng, edit handles: List<Text>) -> Int {
     1 => {
       held = receive(operator, "jobs")  // A handle works on any connection.
       reply = ask("ann", "EXTEND {held.handle} {random_timeout_ms(edit rng)}")
-      reply.strip_prefix("OK ")?.to_int() else panic("an extension got {reply}")
+      number_in(reply)
     }
     2 if handles.pop() is some(handle) => {
       expect ask("ann", "DELETE {handle}") is "OK" | "ERR stale_handle"

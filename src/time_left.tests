@@ -3,8 +3,8 @@ import random { Rng }
 import tasks
 import server/scenarios { set_disk_fault, wait }
 import ./client {
-  Received, Timed, ask, ask_timed, message_in, parse_message, receive_for, send, with_held_message,
-  with_one_message,
+  Received, Timed, ask, ask_timed, message_in, number_in, parse_message, receive_for, send,
+  with_held_message, with_one_message,
 }
 
 with scenarios
@@ -21,8 +21,7 @@ test "an extension's reply leaves out the time that it took to save" {
   with_held_message(held => {
     set_disk_fault(:slow(600ms))
     call = ask_timed("ann", "EXTEND {held.handle} 60000")
-    expect call.reply.strip_prefix("OK ")?.to_int() is some(ms_left)
-      and 60_000 - call.took_ms() <= ms_left <= 59_400
+    expect 60_000 - call.took_ms() <= number_in(call.reply) <= 59_400
   })
 }
 
@@ -68,7 +67,7 @@ fn work(worker: Str, timeout_ms: Int, edit rng: Rng) -> List<Promise> {
       asked_ms = random_ms(edit rng)
       call = ask_timed(worker, "EXTEND {handle} {asked_ms}")
       if call.reply == "ERR stale_handle" { break }
-      ms_left = call.reply.strip_prefix("OK ")?.to_int() else panic("an extension got {call.reply}")
+      ms_left = number_in(call.reply)
       promises.push(Promise { message: id, receives, asked_ms, given_ms: ms_left, call })
     }
   }
