@@ -7,12 +7,12 @@
 import exec
 import tasks
 import server/listener { Connection }
-import ../test/harness { ask, expect_reply, start_server, sum_over_clients }
+import ../test/harness { ask, expect_reply, start_server, with_client }
 
 const timeout = 1s
 
 // Extends as soon as a third of its time has gone, until it's canceled.
-fn keep_extending(edit worker: Connection) -> Int {
+fn keep_extending(edit worker: Connection) {
   reply = ask(edit worker, "RECEIVE quick")
   ["MESSAGE", _, handle, ..] = reply.words().list() else panic("a receive got {reply}")
   _ = worker.read_line(0)
@@ -22,16 +22,13 @@ fn keep_extending(edit worker: Connection) -> Int {
     ms_left = answer.strip_prefix("OK ")?.to_int() else panic("an extension got {answer}")
     if ms_left == 0 { panic("a timely extension left the worker no time") }
   }
-
-  0
 }
 
 // It's slow enough for each snapshot to finish, so that the next one is larger.
 fn fill_slowly() {
   request = concat(["SEND jobs {1 << 20}\n", List.filled(1 << 20, u8('x'))])
-  _ = sum_over_clients(1, client => {
+  with_client(client => {
     while ask(edit client, request).starts_with("OK") { _ = tasks.sleep(5ms) }
-    0
   })
 }
 
@@ -43,7 +40,7 @@ fn main() {
 
   expect_reply("SEND quick 0\n", "OK 1")
   tasks.cancel_when(fill_slowly, () => {
-    _ = sum_over_clients(1, worker => keep_extending(edit worker)) catch e { panic("{e}") }
+    with_client(worker => keep_extending(edit worker)) catch e { panic("{e}") }
   })
 
   if exec.stop(server, :term, 10m) is not :exited(0) { panic("the server didn't stop cleanly") }

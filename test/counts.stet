@@ -2,7 +2,7 @@
 // its log.
 import exec
 import tasks
-import ./harness { ask, expect_reply, start_server, sum_over_clients }
+import ./harness { ask, expect_reply, start_server, with_client }
 
 fn hide_two_messages_and_crash() {
   server = start_server(memory: "512M")
@@ -15,9 +15,8 @@ fn hide_two_messages_and_crash() {
   }
 
   expect_reply("SEND quick 1\np", "OK 51")
-  _ = sum_over_clients(1, client => {
+  with_client(client => {
     if not ask(edit client, "RECEIVE quick").starts_with("MESSAGE") { panic("it had no message") }
-    0
   })
 
   expect_reply("SEND calm 1 1000\nq", "OK 52")

@@ -1,7 +1,7 @@
 // Checks delays on the built server, when its memory is full and when there are very many of them.
 import exec
 import server/listener { Connection }
-import ./harness { ask, expect_reply, fill, start_server, sum_over_clients }
+import ./harness { ask, expect_reply, fill, start_server, sum_over_clients, with_client }
 
 const client_count = 100
 const max_delay_ms = 31_536_000_000
@@ -72,10 +72,9 @@ fn main() {
   expect_reply("STATS jobs", "OK 0 {released} 600000")
 
   count = released + send_delayed(many_messages - released)
-  _ = sum_over_clients(1, client => {
+  with_client(client => {
     took = time_delayed(edit client, count)
     if took > 1ms { panic("DELAYED took {took}") }
-    0
   })
 
   expect_reply("RECEIVE jobs", "EMPTY")

@@ -26,18 +26,27 @@ pub fn start_server(memory: Setting = "64M", folder: Str = "data") -> exec.Child
   server
 }
 
+// Runs `work` on a new connection, and then closes it.
+pub fn with_client<T>(work: fn(edit Connection) -> T fails listener.EndReason) -> T {
+  socket = net.connect("127.0.0.1", server_port())
+  var client = listener.wrap_outgoing(socket.id(), 60s)
+  work(edit client)
+}
+
+// Runs `work` on many connections at once, which are numbered from 0.
+pub fn with_clients(
+  count: Size,
+  work: concurrent fn(Int, edit Connection) fails listener.EndReason,
+) {
+  _ = tasks.map_index(count, i => with_client(client => work(i, edit client)))
+}
+
 // Runs `work` on many connections at once, and adds up the results.
 pub fn sum_over_clients(
   count: Size,
   work: concurrent fn(edit Connection) -> Int fails listener.EndReason,
 ) -> Int {
-  tasks
-    .map_index(count, _ => {
-      socket = net.connect("127.0.0.1", server_port())
-      var client = listener.wrap_outgoing(socket.id(), 60s)
-      work(edit client)
-    })
-    .sum()
+  tasks.map_index(count, _ => with_client(client => work(edit client))).sum()
 }
 
 pub fn ask(edit client: Connection, request: [u8]) -> Text {
@@ -46,11 +55,8 @@ pub fn ask(edit client: Connection, request: [u8]) -> Text {
 }
 
 pub fn expect_reply(request: Str, expected: Str) {
-  _ = sum_over_clients(1, client => {
-    reply = ask(edit client, request)
-    if reply != expected { panic("{request} got {reply}, and not {expected}") }
-    0
-  })
+  reply = with_client(client => ask(edit client, request))
+  if reply != expected { panic("{request} got {reply}, and not {expected}") }
 }
 
 // Sends messages until the server is full, and returns how many it took.

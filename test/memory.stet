@@ -2,13 +2,13 @@
 import exec
 import system
 import unix
-import ./harness { drain, expect_reply, fill, is_listening, launch, start_server, sum_over_clients }
+import ./harness { drain, expect_reply, fill, is_listening, launch, start_server, with_client }
 
 // Fills a new server at 64M, stops it, and returns how many messages it confirmed.
 fn fill_and_stop(folder: Str, body: [u8], signal: unix.SignalKind) -> Int {
   server = start_server(folder: folder)
   expect_reply("QUEUE jobs 600000", "OK")
-  sent = sum_over_clients(1, client => fill(edit client, body))
+  sent = with_client(client => fill(edit client, body))
   _ = exec.stop(server, signal, 60s)
   sent
 }
@@ -23,7 +23,7 @@ fn expect_refusal(server: exec.Child) {
 
 fn expect_all_back(server: exec.Child, body: [u8], sent: Int) {
   expect_reply("STATS jobs", "OK {sent} 0 600000")
-  received = sum_over_clients(1, client => drain(edit client, body))
+  received = with_client(client => drain(edit client, body))
   if received != sent {
     panic("{sent} messages were sent, and {received} were received")
   }

@@ -1,9 +1,10 @@
 // Checks removals on the built server: at the limit of queues, when its memory is full, and when
 // very many queues come and go.
 import exec
-import tasks
 import server/listener { Connection }
-import ./harness { ask, expect_reply, fill, start_server, sum_over_clients }
+import ./harness {
+  ask, expect_reply, fill, start_server, sum_over_clients, with_client, with_clients,
+}
 
 const client_count = 100
 const max_queues = 10_000
@@ -32,25 +33,22 @@ fn run_batch(edit client: Connection) {
 fn room_after(batches: Int, folder: Str) -> Int {
   server = start_server(folder: folder)
   expect_reply("QUEUE jobs 600000", "OK")
-  _ = sum_over_clients(client_count, client => {
+  with_clients(client_count, (_, client) => {
     for _ in 0..batches { run_batch(edit client) }
-    0
   })
 
-  room = 64 * sum_over_clients(1, client => fill(edit client, List.filled(64 << 10, u8('x'))))
+  room = 64 * with_client(client => fill(edit client, List.filled(64 << 10, u8('x'))))
   _ = exec.stop(server, :kill, 10s)
   room
 }
 
 // Sends the request for each of "run2" to "run9999", over several connections.
 fn ask_for_each_run(request: pure fn(Text) -> Text) {
-  _ = tasks.map_index(client_count, i => sum_over_clients(1, client => {
+  with_clients(client_count, (i, client) => {
     for number in 2 + i..max_queues by client_count {
       expect_ok(edit client, request("run{number}"))
     }
-
-    0
-  }))
+  })
 }
 
 fn remove_at_the_limits() {

@@ -1,7 +1,7 @@
 // Checks the built server, for what a simulation can't show: real sockets, a real disk and memory.
 import exec
 import tasks
-import ./harness { ask, drain, expect_reply, fill, start_server, sum_over_clients }
+import ./harness { ask, drain, expect_reply, fill, start_server, sum_over_clients, with_client }
 
 const largest_body_size = 1 << 20
 const client_count = 100
@@ -22,7 +22,7 @@ fn fill_crash_and_drain(body: [u8]) -> Int {
 
   // An emptied server has its memory back, for at least half of its limit in large messages.
   large_body = List.filled(largest_body_size, u8('x'))
-  room = sum_over_clients(1, client => fill(edit client, large_body))
+  room = with_client(client => fill(edit client, large_body))
   if room < 32 { panic("an emptied server had room for only {room} MiB") }
   _ = sum_over_clients(client_count, client => drain(edit client, large_body))
 
