@@ -4,18 +4,17 @@
 // It needs 4 GiB of memory and 7 GiB of disk, so the gate doesn't run it. From an empty folder:
 //
 //     PROGRAM=…/tmp/main PORT=7000 stet run …/slow/extensions.stet
-import exec
 import tasks
 import server/listener { Connection }
-import ../test/harness { ask, expect_reply, start_server, with_client }
+import ../test/harness {
+  ask, expect_message, expect_reply, start_server, stop_cleanly, with_client,
+}
 
 const timeout = 1s
 
 // Extends as soon as a third of its time has gone, until it's canceled.
 fn keep_extending(edit worker: Connection) {
-  reply = ask(edit worker, "RECEIVE quick")
-  ["MESSAGE", _, handle, ..] = reply.words().list() else panic("a receive got {reply}")
-  _ = worker.read_line(0)
+  handle = expect_message(edit worker, "RECEIVE quick")
   var ms_left = timeout.ms()
   while tasks.sleep(1ms * ms_left / 3) is :woke {
     answer = tasks.uncanceled(10m, () => ask(edit worker, "EXTEND {handle} {timeout.ms()}"))
@@ -43,5 +42,5 @@ fn main() {
     with_client(worker => keep_extending(edit worker)) catch e { panic("{e}") }
   })
 
-  if exec.stop(server, :term, 10m) is not :exited(0) { panic("the server didn't stop cleanly") }
+  stop_cleanly(server, patience: 10m)
 }

@@ -2,7 +2,7 @@
 // its log.
 import exec
 import tasks
-import ./harness { ask, expect_reply, start_server, with_client }
+import ./harness { expect_message, expect_reply, start_server, stop_cleanly, with_client }
 
 fn hide_two_messages_and_crash() {
   server = start_server(memory: "512M")
@@ -15,10 +15,7 @@ fn hide_two_messages_and_crash() {
   }
 
   expect_reply("SEND quick 1\np", "OK 51")
-  with_client(client => {
-    if not ask(edit client, "RECEIVE quick").starts_with("MESSAGE") { panic("it had no message") }
-  })
-
+  _ = with_client(client => expect_message(edit client, "RECEIVE quick", body: "p"))
   expect_reply("SEND calm 1 1000\nq", "OK 52")
   _ = exec.stop(server, :kill, 10s)
 }
@@ -31,5 +28,5 @@ fn main() {
     () => expect_reply("STATS lost", "OK 1 0 60000"),
     () => expect_reply("DELAYED calm", "OK 0 0"),
   )
-  if exec.stop(server, :term, 30s) is not :exited(0) { panic("the server didn't stop cleanly") }
+  stop_cleanly(server)
 }

@@ -1,7 +1,9 @@
 // Checks delays on the built server, when its memory is full and when there are very many of them.
 import exec
 import server/listener { Connection }
-import ./harness { ask, expect_reply, fill, start_server, sum_over_clients, with_client }
+import ./harness {
+  ask, expect_reply, fill, receive, start_server, stop_cleanly, sum_over_clients, with_client,
+}
 
 const client_count = 100
 const max_delay_ms = 31_536_000_000
@@ -13,15 +15,13 @@ fn long_delay_ms() -> Int { max_delay_ms - Random.below(max_delay_ms / 2) }
 // Receives and releases messages until none is visible, and returns how many there were.
 fn release_all(edit client: Connection) -> Int {
   var count = 0
-  loop {
-    reply = ask(edit client, "RECEIVE jobs")
-    if reply == "EMPTY" { return count }
-    ["MESSAGE", _, handle, _, "1", _] = reply.words().list() else panic("a receive got {reply}")
-    _ = client.read_line(0)
+  while receive(edit client, "RECEIVE jobs") is some(handle) {
     answer = ask(edit client, "RELEASE {handle} {long_delay_ms()}")
     if answer != "OK" { panic("a release got {answer}") }
     count += 1
   }
+
+  count
 }
 
 // Fills the server with the smallest messages, releases them all, and kills it. Returns how many
@@ -78,5 +78,5 @@ fn main() {
   })
 
   expect_reply("RECEIVE jobs", "EMPTY")
-  if exec.stop(server, :term, 30s) is not :exited(0) { panic("the server didn't stop cleanly") }
+  stop_cleanly(server)
 }

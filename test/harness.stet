@@ -26,6 +26,12 @@ pub fn start_server(memory: Setting = "64M", folder: Str = "data") -> exec.Child
   server
 }
 
+pub fn stop_cleanly(server: exec.Child, patience: Duration = 30s) {
+  if exec.stop(server, :term, patience) is not :exited(0) {
+    panic("the server didn't stop cleanly")
+  }
+}
+
 // Runs `work` on a new connection, and then closes it.
 pub fn with_client<T>(work: fn(edit Connection) -> T fails listener.EndReason) -> T {
   socket = net.connect("127.0.0.1", server_port())
@@ -59,6 +65,20 @@ pub fn expect_reply(request: Str, expected: Str) {
   if reply != expected { panic("{request} got {reply}, and not {expected}") }
 }
 
+// Makes a RECEIVE request, and returns the message's handle, or none if the queue is empty. It has
+// to be the first receive of a message with that body.
+pub fn receive(edit client: Connection, request: Str, body: [u8] = []) -> Text? {
+  reply = ask(edit client, request)
+  if reply == "EMPTY" { return none }
+  ["MESSAGE", _, handle, _, "1", _] = reply.words().list() else panic("a receive got {reply}")
+  if client.read_exact(body.size + 1) != concat([body, "\n"]) { panic("a body was changed") }
+  handle
+}
+
+pub fn expect_message(edit client: Connection, request: Str, body: [u8] = []) -> Text {
+  receive(edit client, request, body) else panic("{request} got no message")
+}
+
 // Sends messages until the server is full, and returns how many it took.
 pub fn fill(edit client: Connection, body: [u8]) -> Int {
   var count = 0
@@ -73,12 +93,10 @@ pub fn fill(edit client: Connection, body: [u8]) -> Int {
 // Receives and deletes messages until there are none, and returns how many there were.
 pub fn drain(edit client: Connection, body: [u8]) -> Int {
   var count = 0
-  loop {
-    reply = ask(edit client, "RECEIVE jobs")
-    if reply == "EMPTY" { return count }
-    ["MESSAGE", _, handle, _, "1", _] = reply.words().list() else panic("a receive got {reply}")
-    if client.read_exact(body.size + 1) != concat([body, "\n"]) { panic("a body was changed") }
+  while receive(edit client, "RECEIVE jobs", body) is some(handle) {
     if ask(edit client, "DELETE {handle}") != "OK" { panic("a delete was refused") }
     count += 1
   }
+
+  count
 }

@@ -2,7 +2,9 @@
 import exec
 import system
 import unix
-import ./harness { drain, expect_reply, fill, is_listening, launch, start_server, with_client }
+import ./harness {
+  drain, expect_reply, fill, is_listening, launch, start_server, stop_cleanly, with_client,
+}
 
 // Fills a new server at 64M, stops it, and returns how many messages it confirmed.
 fn fill_and_stop(folder: Str, body: [u8], signal: unix.SignalKind) -> Int {
@@ -28,7 +30,7 @@ fn expect_all_back(server: exec.Child, body: [u8], sent: Int) {
     panic("{sent} messages were sent, and {received} were received")
   }
 
-  if exec.stop(server, :term, 60s) is not :exited(0) { panic("the server didn't stop cleanly") }
+  stop_cleanly(server, patience: 60s)
 }
 
 fn refuse_at_32_and_empty_at_48() {

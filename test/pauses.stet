@@ -5,7 +5,7 @@ import net
 import tasks
 import unix
 import server/listener
-import ./harness { ask, expect_reply, server_port, start_server }
+import ./harness { ask, expect_message, expect_reply, server_port, start_server, stop_cleanly }
 
 const crowd_size = 500
 const timeout = 3s
@@ -24,9 +24,7 @@ fn delete_behind_crowd(server: exec.Child) -> Text {
 
   worker_socket = net.connect("127.0.0.1", server_port())
   var worker = listener.wrap_outgoing(worker_socket.id(), 60s)
-  reply = ask(edit worker, "RECEIVE quick")
-  ["MESSAGE", _, handle, ..] = reply.words().list() else panic("a receive got {reply}")
-  _ = worker.read_line(0)
+  handle = expect_message(edit worker, "RECEIVE quick")
 
   signal(server, :stop)
   sends = "SEND jobs 100\n{"x".repeat(100)}\n".repeat(100)
@@ -57,5 +55,5 @@ fn main() {
   reply = delete_behind_crowd(server)
   if reply != "OK" { panic("a timely delete got {reply}") }
   expect_reply("STATS lost", "OK 0 0 60000")
-  if exec.stop(server, :term, 30s) is not :exited(0) { panic("the server didn't stop cleanly") }
+  stop_cleanly(server)
 }

@@ -3,7 +3,8 @@
 import exec
 import server/listener { Connection }
 import ./harness {
-  ask, expect_reply, fill, start_server, sum_over_clients, with_client, with_clients,
+  ask, expect_message, expect_reply, fill, start_server, stop_cleanly, sum_over_clients,
+  with_client, with_clients,
 }
 
 const client_count = 100
@@ -21,9 +22,7 @@ fn run_batch(edit client: Connection) {
   expect_ok(edit client, "BACKOFF {queue} 200 700")
   if ask(edit client, "RECEIVE {queue}") != "EMPTY" { panic("a new queue had a message") }
   expect_ok(edit client, "SEND {queue} 0\n")
-  reply = ask(edit client, "RECEIVE {queue} 1000")
-  ["MESSAGE", _, handle, ..] = reply.words().list() else panic("a receive got {reply}")
-  _ = client.read_line(0)
+  handle = expect_message(edit client, "RECEIVE {queue} 1000")
   expect_ok(edit client, "DELETE {handle}")
   expect_ok(edit client, "REMOVE {queue}")
 }
@@ -65,7 +64,7 @@ fn remove_at_the_limits() {
   expect_reply("REMOVE spare", "OK")
   ask_for_each_run(queue => "REMOVE {queue}")
   expect_reply("STATS jobs", "OK {sent} 0 1000")
-  if exec.stop(server, :term, 30s) is not :exited(0) { panic("the server didn't stop cleanly") }
+  stop_cleanly(server)
 }
 
 fn main() {

@@ -1,7 +1,9 @@
 // Checks the built server, for what a simulation can't show: real sockets, a real disk and memory.
 import exec
 import tasks
-import ./harness { ask, drain, expect_reply, fill, start_server, sum_over_clients, with_client }
+import ./harness {
+  drain, expect_reply, fill, receive, start_server, stop_cleanly, sum_over_clients, with_client,
+}
 
 const largest_body_size = 1 << 20
 const client_count = 100
@@ -26,7 +28,7 @@ fn fill_crash_and_drain(body: [u8]) -> Int {
   if room < 32 { panic("an emptied server had room for only {room} MiB") }
   _ = sum_over_clients(client_count, client => drain(edit client, large_body))
 
-  if exec.stop(second_run, :term, 30s) is not :exited(0) { panic("the server didn't stop cleanly") }
+  stop_cleanly(second_run)
   sent
 }
 
@@ -39,11 +41,7 @@ fn fill_with_dead_letters() {
   sent = sum_over_clients(client_count, client => fill(edit client, []))
   abandoned = sum_over_clients(client_count, client => {
     var count = 0
-    while ask(edit client, "RECEIVE jobs") != "EMPTY" {
-      _ = client.read_line(0)
-      count += 1
-    }
-
+    while receive(edit client, "RECEIVE jobs") is not none { count += 1 }
     count
   })
 
@@ -54,7 +52,7 @@ fn fill_with_dead_letters() {
   _ = tasks.sleep(2ms)
   expect_reply("REDRIVE {dead}", "OK {sent}")
   expect_reply("STATS jobs", "OK {sent} 0 1 1 {dead}")
-  if exec.stop(server, :term, 30s) is not :exited(0) { panic("the server didn't stop cleanly") }
+  stop_cleanly(server)
 }
 
 fn main() {
