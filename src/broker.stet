@@ -186,7 +186,7 @@ pub fn Broker.advance_to(edit self, now: Moment) {
   claim is_advance(old self, self, now)
 
   @now = max(@now, min(now, end_of_time))
-  while @store.first_timed_out(@now) is some(due) {
+  while @store.first_due_by(@now) is some(due) {
     invariant every id, _ in @store.messages { (old @store.messages).has(id) }
     invariant every id, was in old @store.messages {
       if @store.is_offered(id) {
@@ -231,14 +231,15 @@ fn dead_letter_queue_for(message: Message, queues: Queues) -> QueueId? {
 
 fn dead_letter_queue_is_missing() -> never { panic("a dead-letter queue is checked as it's named") }
 
-pub fn Broker.has_timeout_due(self, now: Moment) -> Bool { @store.first_timed_out(now) is not none }
+// A hidden message is due once its timeout or its delay has passed.
+pub fn Broker.has_message_due(self, now: Moment) -> Bool { @store.first_due_by(now) is not none }
 
 // What the server has to watch for between commands.
 pub data Outlook {
   now: Moment,
   date_offset: Duration,
-  next_timeout: Moment?,
-  first_hold: Moment?,  // The same, but leaving out delays.
+  next_due: Moment?,    // When the first timeout or delay ends.
+  first_hold: Moment?,  // When the first worker's time ends. Nobody holds a delayed message.
   stocked_queues: List<QueueName>,
 }
 
@@ -254,7 +255,7 @@ pub fn Broker.outlook(self) -> Outlook {
   Outlook {
     now: @now,
     date_offset: @date_offset,
-    next_timeout: @store.next_timeout().map(((until, _)) => until),
+    next_due: @store.next_due().map(((until, _)) => until),
     first_hold: @store.first_hold(),
     stocked_queues,
   }

@@ -64,13 +64,15 @@ pub data Reading {
   date_offset: Duration,  // How far the machine's date is ahead of `now`.
 }
 
+// Two clocks are never read at quite the same time, so a smaller offset is taken for none.
+const min_date_offset = 1ms
+
 pub fn Timekeeper.read(self) -> Reading {
-  steady = @steady_now()  // It's read before the date, so a delay can only lengthen a timeout.
+  steady = @steady_now()  // It's read before the date, so a gap can only lengthen a timeout.
   now = @time_at(steady)
   offset = Clock.now() - now
-
-  // Two clocks are never read at quite the same time, and that alone doesn't make an offset.
-  Reading { now, skipped: steady - now, date_offset: if offset.abs() < 1ms { 0s } else { offset } }
+  date_offset = if offset.abs() < min_date_offset { 0s } else { offset }
+  Reading { now, skipped: steady - now, date_offset }
 }
 
 // Call this once a command has been saved with that reading.

@@ -64,8 +64,8 @@ pub data QueryResult {
 }
 
 pub fn execute(edit state: Broker, command: Command) -> Answer {
-  // First the timeouts that have passed end. Then the action does just what effects.stet says, or
-  // else it's refused and does nothing.
+  // First the timeouts and delays that have passed end. Then the action does just what effects.stet
+  // says, or else it's refused and does nothing.
   spec before = advanced(old state, command)
   claim broker.is_advance(old state, before, command.now)
   claim if succeeds {
@@ -261,7 +261,7 @@ pub fn precheck(state: Broker, command: Command) {
     }
   }
 
-  if command.action is :receive(queue, _) and not state.has_timeout_due(command.now) {
+  if command.action is :receive(queue, _) and not state.has_message_due(command.now) {
     _ = state.oldest_visible(queue)
   }
 }
@@ -291,11 +291,11 @@ pub fn look_up(state: Broker, query: Query) -> QueryResult {
   match query {
     :stats(queue, asked_at) => QueryResult {
       stats: state.stats(queue),
-      is_behind: state.has_timeout_due(asked_at),
+      is_behind: state.has_message_due(asked_at),
     }
     :delays(queue, asked_at) => QueryResult {
       delays: state.delays(queue),
-      is_behind: state.has_timeout_due(asked_at),
+      is_behind: state.has_message_due(asked_at),
     }
     :backoff(queue) => QueryResult { backoff: state.backoff(queue) }
     :outlook => QueryResult { outlook: state.outlook() }

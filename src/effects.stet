@@ -263,16 +263,15 @@ pub spec fn Broker.has_delays(self, name: QueueName, delays: Delays?) -> Bool {
     }
 }
 
-// The watcher is told of each queue that has a visible message, of the next timeout to pass, and of
-// a time that no worker's ends before.
+// The watcher is told of each queue that has a visible message, of the next timeout or delay to
+// pass, and of a time that no worker's ends before.
 pub spec fn Broker.has_outlook(self, outlook: Outlook) -> Bool {
   outlook.now == @now
     and outlook.date_offset == @date_offset
     and every name: QueueName { outlook.stocked_queues.has(name) == @has_visible(name) }
-    and (outlook.next_timeout is none or outlook.next_timeout is some(first) and first > @now)
+    and (outlook.next_due is none or outlook.next_due is some(first) and first > @now)
     and every _, message in @store.messages {
-      message.visible_at <= @now
-        or (outlook.next_timeout is some(next) and next <= message.visible_at)
+      message.visible_at <= @now or (outlook.next_due is some(next) and next <= message.visible_at)
     }
     and every _, message in @store.messages {
       message.visible_at <= @now

@@ -119,7 +119,7 @@ pub fn Store.stocked_queues(self) -> List<QueueId> {
 }
 
 // Of the messages that aren't on offer, the one whose timeout or delay ends first, and when.
-pub fn Store.next_timeout(self) -> (Moment, MessageId)? {
+pub fn Store.next_due(self) -> (Moment, MessageId)? {
   claim if result is some((until, id)) {
     @messages.get(id)?.visible_at == until and not @is_offered(id)
   }
@@ -133,18 +133,19 @@ pub fn Store.next_timeout(self) -> (Moment, MessageId)? {
   if held.0 <= delayed.0 { held } else { delayed }
 }
 
-// When the first worker's time ends.
+// The message that's next due, if its timeout or delay has ended by `now`.
+pub fn Store.first_due_by(self, now: Moment) -> MessageId? {
+  (until, id) = try @next_due()
+  if until <= now { id } else { none }
+}
+
+// When the first worker's time ends. Nobody holds a delayed message, so delays don't count.
 pub fn Store.first_hold(self) -> Moment? {
   claim every id, message in @messages {
     @is_offered(id) or message.handle is none or (result is some(end) and end <= message.visible_at)
   }
 
   @index.first_held().map(((until, _)) => until)
-}
-
-pub fn Store.first_timed_out(self, now: Moment) -> MessageId? {
-  (until, id) = try @next_timeout()
-  if until <= now { id } else { none }
 }
 
 pub fn Store.offered_count(self, queue: QueueId) -> Size {

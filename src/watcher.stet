@@ -1,8 +1,8 @@
-// The background task that wakes receivers when their queue has a message, and ends timeouts when
-// no client's command does. It looks after every command, so a message isn't overlooked even if the
-// client that brought it is cut off. While a timeout runs, it also saves any pause or jump of
-// the date, which the next start would otherwise take for time that the server was down. To the
-// watcher, a delay is just another timeout.
+// The background task that wakes receivers when their queue has a message, and ends timeouts and
+// delays when no client's command does. It looks after every command, so a message isn't overlooked
+// even if the client that brought it is cut off. While any message is hidden, it also saves any
+// pause or jump of the date, which the next start would otherwise take for time that the server was
+// down.
 import tasks
 import server/state_machine
 import ./clock { ServerClock }
@@ -13,7 +13,7 @@ import ./waiting { Lines }
 const retry_delay = 1s
 const date_check_interval = 1s
 
-// Two clocks are never read at quite the same time, so a smaller difference isn't taken for a jump.
+// Saving a jump takes a sync, so a date that only drifts is left until it has moved this far.
 const min_date_jump = 10ms
 
 pub fn run() {
@@ -36,11 +36,11 @@ fn step() -> Duration {
   ServerClock.note_first_hold(outlook.first_hold)
   for queue in outlook.stocked_queues { Lines.nudge(queue) }
 
-  next_timeout = outlook.next_timeout else return forever
+  next_due = outlook.next_due else return forever
   reading = ServerClock.read()
-  time_left = next_timeout - reading.now
+  time_to_due = next_due - reading.now
   has_date_jumped = (reading.date_offset - outlook.date_offset).abs() >= min_date_jump
-  if time_left > 0s and not has_date_jumped { return min(time_left, date_check_interval) }
+  if time_to_due > 0s and not has_date_jumped { return min(time_to_due, date_check_interval) }
   _ = engine.execute(:pass_time)
   0s
 }
