@@ -217,7 +217,8 @@ test "a removed queue doesn't count toward the 10,000" {
 
 test "even at the last possible date, a received message is hidden" {
   var state = Broker.new()
-  last_date = Moment.epoch() + forever
+  last_date = Moment.checked_from_micros(1 << 59) else panic("it's in a Moment's range")
+  expect last_date + 1s == last_date
   for action in [
     Action.configure("dead", Policy { timeout: 1s }),
     :configure("jobs", Policy {
@@ -234,4 +235,6 @@ test "even at the last possible date, a received message is hidden" {
     now: last_date,
     action: :receive("jobs", uuid.nil),
   }) fails :empty
+
+  expect state.stats("jobs")?.hidden == 1  // It hasn't left as a dead letter.
 }
