@@ -263,7 +263,7 @@ pub fn Broker.outlook(self) -> Outlook {
 
 // ## Producers
 
-pub fn Broker.send(edit self, name: QueueName, body: Body, delay: Delay = 0s) -> MessageId {
+pub fn Broker.send(edit self, name: QueueName, body: Body, delay: Delay) -> MessageId {
   claim succeeds == old @queues.has(name)
   claim if succeeds {
     is_send(old self, self, name, body, delay, result)

@@ -1,4 +1,6 @@
 // The commands that are logged, the queries that aren't, and what each does to the broker.
+part old_commands
+
 import bytes { Bytes }
 import sorted
 import uuid { Uuid }
@@ -13,20 +15,25 @@ pub data Command {
   action: Action,
 }
 
-pub Command is Bytes
+pub Command is Bytes {
+  is_saved = true
+  version = 2
+  fn upgrade(take old: CommandV1) -> Command {
+    Command { now: old.now, date_offset: old.date_offset, action: old.action.upgraded() }
+  }
+}
 
 pub type Action =
   | configure(queue: QueueName, policy: Policy)
-  | send(queue: QueueName, body: Body)  // Only builds that had no delays log this.
+  | send(queue: QueueName, body: Body, delay: Delay)
   | receive(queue: QueueName, secret: Uuid)
   | delete(handle: Handle)
   | extend(handle: Handle, timeout: Timeout)
-  | redrive(queue: QueueName)
-  | pass_time
-  | send_after(queue: QueueName, body: Body, delay: Delay)
   | release(handle: Handle, delay: Delay?)
   | set_backoff(queue: QueueName, backoff: Backoff)
   | remove(queue: QueueName)
+  | redrive(queue: QueueName)
+  | pass_time
 
 pub type Answer =
   | done
@@ -86,8 +93,7 @@ pub fn execute(edit state: Broker, command: Command) -> Answer {
         command.action is :delete(handle) and was.handle == handle
       }
     } else {
-      state.message(id) is none
-        or (command.action is :send(_, _) | :send_after(_, _, _) and id > (old state).last_id)
+      state.message(id) is none or (command.action is :send(_, _, _) and id > (old state).last_id)
     }
   }
 
@@ -172,8 +178,7 @@ pub fn execute(edit state: Broker, command: Command) -> Answer {
       state.configure(queue, policy)
       :done
     }
-    :send(queue, body) => :sent(state.send(queue, body))
-    :send_after(queue, body, delay) => :sent(state.send(queue, body, delay))
+    :send(queue, body, delay) => :sent(state.send(queue, body, delay))
     :receive(queue, secret) => :received(state.receive(queue, secret))
     :delete(handle) => {
       state.delete(handle)
@@ -220,8 +225,7 @@ spec fn is_fair_change(was: Message, message: Message) -> Bool {
 spec fn must_accept(state: Broker, action: Action) -> Bool? {
   match action {
     :configure(_, _) => none
-    :send(queue, _) | :send_after(queue, _, _) | :set_backoff(queue, _) | :redrive(queue) =>
-      state.queues.has(queue)
+    :send(queue, _, _) | :set_backoff(queue, _) | :redrive(queue) => state.queues.has(queue)
     :receive(queue, _) => state.has_visible(queue)
     :delete(handle) | :extend(handle, _) | :release(handle, _) => state.is_latest(handle)
     :remove(queue) => state.is_unused(queue)
@@ -233,8 +237,7 @@ spec fn is_outcome(before: Broker, after: Broker, action: Action, answer: Answer
   match action {
     :configure(queue, policy) =>
       answer is :done and broker.is_configuration(before, after, queue, policy)
-    :send(queue, body) => answer is :sent(id) and broker.is_send(before, after, queue, body, 0s, id)
-    :send_after(queue, body, delay) =>
+    :send(queue, body, delay) =>
       answer is :sent(id) and broker.is_send(before, after, queue, body, delay, id)
     :receive(queue, secret) =>
       answer is :received(delivery) and broker.is_receive(before, after, queue, secret, delivery)
@@ -269,7 +272,7 @@ pub fn precheck(state: Broker, command: Command) {
 // When memory is short, these are refused and the others go on, so that workers can free some.
 pub fn may_grow(command: Command) -> Bool {
   match command.action {
-    :configure(_, _) | :send(_, _) | :send_after(_, _, _) => true
+    :configure(_, _) | :send(_, _, _) => true
     :receive(_, _) | :delete(_) | :extend(_, _) | :release(_, _) | :redrive(_) | :pass_time => false
     :remove(_) => false
     :set_backoff(_, _) => false  // It takes a few bytes, once for each queue.

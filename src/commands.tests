@@ -1,4 +1,5 @@
 // Compares the commands with the model, over long runs of random steps.
+import codec
 import random { Rng }
 import server/state_machine { InRows }
 import ./model { Model, Rules, Step, model_secret, rules_text }
@@ -74,7 +75,7 @@ fn reply_to(edit state: Broker, step: Step, now: Moment, lag: Duration) -> proto
       return protocol.backoff_reply(state.backoff(queue) else fail refusal.Refusal.no_queue)
     :send(queue, _, delay) => {
       :send(_, body, _) = step else panic("only a send is parsed as one")
-      :send_after(queue, Frozen.of(copy body.bytes), delay)
+      :send(queue, Frozen.of(copy body.bytes), delay)
     }
     :receive(queue, _) => :receive(queue, uuid.nil)
     :delete(handle) => :delete(handle)
@@ -148,7 +149,7 @@ test "a snapshot keeps large bodies apart, and a queue that's older than its dea
   for name in ["jobs", "dead"] { state.configure(name, Policy { timeout: 1s }) }
   state.configure("jobs", Policy { timeout: 1s, limit })
   for size in [200_000, 65_536, 65_537, 0] {
-    _ = state.send("jobs", Frozen.of(List.filled_by(size, i => u8(i % 251))))
+    _ = state.send("jobs", Frozen.of(List.filled_by(size, i => u8(i % 251))), 0s)
   }
 
   held = state.receive("jobs", uuid.nil)
@@ -191,7 +192,7 @@ fn run_at(edit state: Broker, ms: Int, action: Action) -> Answer {
 test "a command whose time is behind the last one's doesn't get a shorter timeout" {
   var state = Broker.new()
   _ = run_at(edit state, 100, :configure("jobs", Policy { timeout: 10ms }))
-  _ = run_at(edit state, 100, :send("jobs", Frozen.of(List<u8>())))
+  _ = run_at(edit state, 100, :send("jobs", Frozen.of(List<u8>()), 0s))
   _ = run_at(edit state, 0, :receive("jobs", uuid.nil))
   expect run_at(edit state, 109, :receive("jobs", uuid.nil)) fails :empty
   expect run_at(edit state, 110, :receive("jobs", uuid.nil)) is :received(_)
@@ -225,7 +226,7 @@ test "even at the last possible date, a received message is hidden" {
       timeout: 1s,
       limit: queue_policy.ReceiveLimit { max_receives: 1, dead_letter_queue: "dead" },
     }),
-    :send("jobs", Frozen.of(List<u8>())),
+    :send("jobs", Frozen.of(List<u8>()), 0s),
     :receive("jobs", uuid.nil),
   ] {
     _ = execute(edit state, Command { now: last_date, action })
@@ -237,4 +238,31 @@ test "even at the last possible date, a received message is hidden" {
   }) fails :empty
 
   expect state.stats("jobs")?.hidden == 1  // It hasn't left as a dead letter.
+}
+
+test "each command is read back, whether this build or an earlier one logged it" {
+  handle = Handle { message: MessageId(1), serial: 2, secret: uuid.nil }
+  body = Frozen.of(copy "hi".bytes)
+
+  // An earlier build wrote these bytes. Each command began with the same times.
+  times = "833fa646b29bea19581b198813"
+  cases: List<(Action, Text)> = [
+    (:configure("q", Policy { timeout: 1s }), "c2fb214171827e14eeeb1a40420fe0"),
+    (:send("q", body, 0s), "c2ceba4171426869"),
+    (:send("q", body, 2s), "c3eade41714268691a80841e"),
+    (:receive("q", uuid.nil), "c275384171620000"),
+    (:delete(handle), "c18823836d0fb416162c6200000201"),
+    (:extend(handle, 1s), "c234d3836d0fb416162c62000002011a40420f"),
+    (:release(handle, 2s), "c248be836d0fb416162c62000002011a80841e"),
+    (:set_backoff("q", Backoff { first: 1s, longest: 2s }), "c24035417182bb4bc0901a80841e1a40420f"),
+    (:remove("q"), "c16fce4171"),
+    (:redrive("q"), "c11b4f4171"),
+    (:pass_time, "c0d295"),
+  ]
+  for (action, hex) in cases {
+    command = Command { now: Moment.from_ms(5), date_offset: 7ms, action }
+    logged = codec.from_hex(times + hex) else panic("it's hexadecimal")
+    expect bytes.try_decode<Command>(logged) == command
+    expect bytes.try_decode<Command>(bytes.encode(command)) == command
+  }
 }

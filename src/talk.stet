@@ -71,8 +71,7 @@ fn answer_next_request(edit connection: listener.Connection) -> Reply {
     :stats(queue) => protocol.stats_reply(queries.stats(queue))
     :delays(queue) => protocol.delays_reply(queries.delays(queue), ServerClock.now())
     :redrive(queue) => execute(:redrive(queue))
-    :send(queue, size, delay) =>
-      execute(:send_after(queue, read_body(edit connection, size), delay))
+    :send(queue, size, delay) => execute(:send(queue, read_body(edit connection, size), delay))
     :receive(queue, patience) => reply_now(waiting.receive(edit connection, queue, patience))
     :delete(handle) => execute(:delete(handle))
     :extend(handle, timeout) => reply_now(engine.extend(handle, timeout))
