@@ -1,46 +1,132 @@
 # Visibility Timeout Queue
 
-A message queue over TCP. A received message is hidden from other workers until its timeout passes,
-and then it comes back unless its worker has deleted it. A worker can also give it back, to be
-retried after a delay, and a producer can send one for later. After too many receives a message
-moves to a dead-letter queue. Every change is on disk before it's confirmed.
+This is a message queue for services that hand work to each other over TCP. A producer sends a
+message to a named queue, and a worker receives it, does the job and deletes it. Meanwhile the
+message is hidden from other workers. If its worker crashes, the message comes back when its timeout
+passes, so the job isn't lost.
+
+A worker can also give a message back to be retried, and a producer can send one for later. A
+message that's received too often can be set aside in a dead-letter queue. Every change is on disk
+before it's confirmed.
+
+## Send your first message
+Build the server and start it. It keeps its queues in the folder `data`, which it creates. There's
+no sign-in, so listen only where every client is trusted.
 
     stet build
     tmp/main --listen 127.0.0.1:7000 --data data
 
-There's no sign-in, so listen only where every client is trusted. The messages are also kept in
-memory, which the environment variable `STET_MEMORY` limits, as in `STET_MEMORY=2G`. If the saved
-data doesn't leave room to serve anyone, the server exits with 1 before it listens, and leaves the
-data whole. One that's full but can be emptied still starts.
+Once it says `listening`, save this as hello.py and run `python3 hello.py` in another terminal.
 
-Stop the server with SIGTERM before you upgrade it, since a new build won't start on the log that a
-crash left. **A large shutdown takes time:** it writes all the messages to disk, which can take
-minutes for gigabytes, so don't let a service manager kill it meanwhile. After an exit with 0, a
-newer build can open the data. If it can't save, as on a full disk, it says so and exits with 1.
-Nothing is lost, but make room, start the same build and stop it again before you upgrade.
+```python
+import socket
 
-A full disk refuses every change until someone makes room on it. That includes receives, releases,
-deletes and removals, so workers can't make the room.
+server = socket.create_connection(("127.0.0.1", 7000)).makefile("rwb")
 
-This is a session, as you could type it into `nc 127.0.0.1 7000`. The replies are indented, and your
-handle and times will differ.
+def ask(request):
+    server.write(request.encode() + b"\n")
+    server.flush()
+    reply = server.readline().decode()
+    print(reply, end="")
+    return reply.split()
 
-    QUEUE dead 60000
-        OK
-    QUEUE jobs 30000 3 dead
-        OK
-    SEND jobs 5
+ask("QUEUE jobs 30000")    # Make a queue whose timeout is 30 seconds.
+ask("SEND jobs 5\nhello")  # Send it a message of 5 bytes.
+_, _, handle, _, _, size = ask("RECEIVE jobs")
+print(server.read(int(size) + 1).decode(), end="")
+ask(f"DELETE {handle}")    # The job is done.
+```
+
+It prints the server's replies, though your handle and time will differ:
+
+    OK
+    OK 1
+    MESSAGE 1 1.1.7d444840-9dc0-41d2-b245-5ffdce74fad2 29996 1 5
     hello
-        OK 1
-    RECEIVE jobs 20000
-        MESSAGE 1 1.1.7d444840-9dc0-41d2-b245-5ffdce74fad2 29996 1 5
-        hello
-    EXTEND 1.1.7d444840-9dc0-41d2-b245-5ffdce74fad2 60000
-        OK 59996
-    DELETE 1.1.7d444840-9dc0-41d2-b245-5ffdce74fad2
-        OK
-    STATS jobs
-        OK 0 0 30000 3 dead
+    OK
+
+The `MESSAGE` line gives the message's id, the handle that deletes it, the milliseconds that the
+worker has left, how often it has been received, and its size. You can also type requests into
+`nc 127.0.0.1 7000`.
+
+## A worker that retries
+Save this as worker.py, and run `python3 worker.py`. It sends itself three jobs, one of which always
+fails, and works until you press Ctrl-C.
+
+```python
+import socket
+import time
+
+server = socket.create_connection(("127.0.0.1", 7000)).makefile("rwb")
+
+def ask(request):
+    while True:
+        server.write(request.encode() + b"\n")
+        server.flush()
+        reply = server.readline().decode().split()
+        if reply not in (["ERR", "unavailable"], ["ERR", "full"]):
+            return reply
+        time.sleep(0.5)  # Nothing was done, so it's safe to ask again.
+
+def work(do_job):
+    while True:
+        reply = ask("RECEIVE jobs 20000")
+        if reply == ["EMPTY"]:
+            continue
+        if reply[:1] != ["MESSAGE"]:
+            raise ConnectionError(reply)
+        _, _, handle, time_left, _, size = reply
+        body = server.read(int(size) + 1)[:-1]
+        if time_left == "0":
+            continue
+        try:
+            do_job(body)
+        except Exception:
+            ask(f"RELEASE {handle}")    # It's retried after the back-off.
+        except KeyboardInterrupt:
+            ask(f"RELEASE {handle} 0")  # We're shutting down, so another worker may have it now.
+            raise
+        else:
+            ask(f"DELETE {handle}")
+
+def print_job(body):
+    print(body.decode(), flush=True)
+    if body == b"bad":
+        raise ValueError("this job always fails")
+
+# An operator and a producer would usually make these requests.
+ask("QUEUE dead 60000")
+ask("QUEUE jobs 30000 10 dead")  # After 10 receives, a job moves to the queue "dead".
+ask("BACKOFF jobs 1000 60000")   # A retry waits for 1 second at first, and for 60 at most.
+for job in ["bad", "wash", "paint"]:
+    ask(f"SEND jobs {len(job)}\n{job}")
+
+work(print_job)
+```
+
+It prints `bad`, `wash` and `paint`, and then `bad` again after waits of 1, 2, 4 and more seconds.
+
+**Give a queue a maximum or a back-off, or a job that always fails will starve it.** Messages are
+delivered oldest first, so one that's released with no delay goes straight back to the front. In a
+queue with neither, and one such job ahead of five good ones, this worker ran it 14,114 times in
+3 seconds and never ran the others.
+
+`BACKOFF` sets two times, `first` and `longest`. The back-off is `first` after a message's first
+receive in the queue. It doubles with each further receive, but never exceeds `longest`. It's only
+for a `RELEASE` with no delay, so a message whose timeout passes comes back at once.
+
+**How long a job stays alive.** With a maximum of N, a job that always fails waits through N − 1
+back-offs, and its Nth release makes it a dead letter. So it lives for the sum of those back-offs,
+plus the time that it spends with workers or waiting for one. Choose a sum that's longer than any
+outage that the job should survive, with some to spare: a timeout, or a release for a shutdown, uses
+up a receive and skips that back-off.
+
+| `first` | `longest` | Maximum | Back-offs, in seconds | A failing job lives at least |
+|-|-|-|-|-|
+| 0 | 0 | any | none | no time at all |
+| 1000 | 60000 | 5 | 1, 2, 4, 8 | 15 s |
+| 1000 | 60000 | 10 | 1, 2, 4, 8, 16, 32, and 60 three times | 4 min 3 s |
+| 1000 | 60000 | 66 | 1, 2, 4, 8, 16, 32, and 60 for the other 59 | 1 h 3 s |
 
 ## The protocol
 A request is a line of words that ends in LF or CR LF. Times are in milliseconds. A body is exactly
@@ -61,55 +147,7 @@ A request is a line of words that ends in LF or CR LF. Times are in milliseconds
 | `STATS queue` | `OK visible hidden timeout [max_receives dead_letter_queue]` | Shows a queue's counts and settings. Delayed messages count as hidden |
 | `DELAYED queue` | `OK count next` | Shows how many messages are delayed, and the time until the soonest delay ends, rounded down. With none it's `OK 0 0` |
 
-A timeout starts when the server takes the request, and saving that request uses up some of it.
-`time_left` is what remains as the server writes the reply, rounded down, or 0 if nothing does.
-**A worker should go by `time_left`,** and not by the timeout that it asked for or that `STATS`
-shows. It keeps running while the reply is on its way or unread. **Don't start on a message that
-came with 0,** since another worker may already have it. That receive still counts, and its handle
-works until the message is received again, is released or moves.
-
-The server can pause, as it does when it saves gigabytes or its process is frozen. A `DELETE`,
-`EXTEND` or `RELEASE` that reaches it with **250 ms or more of `time_left` to spare** works, however
-long the server then takes to read it, and nobody else gets the message meanwhile. That's for an
-open connection with no earlier request unanswered. After a pause, timeouts and delays may end late,
-by at most the pauses that they ran through plus a second. They never end early, and the time that
-the server is down still counts.
-
-A delay also starts when the server takes the request, and goes on through restarts. Until it ends,
-nobody holds the message, nobody is given it and nothing moves it. Then it's visible, in the order
-of its id. A delay uses up no receive.
-
-A release ends the worker's time at once, and its handle is stale from then on. The receive still
-counts, so a message that has had its queue's maximum goes straight to the dead-letter queue, and is
-visible there whatever the delay. A dead letter that you've read and released is still one, and
-`REDRIVE` takes it once it's visible.
-
-A queue is in use, and `REMOVE` gets `ERR in_use`, while any of these is so:
-- It has a visible, held or delayed message.
-- Another queue names it as its dead-letter queue. Remove that queue first, or change its settings.
-- A message that was sent to it is a dead letter in another queue, so `REDRIVE` could bring it back.
-  Receive and delete that message first.
-
-Waiting receivers don't keep a queue in use. They get `ERR no_queue`, and their connections stay
-open. A removed queue no longer counts toward the limit, and its name is like one that was never
-made. `QUEUE` then makes a new queue, with only the settings given and a back-off of `0 0`. A
-receiver that hasn't been told by then may go on waiting in the new one. Message ids go on counting.
-
-`STATS` and `DELAYED` allow for every timeout and delay that had ended when they were asked. The one
-exception is a full disk: for as long as it makes the server refuse changes, they still answer, but
-may be out of date.
-
-`EMPTY` means that the queue had no visible message at some moment between the request and the
-reply. Receivers stand in line, and one whose wait is over gives those ahead of it up to a second
-more. A shutdown ends a wait too. If a receiver has to leave before the server has seen the queue
-empty, it gets `ERR unavailable`. It has received nothing, and its connection stays open.
-
-A receiver that waits must keep its sending side open. The server can't tell a closed one, as from
-`nc -N`, from a disconnect, so it may send no reply. A `RECEIVE` with no wait has no such limit.
-
-A connection is closed once it has been silent for 15 minutes, but not until 15 minutes after every
-`time_left` that was given on it has ended. So a worker needn't send anything during a long job.
-
+### Limits and errors
 A name has 1 to 128 letters, digits, `-`, `_` and `.`. A body is at most 1 MiB, a timeout is from
 1 ms to 365 days, a delay is from 0 to 365 days, and there can be 10,000 queues. Any request may get
 `ERR` and one of these words:
@@ -126,62 +164,85 @@ A name has 1 to 128 letters, digits, `-`, `_` and `.`. A body is at most 1 MiB, 
 | `full`, `unavailable` | The server has no room, or can't serve now. Nothing was done, so try again later |
 | `outcome_unknown` | The request may or may not have been saved, as when no reply comes. Repeating a `SEND` may add a second message |
 
-## A worker that retries
-The operator gives the queue a maximum and a back-off:
+### A worker's time
+A timeout starts when the server takes the request, and saving that request uses up some of it.
+`time_left` is what remains as the server writes the reply, rounded down, or 0 if nothing does.
+**A worker should go by `time_left`,** and not by the timeout that it asked for or that `STATS`
+shows. It keeps running while the reply is on its way or unread. **Don't start on a message that
+came with 0,** since another worker may already have it. That receive still counts, and its handle
+works until the message is received again, is released or moves.
 
-    QUEUE jobs 30000 10 dead
-    BACKOFF jobs 1000 60000
+A connection is closed once it has been silent for 15 minutes, but not until 15 minutes after every
+`time_left` that was given on it has ended. So a worker needn't send anything during a long job.
 
-A worker then only has to say whether each job worked. This one is in Python.
+### Releases and delays
+A release ends the worker's time at once, and its handle is stale from then on. The receive still
+counts, so a message that has had its queue's maximum goes straight to the dead-letter queue, and is
+visible there whatever the delay. A dead letter that you've read and released is still one, and
+`REDRIVE` takes it once it's visible.
 
-```python
-import socket
+A delay starts when the server takes the request, and goes on through restarts. Until it ends,
+nobody holds the message, nobody is given it and nothing moves it. Then it's visible, in the order
+of its id. A delay uses up no receive.
 
-def work(do_job):
-    server = socket.create_connection(("127.0.0.1", 7000)).makefile("rwb")
+### Waiting for a message
+`EMPTY` means that the queue had no visible message at some moment between the request and the
+reply. Receivers stand in line, and one whose wait is over gives those ahead of it up to a second
+more. A shutdown ends a wait too. If a receiver has to leave before the server has seen the queue
+empty, it gets `ERR unavailable`. It has received nothing, and its connection stays open.
 
-    def ask(request):
-        server.write(request.encode() + b"\n")
-        server.flush()
-        return server.readline().decode().split()
+A receiver that waits must keep its sending side open. The server can't tell a closed one, as from
+`nc -N`, from a disconnect, so it may send no reply. A `RECEIVE` with no wait has no such limit.
 
-    while True:
-        reply = ask("RECEIVE jobs 20000")
-        if reply == ["EMPTY"]:
-            continue
-        if reply[:1] != ["MESSAGE"]:
-            raise ConnectionError(reply)
-        _, _, handle, time_left, _, size = reply
-        body = server.read(int(size) + 1)[:-1]
-        if time_left == "0":
-            continue
-        try:
-            do_job(body)
-        except Exception:
-            ask(f"RELEASE {handle}")    # It's retried after the back-off.
-        except KeyboardInterrupt:
-            ask(f"RELEASE {handle} 0")  # We're shutting down, so another worker may have it now.
-            raise
-        else:
-            ask(f"DELETE {handle}")
-```
+### Counts
+`STATS` and `DELAYED` allow for every timeout and delay that had ended when they were asked. The one
+exception is a full disk: for as long as it makes the server refuse changes, they still answer, but
+may be out of date.
 
-The back-off is `first` after a message's first receive in the queue. It doubles with each further
-receive, but never exceeds `longest`. It's only for a `RELEASE` with no delay, so a message whose
-timeout passes comes back at once.
+### Removing a queue
+A queue is in use, and `REMOVE` gets `ERR in_use`, while any of these is so:
+- It has a visible, held or delayed message.
+- Another queue names it as its dead-letter queue. Remove that queue first, or change its settings.
+- A message that was sent to it is a dead letter in another queue, so `REDRIVE` could bring it back.
+  Receive and delete that message first.
 
-**How long a job stays alive.** With a maximum of N, a job that always fails waits through N − 1
-back-offs, and its Nth release makes it a dead letter. So it lives for the sum of those back-offs,
-plus the time that it spends with workers or waiting for one. Choose a sum that's longer than any
-outage that the job should survive, with some to spare: a timeout, or a release for a shutdown, uses
-up a receive and skips that back-off.
+Waiting receivers don't keep a queue in use. They get `ERR no_queue`, and their connections stay
+open. A removed queue no longer counts toward the limit, and its name is like one that was never
+made. `QUEUE` then makes a new queue, with only the settings given and a back-off of `0 0`. A
+receiver that hasn't been told by then may go on waiting in the new one. Message ids go on counting.
 
-| `first` | `longest` | Maximum | Back-offs, in seconds | A failing job lives at least |
-|-|-|-|-|-|
-| 0 | 0 | any | none | no time at all |
-| 1000 | 60000 | 5 | 1, 2, 4, 8 | 15 s |
-| 1000 | 60000 | 10 | 1, 2, 4, 8, 16, 32, and 60 three times | 4 min 3 s |
-| 1000 | 60000 | 66 | 1, 2, 4, 8, 16, 32, and 60 for the other 59 | 1 h 3 s |
+### Pauses
+The server can pause, as it does when it saves gigabytes or its process is frozen. A `DELETE`,
+`EXTEND` or `RELEASE` that reaches it with **250 ms or more of `time_left` to spare** works, however
+long the server then takes to read it, and nobody else gets the message meanwhile. That's for an
+open connection with no earlier request unanswered. After a pause, timeouts and delays may end late,
+by at most the pauses that they ran through plus a second. They never end early, and the time that
+the server is down still counts.
+
+## Running a server
+**Memory.** The messages are kept in memory as well as on disk. The environment variable
+`STET_MEMORY` limits that, as in `STET_MEMORY=2G`. If the saved data doesn't leave room to serve
+anyone, the server exits with 1 before it listens, and leaves the data whole. One that's full but
+can be emptied still starts.
+
+**The disk.** A full disk refuses every change until someone makes room on it. That includes
+receives, releases, deletes and removals, so workers can't make the room.
+
+**Stopping and upgrading.** Stop the server with SIGTERM before you upgrade it, since a new build
+won't start on the log that a crash left. A shutdown writes all the messages to disk, which can take
+minutes for gigabytes, so **don't let a service manager kill it meanwhile.** If it can't save, as on
+a full disk, it says so and exits with 1. Nothing is lost, but make room, start the same build and
+stop it again before you upgrade.
+
+| Exit code | Meaning |
+|-|-|
+| 0 | The server stopped and saved its data, which a newer build can open |
+| 1 | It couldn't listen, its data didn't fit in memory, it couldn't save as it stopped, or it failed in a way that has no other code |
+| 2 | An option was wrong, or the data has a log that another build left in a crash |
+| 3 | Another server is using the data |
+| 4 | The data is damaged |
+| 101 | A bug or a failed check stopped the server |
+| 102 | It ran out of memory |
 
 ## What's proved and what's tested
 The proofs cover the queue's rules: what a request does once it has been read and its turn has come.
@@ -258,12 +319,15 @@ try the built server:
 - slow/extensions.stet, which is run by hand, keeps extending through snapshots of gigabytes.
 
 ## How it's built
-- **main.stet** starts the server, **talk.stet** handles a connection, and **protocol.stet** has the
-  requests and replies.
+- **main.stet** starts the server. **lifecycle.stet** checks its memory and sets its clock before it
+  listens, and saves its data afterwards.
+- **talk.stet** handles a connection, and **protocol.stet** has the requests and replies.
 - **waiting.stet** keeps receivers in line and tells them of a removal. **watcher.stet** wakes them
-  for a message, ends timeouts, and saves pauses and jumps of the date.
-- **engine.stet** saves and runs the **commands.stet**, and **clock.stet** keeps the server's time.
-  That waits for **inbox.stet** to say that the server has read its requests.
+  for a message, ends timeouts and delays, and saves pauses and jumps of the date.
+- **engine.stet** saves and runs the **commands.stet**, and **queries.stet** asks it about the
+  queues. **old_commands.stet** reads the logs of earlier builds.
+- **clock.stet** keeps the server's time. **pacer.stet** lets it go on once **inbox.stet** says that
+  the server has read its requests.
 - **broker.stet** has the rules, over **messages.stet**, **queues.stet** and **queue_policy.stet**.
   Its parts are **effects.stet**, which says what each change has to do, and **snapshot.stet**.
 - **store.stet** keeps the messages in step with their **index.stet**, which has the delayed ones
@@ -271,3 +335,6 @@ try the built server:
 
 Receivers that wait take turns, so one queue serves them at about one message for each disk sync.
 While they do, a receiver that won't wait is in that line too. Other requests share their syncs.
+
+The simulated tests share their helpers in src/client.tests, and the scripts share theirs in
+test/harness.stet. `stet test --scripts` runs both, and `stet prove` checks the proofs.
